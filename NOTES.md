@@ -1,0 +1,19 @@
+# Notes
+
+## Open questions
+- **Can the ramp rest at both ends?** On a bare ramp, a converter that fires later reads exactly like one whose zero is higher, so no method can find both. Calibration therefore takes a recording that rests at one level, ramps, and rests at another, and refuses any other.
+- **Does the driver number its samples?** Nothing in the bytes says how long a stall lasted. So each buffer comes with the number of its first sample, counted in firings since the trigger, including those that were lost.
+- **Can a stalled converter keep repeating its last code?** A stall is taken to mean that samples don't arrive. Repeated codes look like a steady signal, and aren't marked.
+- **How are the buffers packed?** We take codes of 8 to 16 bits with no padding, low bit first, in two's complement or offset binary, and one format for the whole rig.
+- **Are the delays the same on every shot?** We assume so. A rig whose delays change when it's armed needs a new ramp each time.
+
+## Rules that must always hold
+1. I get the same stream as from a plain sample-by-sample version, however I cut the data into blocks.
+2. A converter that stalls leaves marked holes, and never shifts another's samples, or its own later ones.
+3. Each sample comes out once, in the order that the samples were taken.
+4. A missing or clipped sample never passes for a good one, and a correction never wraps around.
+5. If the ramp fits two firing orders or two sets of delays, calibration is refused. It never guesses.
+6. After calibration, every converter gives the same reading for the same input, to within the noise.
+7. A block that's refused changes nothing.
+
+## Other rules
