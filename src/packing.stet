@@ -1,0 +1,54 @@
+// How a converter packs its codes into bytes: back to back, low bit first.
+
+// With at least 8 bits, the padding in a buffer's last byte is never mistaken for a sample.
+pub type Bits = Int where 8 <= it <= 16
+pub type Coding = twos_complement | offset_binary
+
+// Whatever the coding, a code is handled as a signed number that's 0 at mid-scale.
+pub data Format { bits: Bits, coding: Coding = :twos_complement }
+
+pub fn Format.max_code(self) -> i16 { i16((1 << (@bits - 1)) - 1) }
+
+pub fn Format.min_code(self) -> i16 { -@max_code() - 1 }
+
+// At either end of its range, a converter only knows that the input was at least that far out.
+pub fn Format.is_clipped(self, code: i16) -> Bool { code <= @min_code() or code >= @max_code() }
+
+// The number of whole samples in a buffer.
+pub fn Format.count(self, bytes: [u8]) -> Size { bytes.size * 8 / @bits }
+
+// Reads one code. Live data goes through the vector code in unpack.stet instead.
+pub fn Format.code_at(self, bytes: [u8], index: Size) -> i16 {
+  require index < @count(bytes)
+
+  start = index * @bits
+  var window: u32 = 0
+  for byte in reverse bytes[start / 8..(start + @bits + 7) / 8] { window = (window << 8) | byte }
+
+  half = 1 << (@bits - 1)
+  field = Int(window >> (start % 8)) & (2 * half - 1)
+  match @coding {
+    :twos_complement => i16((field ^ half) - half)
+    :offset_binary => i16(field - half)
+  }
+}
+
+// Packs codes as a converter would, for simulations and for data that's already unpacked.
+pub fn Format.pack(self, codes: [i16]) -> List<u8> {
+  require codes.all(code => @min_code() <= code <= @max_code())
+
+  var bytes = List.filled((codes.size * @bits).ceil_div(8), u8(0))
+  for index, code in codes {
+    field = match @coding {
+      :twos_complement => Int(code)
+      :offset_binary => Int(code) - @min_code()
+    }
+
+    for bit in 0..@bits {
+      at = index * @bits + bit
+      bytes[at / 8] |= u8(((field >> bit) & 1) << (at % 8))
+    }
+  }
+
+  bytes
+}
