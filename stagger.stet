@@ -3,7 +3,18 @@
 pub module
 
 import ./src/packing
+import ./src/sample
+
+pub type Offset = sample.Offset
+
+pub type Gain = sample.Gain
 
 pub type Format = packing.Format
 pub type Bits = packing.Bits
 pub type Coding = packing.Coding
+
+pub type Sample = sample.Sample
+pub type Mark = sample.Mark
+pub type Correction = sample.Correction
+pub const levels_per_code = sample.levels_per_code
+pub const unity = sample.unity

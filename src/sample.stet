@@ -1,0 +1,64 @@
+// The samples of the combined stream, and the fixed-point correction that makes them from codes.
+
+// Levels are finer than codes, so that rounding doesn't undo a correction of less than one code.
+pub const levels_per_code = 16
+
+// A correction's gain and offset have 15 fractional bits, so this stands for 1.
+pub const unity = 1 << 15
+
+pub type Mark = good | clipped | hole
+
+// The level is in the high 21 bits and the mark in the low ones, so one shuffle moves both.
+pub type Sample = distinct i32
+
+const level_shift = 11
+const clipped_bit = 1
+const hole_bit = 2
+
+pub const hole = Sample(hole_bit)
+
+pub fn Sample.mark(self) -> Mark {
+  if (i32(self) & hole_bit) != 0 { return :hole }
+  if (i32(self) & clipped_bit) != 0 { :clipped } else { :good }
+}
+
+// The corrected reading in sixteenths of a code, or none for a hole.
+pub fn Sample.level(self) -> i32? {
+  if @mark() is :hole { none } else { i32(self) >> level_shift }
+}
+
+// Within these limits, the correction of a 16-bit code fits in a 32-bit vector lane.
+pub type Gain = i32 where unity / 2 <= it <= unity * 3 / 2
+pub type Offset = i32 where -16_000 * unity <= it <= 16_000 * unity
+
+// Turns a code into (code * gain + offset) / unity.
+pub data Correction { gain: Gain = unity, offset: Offset = 0 }
+
+internal inline fn Correction.apply(self, code: i32, is_clipped: Bool) -> Sample {
+  require -32_768 <= code <= 32_767
+
+  rounded = code * @gain + (@offset + (1 << (level_shift - 1)))
+  Sample((rounded & -(1 << level_shift)) + if is_clipped { clipped_bit } else { 0 })
+}
+
+pub proof fn corrects_to_the_nearest_level(correction: Correction, code: i16, is_clipped: Bool) {
+  spec sample = correction.apply(code, is_clipped)
+  spec exact = Int(code) * correction.gain + correction.offset
+
+  claim sample.mark() == if is_clipped { :clipped } else { :good }
+  claim sample.level() is some(level) and -1024 < Int(level) * 2048 - exact <= 1024
+}
+
+// A correction that wrapped around would send a control loop the wrong way.
+pub proof fn higher_code_never_reads_lower(
+  correction: Correction,
+  low: i16,
+  high: i16,
+  clipped: (Bool, Bool),
+) {
+  require low <= high
+
+  claim correction.apply(low, clipped.0).level() is some(lower)
+    and correction.apply(high, clipped.1).level() is some(higher)
+    and lower <= higher
+}
