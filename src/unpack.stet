@@ -1,0 +1,85 @@
+// Unpacks, corrects and marks one converter's codes, eight at a time.
+
+import ./packing { Format }
+import ./sample { Correction, Sample }
+
+// Eight codes take exactly `bits` bytes, so every group of eight lies in its bytes the same way,
+// and fits in a window of 16.
+type Decoder {
+  // The shuffle that gives each 32-bit lane the bytes that hold its code.
+  picks: [u8; 32],
+  // The shift that puts each code at the top of its lane.
+  lifts: [u32; 8],
+  // Flipping the top bit turns offset binary into two's complement.
+  flip: i32,
+  format: Format,
+  correction: Correction,
+}
+
+type BitInByte = Int where 0 <= it < 8
+
+inline fn Decoder.new(format: Format, correction: Correction, first_bit: BitInByte) -> Decoder {
+  var picks = [u8(0); 32], lifts = [u32(0); 8], lane_picks = [u32(0); 8]
+  for k in 0..8 {
+    start = u32(first_bit) + u32(k) * u32(format.bits)
+
+    // A pick that's past the window wraps around. That byte is above the code, and is shifted out.
+    lane_picks[k] = ((start / 8) * 0x01010101 + 0x03020100) & 0x0f0f0f0f
+    lifts[k] = 32 - u32(format.bits) - start % 8
+  }
+
+  for k in 0..8 { picks.store_le32(4 * k, lane_picks[k]) }
+  flip = match format.coding {
+    :twos_complement => i32(0)
+    :offset_binary => i32.min_value()
+  }
+
+  Decoder { picks, lifts, flip, format, correction }
+}
+
+inline fn Decoder.decode(self, window: [u8; 16]) -> [Sample; 8] {
+  var spread = [u8(0); 32], words = [u32(0); 8], samples = [Sample(0); 8]
+  for k in 0..32 { spread[k] = window[Int(@picks[k] & 15)] }
+  for k in 0..8 { words[k] = spread.load_le32(4 * k) }
+
+  max_code = i32(@format.max_code())
+  for k in 0..8 {
+    code = (i32.wrap(words[k] <<% Int(@lifts[k] & 31)) ^ @flip) >> (32 - @format.bits)
+    samples[k] = @correction.apply(code, code == max_code or code == ~max_code)
+  }
+
+  samples
+}
+
+// Fills `out` with the buffer's samples, starting at the one whose index is `from`.
+pub simd fn unpack(
+  format: Format,
+  correction: Correction,
+  bytes: [u8],
+  from: Size,
+  edit out: [Sample],
+) {
+  require (from + out.size) * format.bits <= bytes.size * 8
+
+  decoder = Decoder(format, correction, from * format.bits % 8)
+  var at = from * format.bits / 8, done: Size = 0
+  while at + 16 <= bytes.size and done + 8 <= out.size {
+    var window = [u8(0); 16]
+    for k in 0..16 { window[k] = bytes[at + k] }
+    samples = decoder.decode(window)
+    for k in 0..8 { out[done + k] = samples[k] }
+    at += format.bits
+    done += 8
+  }
+
+  // The last group or two have less than a window to read, or fewer than eight samples to write.
+  while done < out.size {
+    var window = [u8(0); 16]
+    rest = bytes[at..].first_items(16)
+    window[..rest.size].copy_from(rest)
+    count = min(8, out.size - done)
+    out[done..done + count].copy_from(decoder.decode(window)[..count])
+    at += format.bits
+    done += count
+  }
+}
