@@ -2,6 +2,7 @@
 
 pub module
 
+import ./src/calibration
 import ./src/packing
 import ./src/sample
 
@@ -18,3 +19,7 @@ pub type Mark = sample.Mark
 pub type Correction = sample.Correction
 pub const levels_per_code = sample.levels_per_code
 pub const unity = sample.unity
+
+pub type Calibration = calibration.Calibration
+pub type Turn = calibration.Turn
+pub type Converter = calibration.Converter

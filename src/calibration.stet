@@ -1,0 +1,47 @@
+// What's known about a rig, and where that puts each sample in time.
+//
+// A tick is the time between two samples of the combined stream. In a round, each converter fires
+// once, and its slot says on which of the round's ticks.
+
+import ./packing { Format }
+import ./sample { Correction }
+
+pub const max_converters = 8
+
+pub type Converter = Int where 0 <= it < max_converters
+
+pub data Turn {
+  converter: Converter,
+  // How many samples its buffer lags by. Its sample number `n` was taken in round `n - delay`.
+  delay: Size = 0,
+  correction: Correction = Correction {},
+}
+
+// The turns are in firing order.
+pub data Calibration { format: Format, order: List<Turn> } where is_firing_order(order)
+
+// Says whether each converter, numbered from 0, has exactly one turn.
+pub fn is_firing_order(order: [Turn]) -> Bool {
+  1 <= order.size <= max_converters and every slot in 0..order.size {
+    order[slot].converter < order.size
+      and every earlier in 0..slot { order[earlier].converter != order[slot].converter }
+  }
+}
+
+// How many rounds the stream runs behind, as it waits for the most delayed buffer.
+pub fn Calibration.latency(self) -> Size {
+  claim every turn in @order { turn.delay <= result }
+
+  var longest: Size = 0
+  for turn in @order { longest = max(longest, turn.delay) }
+  longest
+}
+
+// Where one of a converter's samples comes in the combined stream.
+pub fn Calibration.position(self, converter: Converter, sample_number: Size) -> Int {
+  require converter < @order.size
+
+  slot =
+    @order.find_where(turn => turn.converter == converter) else panic("each converter has a turn")
+  (sample_number + @latency() - @order[slot].delay) * @order.size + slot
+}
