@@ -3,6 +3,7 @@
 pub module
 
 import ./src/calibration
+import ./src/combiner
 import ./src/packing
 import ./src/sample
 
@@ -23,3 +24,7 @@ pub const unity = sample.unity
 pub type Calibration = calibration.Calibration
 pub type Turn = calibration.Turn
 pub type Converter = calibration.Converter
+
+pub type Combiner = combiner.Combiner
+pub type Buffer = combiner.Buffer
+pub type BlockError = combiner.BlockError

@@ -1,0 +1,65 @@
+import ./calibration { Turn }
+import ./packing { Format }
+
+// Converter 1 fires first, and converter 0's buffer lags by `delay`.
+fn pair(delay: Size = 0) -> Combiner {
+  order: List<Turn> = [Turn { converter: 1 }, Turn { converter: 0, delay }]
+  Combiner(Calibration { format: Format { bits: 8 }, order })
+}
+
+fn buffer(converter: Int, first: Size, bytes: [u8]) -> Buffer { Buffer { converter, first, bytes } }
+
+// Writes a hole as _, and puts ! after a clipped code.
+fn shown(stream: [Sample]) -> Text {
+  words = stream.map(item => {
+    level = item.level() else return "_"
+    "{level / 16}{if item.mark() is :clipped { "!" } else { "" }}"
+  })
+
+  words.join(" ")
+}
+
+test "samples come out in firing order, with the clipped ones marked" {
+  var combiner = pair()
+  stream = combiner.combine(3, [buffer(0, 0, [2, 4, 127]), buffer(1, 0, [1, 3, 128])])
+  expect shown(stream) == "1 2 3 4 -128! 127!"
+}
+
+test "a prompt converter waits across blocks, and its last samples aren't lost" {
+  var combiner = pair(delay: 2)
+  expect shown(combiner.combine(1, [buffer(0, 0, [2]), buffer(1, 0, [5])])) == "_ 2"
+  expect shown(combiner.combine(2, [buffer(0, 1, [4, 6]), buffer(1, 1, [7, 9])])) == "_ 4 5 6"
+  expect shown(combiner.finish()) == "7 _ 9 _"
+}
+
+test "a stall inside a block leaves holes, and the converter comes back on time" {
+  var combiner = pair()
+  buffers = [buffer(0, 0, [2]), buffer(1, 0, [1, 3, 5, 7]), buffer(0, 3, [8])]
+  expect shown(combiner.combine(4, buffers)) == "1 2 3 _ 5 _ 7 8"
+}
+
+test "time goes on when nothing arrives, and late samples don't take newer ones' places" {
+  var combiner = pair()
+  expect shown(combiner.combine(2, [])) == "_ _ _ _"
+  expect shown(combiner.combine(1, [buffer(0, 0, [2, 4]), buffer(1, 0, [1, 3, 5])])) == "5 _"
+  expect combiner.next == 3
+}
+
+test "an empty buffer is ignored, whatever its number" {
+  var combiner = pair()
+  buffers = [buffer(0, 0, [2]), buffer(0, each(0, 1, 9999), []), buffer(0, 1, [4])]
+  expect shown(combiner.combine(2, buffers)) == "_ 2 _ 4"
+}
+
+test "a buffer from far in the future isn't used" {
+  var combiner = pair()
+  expect shown(combiner.combine(1, [buffer(0, 1 << 56, [2]), buffer(1, 0, [1])])) == "1 _"
+}
+
+test "a refused block can be sent again" {
+  var combiner = pair()
+  good = buffer(0, 0, [2, 4])
+  expect combiner.combine(2, [good, buffer(each(-1, 2, 8), 0, [1])]) fails :unknown_converter(1)
+  expect combiner.combine(2, [good, buffer(0, 1, [9])]) fails :out_of_order(1)
+  expect shown(combiner.combine(2, [good])) == "_ 2 _ 4"
+}
