@@ -1,0 +1,116 @@
+// The rules of the combined stream, tried on generated rigs and shots.
+
+import random { Rng }
+import stagger { Buffer, Calibration, Combiner, Correction, Format, Sample, Turn, unity }
+import ./plain { Reading }
+
+type Count = Int where 1 <= it <= 8
+
+data Delivery { converter: Int, first: Size, bytes: List<u8> }
+data Shot { calibration: Calibration, rounds: Size, deliveries: List<Delivery> }
+
+// Favors short lengths, but also reaches past two of the combiner's tiles.
+fn any_length(edit rng: Rng) -> Size {
+  limit = [3, 20, 150, 1200][rng.below(4)]
+  rng.below(limit)
+}
+
+fn any_shot(format: Format, count: Count, edit rng: Rng) -> Shot {
+  max_delay = any_length(edit rng)
+  min_rounds = any_length(edit rng) + any_length(edit rng)
+  var order = List<Turn>(), deliveries = List<Delivery>(), rounds = 0
+  for converter in 0..count {
+    gain = i32(rng.between(unity / 2, unity * 3 / 2))
+    offset = i32(rng.between(-16_000 * unity, 16_000 * unity))
+    delay = rng.between(0, max_delay)
+    order.push(Turn { converter, delay, correction: Correction { gain, offset } })
+
+    var first = 0
+    while first < min_rounds {
+      if rng.chance(0.2) { first += any_length(edit rng) }  // It stalls.
+      size = any_length(edit rng)
+      deliveries.push(Delivery { converter, first, bytes: rng.bytes(size) })
+      first += size * 8 / format.bits
+    }
+
+    rounds = max(rounds, first)
+  }
+
+  rng.shuffle(edit order)
+  if rng.chance(0.5) { deliveries.sort_by(delivery => delivery.first) }
+  Shot { calibration: Calibration { format, order }, rounds, deliveries }
+}
+
+fn Shot.buffers(self) -> List<Buffer> {
+  var buffers = List<Buffer>()
+  for it in @deliveries {
+    buffers.push(Buffer { converter: it.converter, first: it.first, bytes: it.bytes })
+  }
+
+  buffers
+}
+
+fn Shot.combine_in_any_blocks(self, edit rng: Rng) -> List<Sample> {
+  buffers = @buffers()
+  var combiner = Combiner(@calibration), stream = List<Sample>()
+  while combiner.next < @rounds {
+    rounds = min(any_length(edit rng), @rounds - combiner.next)
+    stream.append(combiner.combine(rounds, buffers))
+  }
+
+  stream + combiner.finish()
+}
+
+fn readings(stream: [Sample]) -> List<Reading> {
+  stream.map(sample => Reading { mark: sample.mark(), level: sample.level() })
+}
+
+test "the stream matches the plain version in blocks of any size" (
+  format: Format,
+  count: Count,
+  seed: Int,
+) {
+  var rng = random.new(seed)
+  shot = any_shot(format, count, edit rng)
+  rounds = shot.rounds + shot.calibration.latency()
+  expected = plain.combine(shot.calibration, rounds, shot.buffers())
+  expect readings(shot.combine_in_any_blocks(edit rng)) == expected
+}
+
+test "it matches where blocks and delays meet the edge of a vector or a tile" {
+  block = each(1, 7, 8, 9, 511, 512, 513, 1025)
+  delay = each(0, 1, 511, 512, 513)
+  order: List<Turn> = [Turn { converter: 1, delay }, Turn { converter: 0 }]
+  calibration = Calibration { format: Format { bits: 12 }, order }
+  var rng = random.new(1)
+  bytes = [rng.bytes(3300), rng.bytes(3300)]
+  buffers = [
+    Buffer { converter: 0, first: 0, bytes: bytes[0] },
+    Buffer { converter: 1, first: 0, bytes: bytes[1] },
+  ]
+
+  var combiner = Combiner(calibration), stream = List<Sample>()
+  while combiner.next < 2100 { stream.append(combiner.combine(block, buffers)) }
+  expect readings(stream) == plain.combine(calibration, combiner.next, buffers)
+}
+
+test "a stall makes holes of the lost samples, and changes no other" (
+  format: Format,
+  count: Count,
+  seed: Int,
+) {
+  var rng = random.new(seed)
+  var shot = any_shot(format, count, edit rng)
+  var expected = readings(shot.combine_in_any_blocks(edit rng))
+  while not shot.deliveries.is_empty() and rng.chance(0.8) {
+    lost = shot.deliveries.remove(rng.below(shot.deliveries.size))
+    for number in lost.first..lost.first + format.count(lost.bytes) {
+      expected[shot.calibration.position(lost.converter, number)] = Reading {
+        mark: :hole,
+        level: none,
+      }
+    }
+  }
+
+  expect readings(shot.combine_in_any_blocks(edit rng)) == expected
+}
