@@ -20,6 +20,7 @@ pub type Mark = sample.Mark
 pub type Correction = sample.Correction
 pub const levels_per_code = sample.levels_per_code
 pub const unity = sample.unity
+pub const hole: Sample = sample.hole
 
 pub type Calibration = calibration.Calibration
 pub type Turn = calibration.Turn

@@ -1,0 +1,98 @@
+// Checks the optimized combiner against the plain version, and times it. The other tests run vector
+// code a lane at a time, so this is what tries the processor's real shuffles.
+
+import random
+import stagger { Buffer, Calibration, Coding, Combiner, Correction, Format, Sample, Turn }
+import ./plain { Reading }
+
+data Shot { calibration: Calibration, rounds: Size, packed: List<List<u8>> }
+
+fn Shot.new(format: Format, count: Size, rounds: Size) -> Shot {
+  var rng = random.new(count)
+  var order = List.filled_by(count, converter => {
+    correction = Correction {
+      gain: i32(rng.between(31_000, 34_000)),
+      offset: i32(rng.below(99_999)),
+    }
+
+    Turn { converter, delay: rng.below(6), correction }
+  })
+
+  rng.shuffle(edit order)
+  packed = List.filled_by(count, _ => rng.bytes((rounds * format.bits).ceil_div(8)))
+  Shot { calibration: Calibration { format, order }, rounds, packed }
+}
+
+// Gives each converter a buffer that holds just one block, as a driver would.
+fn Shot.buffers(self, first: Size, rounds: Size) -> List<Buffer> {
+  require first % 8 == 0
+
+  bits = @calibration.format.bits
+  var buffers = List<Buffer>()
+  buffers.reserve(@packed.size)
+  for converter, bytes in @packed {
+    block = bytes[first * bits / 8..((first + rounds) * bits).ceil_div(8)]
+    buffers.push(Buffer { converter, first, bytes: block })
+  }
+
+  buffers
+}
+
+fn Shot.matches_plain(self, block: Size) -> Bool {
+  buffers = @buffers(0, @rounds)
+  var combiner = Combiner(@calibration), stream = List<Sample>()
+  for _ in 0..@rounds.ceil_div(block) { stream.append(combiner.combine(block, buffers)) }
+  readings = stream.map(sample => Reading { mark: sample.mark(), level: sample.level() })
+  readings == plain.combine(@calibration, combiner.next, buffers)
+}
+
+fn Shot.run(self, block: Size) {
+  var combiner = Combiner(@calibration), out = List.filled(block * @packed.size, stagger.hole)
+  for _ in 0..@rounds.ceil_div(block) {
+    combiner.combine_into(@buffers(combiner.next, block), edit out)
+  }
+
+  if out[out.size - 1].mark() is :hole { panic("the last block was complete") }
+}
+
+// Prints the best rate of several runs.
+fn Shot.time<E>(self, label: Str, run: fn() fails E) fails E {
+  var best = 1h
+  for _ in 0..7 {
+    start = Clock.monotonic()
+    run()
+    best = min(best, Clock.monotonic() - start)
+  }
+
+  rate = F64(@rounds * @packed.size) / best.float_seconds() / 1e6
+  Console.print("{@packed.size} converters, {label}: {rate.to_fixed(0)} million samples a second")
+}
+
+fn main() -> u8 {
+  for count in 1..=8 {
+    for bits in 8..=16 {
+      for coding in Coding.all {
+        shot = Shot(Format { bits, coding }, count, 3000)
+        if not [1, 61, 3000].all(block => shot.matches_plain(block)) {
+          Log.line("{count} converters of {bits} bits differ from the plain version")
+          return 1
+        }
+      }
+    }
+  }
+
+  Console.print("Every format matches the plain version. With 12-bit codes:")
+  for count in 1..8 {
+    shot = Shot(Format { bits: 12 }, count, 1 << 20)
+    shot.time("blocks of 4096", () => shot.run(4096))
+  }
+
+  full = Shot(Format { bits: 12 }, 8, 1 << 20)
+  for block in [4096, 512, 64, 8] { full.time("blocks of {block}", () => full.run(block)) }
+  full.time("the plain version", () => {
+    stream = plain.combine(full.calibration, full.rounds, full.buffers(0, full.rounds))
+    if stream[stream.size - 1].mark is :hole { panic("the shot was complete") }
+  })
+
+  0
+}
