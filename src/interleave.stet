@@ -27,15 +27,16 @@ pub fn interleave(lines: [Sample], stride: Size, count: LineCount, edit out: [Sa
 // next.
 simd fn transpose<count, width>(lines: [Sample], stride: Size, edit out: [Sample]) {
   rounds = out.size / count
+  span = 7 * count + width  // Eight rounds, and the last one's padding.
   var done: Size = 0
-  while done + 8 <= rounds {
+  while done * count + span <= out.size {
     var rows = [[Sample(0); 8]; width]
     for line in 0..count {
       source = lines[line * stride + done..][..8]
       for k in 0..8 { rows[line][k] = source[k] }
     }
 
-    edit target = out[done * count..][..8 * count]
+    edit target = out[done * count..][..span]
     for vector in 0..width {
       var woven = [Sample(0); 8]
       for k in 0..8 {
@@ -43,11 +44,7 @@ simd fn transpose<count, width>(lines: [Sample], stride: Size, edit out: [Sample
       }
 
       start = vector * (8 * count / width)
-      if start + 8 <= 8 * count {
-        for k in 0..8 { target[start + k] = woven[k] }
-      } else {
-        for k in 0..count { target[start + k] = woven[k] }
-      }
+      for k in 0..8 { target[start + k] = woven[k] }
     }
 
     done += 8

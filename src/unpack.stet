@@ -1,6 +1,6 @@
 // Unpacks, corrects and marks one converter's codes, eight at a time.
 
-import ./packing { Format }
+import ./packing { Bits, Format }
 import ./sample { Correction, Sample }
 
 // Eight codes take exactly `bits` bytes, so every group of eight lies in its bytes the same way,
@@ -12,7 +12,8 @@ type Decoder {
   lifts: [u32; 8],
   // Flipping the top bit turns offset binary into two's complement.
   flip: i32,
-  format: Format,
+  bits: Bits,
+  max_code: i32,
   correction: Correction,
 }
 
@@ -34,18 +35,16 @@ inline fn Decoder.new(format: Format, correction: Correction, first_bit: BitInBy
     :offset_binary => i32.min_value()
   }
 
-  Decoder { picks, lifts, flip, format, correction }
+  Decoder { picks, lifts, flip, bits: format.bits, max_code: format.max_code(), correction }
 }
 
 inline fn Decoder.decode(self, window: [u8; 16]) -> [Sample; 8] {
   var spread = [u8(0); 32], words = [u32(0); 8], samples = [Sample(0); 8]
   for k in 0..32 { spread[k] = window[Int(@picks[k] & 15)] }
   for k in 0..8 { words[k] = spread.load_le32(4 * k) }
-
-  max_code = i32(@format.max_code())
   for k in 0..8 {
-    code = (i32.wrap(words[k] <<% Int(@lifts[k] & 31)) ^ @flip) >> (32 - @format.bits)
-    samples[k] = @correction.apply(code, code == max_code or code == ~max_code)
+    code = (i32.wrap(words[k] <<% Int(@lifts[k] & 31)) ^ @flip) >> (32 - @bits)
+    samples[k] = @correction.apply(code, code == @max_code or code == ~@max_code)
   }
 
   samples
