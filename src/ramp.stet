@@ -1,0 +1,103 @@
+// Measures one converter's recording of the calibration ramp.
+//
+//               ________ after
+//              /
+//             * the midpoint
+//     _______/
+//     before
+//
+// On the slope, firing late looks just like having a higher zero. On the rests, timing makes no
+// difference. So the rests give the zero and the gain, and then the midpoint gives the timing.
+
+import ./calibration { Converter }
+import ./packing { Format }
+import ./refusal { Refusal }
+import ./statistics { Line, mean, median, variance }
+
+// Fewer samples than this don't give a usable measure of the noise.
+const min_rest = 32
+
+// How many standard errors of noise to allow for. Chance exceeds it less than once in a million.
+const confidence = 5.0
+
+pub data Ramp {
+  // In codes. The swing is negative if the ramp falls.
+  midpoint: F64,
+  swing: F64,
+  // When the midpoint was passed, and the most that this may be off by, in samples.
+  time: F64,
+  doubt: F64,
+}
+
+// `nonlinearity` is how many codes the converter's midpoint may be out of line with its rests.
+pub fn measure(format: Format, converter: Converter, bytes: [u8], nonlinearity: F64) -> Ramp
+    fails Refusal {
+  codes = List.filled_by(format.count(bytes), index => format.code_at(bytes, index))
+  if codes.any(code => format.is_clipped(code)) { fail :clipped(converter) }
+  values = codes.map(code => F64(code))
+  (start, end) = find_slope(converter, values)
+
+  // The slope goes on for a sixth of this part's length at each end. Its corners get as much again.
+  margin = (end - start) / 3 + 2
+  before = values[..max(start - margin, 0)]
+  after = values[min(end + margin, values.size)..]
+  if not is_rest(before) or not is_rest(after) { fail :no_rest(converter) }
+  if end - start < 3 { fail :too_steep(converter) }
+
+  swing = mean(after) - mean(before)
+  midpoint = mean(before) + swing / 2.0
+  line = Line.fit(values[start..end])
+
+  // This part should climb three quarters of the swing. A step with a ledge in it doesn't.
+  if not (line.slope * F64(end - start) / swing > 0.5) { fail :no_ramp(converter) }
+
+  time = line.crossing(midpoint)
+  error = noise_error(before, after, line, time) + rounding_error(before, after) + nonlinearity
+  Ramp { midpoint, swing, time: F64(start) + time, doubt: error / line.slope.abs() }
+}
+
+// Finds where the middle three quarters of the swing start and end. Counting the samples on each
+// side of a level is steadier in noise than looking for the first one to pass it.
+fn find_slope(converter: Converter, values: [F64]) -> (Size, Size) fails Refusal {
+  if values.size < 2 * min_rest { fail :no_rest(converter) }
+  first = median(values.first_items(min_rest))
+  swing = median(values.last_items(min_rest)) - first
+  if swing.abs() <= 12.0 * scatter(values) { fail :no_ramp(converter) }
+
+  start = values.count(value => (value - first) / swing < 0.125)
+  end = values.count(value => (value - first) / swing <= 0.875)
+  (start, end)
+}
+
+// A spike or a drift would spoil the level that the corrections come from.
+fn is_rest(values: [F64]) -> Bool {
+  if values.size < min_rest { return false }
+  level = median(values)
+  noise = scatter(values)
+  drift = mean(values[values.size / 2..]) - mean(values[..values.size / 2])
+  drift.abs() <= 3.0 * noise and values.all(value => (value - level).abs() <= 12.0 * noise)
+}
+
+// Roughly the noise's standard deviation plus half a code, which spikes and slow drift don't
+// inflate.
+fn scatter(values: [F64]) -> F64 {
+  require values.size >= 2
+
+  median(List.filled_by(values.size - 1, index => (values[index + 1] - values[index]).abs())) + 0.5
+}
+
+// How many codes noise may have moved the line and the midpoint apart.
+fn noise_error(before: [F64], after: [F64], line: Line, time: F64) -> F64 {
+  // A few samples can lie close to a line by luck, so the slope is taken to be as noisy as the
+  // rests.
+  slope_noise = max(line.variance, (variance(before) + variance(after)) / 2.0)
+  midpoint_variance =
+    (variance(before) / F64(before.size) + variance(after) / F64(after.size)) / 4.0
+  confidence * (slope_noise * line.leverage(time) + midpoint_variance).sqrt()
+}
+
+// Rounding only averages out if noise stirs it. Without any, the rests may be half a code off one
+// way, and the slope half a code the other, however many samples they have.
+fn rounding_error(before: [F64], after: [F64]) -> F64 {
+  max(1.0 - 2.0 * min(variance(before), variance(after)), 0.0)
+}
