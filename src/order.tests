@@ -20,9 +20,9 @@ test "one converter has only one order, however vague its window is" {
   expect converters_and_delays(around([0], 99_000)) == [(0, 0)]
 }
 
-test "windows are refused as soon as they allow a second answer" {
-  expect firing_order(around([0, 1000, 2000], 499)) succeeds
-  expect firing_order(around([0, 1000, 2000], 500)) fails :ambiguous_order(0, 1)
+test "windows are refused as soon as they allow two converters to swap" {
+  expect converters_and_delays(around([0, 1000, 2000], 999)) == [(2, 0), (1, 0), (0, 0)]
+  expect firing_order(around([0, 1000, 2000], 1000)) fails :ambiguous_order(0, 1)
 }
 
 test "a tie is refused, even if the buffers have different delays" {
@@ -37,7 +37,7 @@ test "two converters that each fit the first must also fit each other" {
   expect firing_order(around([0, 850, 2150], 100)) fails :uneven_timing(1, 2)
 }
 
-test "any rig is found from windows that are under half a tick wide" (seed: Int) {
+test "any rig is found from times that are good to a quarter of a tick" (seed: Int) {
   var rng = random.new(seed)
   count = rng.between(1, 8)
   var order = List.filled_by(count, converter => Turn { converter, delay: rng.below(50) })
@@ -47,8 +47,8 @@ test "any rig is found from windows that are under half a tick wide" (seed: Int)
   instant = rng.between(-99_999, 99_999)
   var windows = List.filled(count, Window { earliest: 0, latest: 0 })
   for slot, turn in order {
-    earliest = instant + (turn.delay * count - slot) * tick - rng.below(500)
-    windows[turn.converter] = Window { earliest, latest: earliest + 499 }
+    earliest = instant + (turn.delay * count - slot) * tick - 750 + rng.between(-249, 249)
+    windows[turn.converter] = Window { earliest, latest: earliest + 1500 }
   }
 
   expect firing_order(windows) == order
