@@ -1,0 +1,67 @@
+// Converters that stand in for hardware, in the demo and the tests.
+
+import random { Rng }
+import stagger { Format }
+
+pub data Channel {
+  slot: Size,
+  delay: Size,
+  // In ticks.
+  skew: F64,
+  gain: F64,
+  // In codes.
+  zero: F64,
+}
+
+pub data Rig {
+  format: Format,
+  channels: List<Channel>,
+  // Its standard deviation, in codes.
+  noise: F64,
+  rng: Rng,
+}
+
+// A rig with a random firing order and delays. Gains are off by up to 3%, and zeros by up to 1%.
+pub fn Rig.new(format: Format, count: Size, noise: F64, seed: Int) -> Rig {
+  var rng = random.new(seed)
+  var channels = List.filled_by(count, slot => Channel {
+    slot,
+    delay: if slot == count - 1 { 0 } else { rng.below(5) },
+    skew: off_by(edit rng, 0.02),
+    gain: 1.0 + off_by(edit rng, 0.03),
+    zero: off_by(edit rng, 0.01) * F64(format.max_code()),
+  })
+
+  rng.shuffle(edit channels)
+  Rig { format, channels, noise, rng }
+}
+
+fn off_by(edit rng: Rng, limit: F64) -> F64 { limit * (2.0 * rng.float() - 1.0) }
+
+// Returns each converter's packed buffer. `signal` takes a time in ticks, and is 1 at full scale.
+pub fn Rig.record(edit self, rounds: Size, signal: fn(F64) -> F64) -> List<List<u8>> {
+  var recordings = List<List<u8>>()
+  for channel in @channels {
+    var codes = List<i16>()
+    for number in 0..rounds {
+      time = F64((number - channel.delay) * @channels.size + channel.slot) + channel.skew
+      input = signal(time) * F64(@format.max_code())
+      reading = input * channel.gain + channel.zero + @noise * @rng.normal()
+      codes.push(i16(reading.round().to_int_clamped(@format.min_code(), @format.max_code())))
+    }
+
+    recordings.push(@format.pack(codes))
+  }
+
+  recordings
+}
+
+// Records a ramp that takes `ticks`, with a long rest on each side.
+pub fn Rig.record_ramp(edit self, ticks: Size, from: F64 = -0.8, to: F64 = 0.8) -> List<List<u8>> {
+  rounds = ticks / @channels.size
+  rest = 200 + rounds / 4
+  start = F64(rest * @channels.size) + @rng.float()
+  @record(rounds + 2 * rest, time => {
+    from + (to - from) * ((time - start) / F64(ticks)).clamp(0.0, 1.0)
+  })
+}

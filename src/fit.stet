@@ -1,0 +1,60 @@
+// Puts the converters' measurements of a ramp together into a calibration.
+
+import ./calibration { Calibration, max_converters }
+import ./order { Window, firing_order, tick }
+import ./packing { Format }
+import ./ramp { Ramp, measure }
+import ./refusal { Refusal }
+import ./sample { Correction, Gain, Offset, unity }
+import ./statistics { median }
+
+// In ticks. With a quarter each, two converters' lag could round to the wrong tick.
+pub type Skew = F64 where 0.0 <= it < 0.25
+
+// In codes, up to the range of the widest converter.
+pub type Nonlinearity = F64 where 0.0 <= it <= 65_536.0
+
+// The errors that one ramp can't reveal, which have to come from the hardware's data sheet.
+pub data Tolerances {
+  // How far a converter may fire from its even place.
+  skew: Skew = 0.1,
+  // How far a converter's codes may stray from a straight line (its INL).
+  nonlinearity: Nonlinearity = 0.5,
+}
+
+pub fn calibrate(format: Format, recordings: [List<u8>], tolerances: Tolerances) -> Calibration
+    fails Refusal {
+  count = recordings.size
+  if not (1 <= count <= max_converters) { fail :converter_count }
+  ramps = List.filled_by(count, converter => {
+    measure(format, converter, recordings[converter], tolerances.nonlinearity)
+  })
+
+  // Nothing says what the ramp's true levels are, so the converters are matched to the median one.
+  // A mean would let one bad converter change the scale of the whole stream.
+  midpoint = median(ramps.map(ramp => ramp.midpoint))
+  swing = median(ramps.map(ramp => ramp.swing))
+  corrections = List.filled_by(count, converter => {
+    correction(ramps[converter], midpoint, swing) else fail Refusal.mismatched(converter)
+  })
+
+  var order = firing_order(ramps.map(ramp => window(ramp, count, tolerances.skew)))
+  for edit turn in order { turn.correction = corrections[turn.converter] }
+  Calibration { format, order }
+}
+
+// The correction that gives a ramp this midpoint and swing, or none if it's out of range.
+fn correction(ramp: Ramp, midpoint: F64, swing: F64) -> Correction? {
+  gain = try Gain.of(try (swing / ramp.swing * F64(unity)).round().to_int())
+  offset = try Offset.of(try (midpoint * F64(unity) - ramp.midpoint * F64(gain)).round().to_int())
+  Correction { gain, offset }
+}
+
+fn window(ramp: Ramp, ticks_per_sample: Size, skew: Skew) -> Window {
+  time = ramp.time * F64(ticks_per_sample * tick)
+  doubt = ramp.doubt * F64(ticks_per_sample * tick) + skew * F64(tick)
+  Window {
+    earliest: (time - doubt).floor().to_int() else panic("a ramp that was measured isn't flat"),
+    latest: (time + doubt).ceil().to_int() else panic("a ramp that was measured isn't flat"),
+  }
+}

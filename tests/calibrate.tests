@@ -1,0 +1,134 @@
+// Calibration, tried on simulated rigs whose true order, delays and mismatches are known.
+
+import sim
+import stagger { Buffer, Calibration, Coding, Combiner, Format, Tolerances, calibrate }
+import ../examples/simulated_rig { Channel, Rig }
+
+type Count = Int where 1 <= it <= 8
+
+const twelve_bits = Format { bits: 12 }
+
+fn expect_true_timing(rig: Rig, calibration: Calibration) {
+  for converter, channel in rig.channels {
+    turn = calibration.order[channel.slot]
+    expect turn.converter == converter and turn.delay == channel.delay
+  }
+}
+
+test "a good ramp gives the true order and delays" (
+  count: Count,
+  coding: Coding,
+  falls: Bool,
+  seed: Int,
+) {
+  format = Format { bits: 10 + Sim.below(7), coding }
+  var rig = Rig(format, count, F64(Sim.below(11)) / 10.0, seed)
+  end = if falls { -0.8 } else { 0.8 }
+  recordings = rig.record_ramp(10 * count, -end, end)
+  expect_true_timing(rig, calibrate(format, recordings))
+}
+
+test "eight 8-bit converters can be calibrated by a steep ramp" {
+  var rig = Rig(Format { bits: 8 }, 8, 0.3, each(1..=20))
+  recordings = rig.record_ramp(36, -0.9, 0.9)
+  expect_true_timing(rig, calibrate(rig.format, recordings))
+}
+
+test "a delay can be much longer than the ramp" {
+  var rig = Rig(twelve_bits, 4, 1.0, 1)
+  for edit channel in rig.channels { channel.delay = 50 * (3 - channel.slot) }
+  recordings = rig.record_ramp(40)
+  expect_true_timing(rig, calibrate(twelve_bits, recordings))
+}
+
+test "a poor ramp gives the truth or a refusal" (format: Format, count: Count, seed: Int) {
+  var rig = Rig(format, count, [0.0, 0.2, 0.6, 2.0, 10.0][Sim.below(5)], seed)
+  for edit channel in rig.channels { channel.skew *= 5.0 }
+  for ticks in [10, 30, 100, 300, 1000, 3000] {
+    recordings = rig.record_ramp(ticks, -0.3, 0.4)
+    calibration = calibrate(format, recordings) catch _ { continue }
+    expect_true_timing(rig, calibration)
+  }
+}
+
+test "two orders that record the very same bytes are refused" {
+  // The ramp climbs one code in a round, so rounding hides a tick's difference.
+  var rig = Rig(twelve_bits, 2, 0.0, 1)
+  recordings = [0, 1].map(first => {
+    rig.channels =
+      [first, 1 - first].map(slot => Channel { slot, delay: 0, skew: 0.0, gain: 1.0, zero: -0.25 })
+    rig.record(2000, time => (time / 2.0 - 500.0).clamp(0.0, 1000.0) / 2047.0)
+  })
+
+  expect recordings[0] == recordings[1]
+  perfect = Tolerances { skew: 0.0, nonlinearity: 0.0 }
+  expect calibrate(twelve_bits, recordings[0], perfect) fails :ambiguous_order(0, 1)
+}
+
+test "a ramp that's too slow or too noisy is refused" {
+  (ticks, noise) = each((20_000, 1.0), (400, 40.0))
+  var rig = Rig(twelve_bits, 4, noise, 1)
+  expect calibrate(twelve_bits, rig.record_ramp(ticks)) fails :ambiguous_order(_, _)
+}
+
+test "the same recording twice is refused" {
+  var rig = Rig(twelve_bits, 4, 1.0, 1)
+  var recordings = rig.record_ramp(80)
+  recordings[3] = copy recordings[1]
+  expect calibrate(twelve_bits, recordings) fails :ambiguous_order(1, 3)
+}
+
+test "a skewed converter is refused, unless the tolerances allow it" {
+  var rig = Rig(twelve_bits, 4, 1.0, 1)
+  rig.channels[2].skew = 0.45
+  recordings = rig.record_ramp(80)
+  expect calibrate(twelve_bits, recordings) fails :uneven_timing(0, 2)
+  expect_true_timing(rig, calibrate(twelve_bits, recordings, Tolerances { skew: 0.21 }))
+}
+
+test "less linear converters need a steeper ramp" {
+  var rig = Rig(twelve_bits, 4, 1.0, 1)
+  rough = Tolerances { nonlinearity: 8.0 }
+  slow = rig.record_ramp(400)
+  expect calibrate(twelve_bits, slow) succeeds
+  expect calibrate(twelve_bits, slow, rough) fails :ambiguous_order(_, _)
+  expect calibrate(twelve_bits, rig.record_ramp(80), rough) succeeds
+}
+
+test "a converter that's wired backward or on another range is named" {
+  var rig = Rig(twelve_bits, 4, 1.0, 1)
+  rig.channels[2].gain = each(-1.0, 0.5)
+  expect calibrate(twelve_bits, rig.record_ramp(80)) fails :mismatched(2)
+}
+
+test "there have to be from one to eight converters" {
+  expect calibrate(twelve_bits, List.filled(each(0, 9), List<u8>())) fails :converter_count
+}
+
+test "after calibration, a live signal comes out smooth and on time" (count: Count, seed: Int) {
+  var rig = Rig(twelve_bits, count, 0.6, seed)
+  calibration = calibrate(twelve_bits, rig.record_ramp(20 * count))
+
+  // With the noise off, what's left is half a code of rounding and the corrections' own error. A
+  // sample that was one tick out of place would be 4 codes off.
+  rig.noise = 0.0
+  rounds = 800 / count
+  live = rig.record(rounds, time => -0.8 + 0.002 * time)
+  var buffers = List<Buffer>()
+  for converter, bytes in live { buffers.push(Buffer { converter, first: 0, bytes }) }
+  var combiner = Combiner(calibration)
+  stream = combiner.combine(rounds, buffers)
+
+  gain = median(rig.channels.map(channel => channel.gain))
+  zero = median(rig.channels.map(channel => channel.zero))
+  for time, sample in stream[calibration.latency() * count..] {
+    expected = (-0.8 + 0.002 * F64(time)) * 2047.0 * gain + zero
+    expect sample.mark() == :good
+    expect sample.level() is some(level) and (F64(level) / 16.0 - expected).abs() < 1.0
+  }
+}
+
+fn median(values: [F64]) -> F64 {
+  sorted = values.sorted()
+  (sorted[(sorted.size - 1) / 2] + sorted[sorted.size / 2]) / 2.0
+}
