@@ -11,6 +11,8 @@ pub data Channel {
   gain: F64,
   // In codes.
   zero: F64,
+  // Its nonlinearity. It reads this many codes high at mid-scale, and as many low at the ends.
+  bow: F64 = 0.0,
 }
 
 pub data Rig {
@@ -45,8 +47,9 @@ pub fn Rig.record(edit self, rounds: Size, signal: fn(F64) -> F64) -> List<List<
     var codes = List<i16>()
     for number in 0..rounds {
       time = F64((number - channel.delay) * @channels.size + channel.slot) + channel.skew
-      input = signal(time) * F64(@format.max_code())
-      reading = input * channel.gain + channel.zero + @noise * @rng.normal()
+      input = signal(time)
+      error = channel.zero + channel.bow * (1.0 - 2.0 * input * input) + @noise * @rng.normal()
+      reading = input * F64(@format.max_code()) * channel.gain + error
       codes.push(i16(reading.round().to_int_clamped(@format.min_code(), @format.max_code())))
     }
 

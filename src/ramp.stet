@@ -29,7 +29,7 @@ pub data Ramp {
   doubt: F64,
 }
 
-// `nonlinearity` is how many codes the converter's midpoint may be out of line with its rests.
+// `nonlinearity` is how many codes the converter may stray from a straight line.
 pub fn measure(format: Format, converter: Converter, bytes: [u8], nonlinearity: F64) -> Ramp
     fails Refusal {
   codes = List.filled_by(format.count(bytes), index => format.code_at(bytes, index))
@@ -52,7 +52,8 @@ pub fn measure(format: Format, converter: Converter, bytes: [u8], nonlinearity: 
   if not (line.slope * F64(end - start) / swing > 0.5) { fail :no_ramp(converter) }
 
   time = line.crossing(midpoint)
-  error = noise_error(before, after, line, time) + rounding_error(before, after) + nonlinearity
+  bow = 2.0 * nonlinearity  // The rests may stray one way, and the slope the other.
+  error = noise_error(before, after, line, time) + rounding_error(before, after) + bow
   Ramp { midpoint, swing, time: F64(start) + time, doubt: error / line.slope.abs() }
 }
 

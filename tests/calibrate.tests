@@ -43,7 +43,12 @@ test "a delay can be much longer than the ramp" {
 
 test "a poor ramp gives the truth or a refusal" (format: Format, count: Count, seed: Int) {
   var rig = Rig(format, count, [0.0, 0.2, 0.6, 2.0, 10.0][Sim.below(5)], seed)
-  for edit channel in rig.channels { channel.skew *= 5.0 }
+  for edit channel in rig.channels {
+    // These reach the limits of the default tolerances.
+    channel.skew *= 5.0
+    channel.bow = [-0.5, 0.0, 0.5][Sim.below(3)]
+  }
+
   for ticks in [10, 30, 100, 300, 1000, 3000] {
     recordings = rig.record_ramp(ticks, -0.3, 0.4)
     calibration = calibrate(format, recordings) catch _ { continue }
