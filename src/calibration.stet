@@ -31,6 +31,7 @@ pub fn is_firing_order(order: [Turn]) -> Bool {
 // How many rounds the stream runs behind, as it waits for the most delayed buffer.
 pub fn Calibration.latency(self) -> Size {
   claim every turn in @order { turn.delay <= result }
+  claim result == 0 or any turn in @order { turn.delay == result }
 
   var longest: Size = 0
   for turn in @order { longest = max(longest, turn.delay) }
