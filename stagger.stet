@@ -9,34 +9,33 @@ import ./src/packing
 import ./src/refusal
 import ./src/sample
 
-pub type Nonlinearity = fit.Nonlinearity
-
-pub type Skew = fit.Skew
-
-pub type Offset = sample.Offset
-
-pub type Gain = sample.Gain
-
+// What the converters deliver.
 pub type Format = packing.Format
 pub type Bits = packing.Bits
 pub type Coding = packing.Coding
+pub type Buffer = combiner.Buffer
 
+// Combining it, and the stream that comes out.
+pub type Combiner = combiner.Combiner
+pub type BlockError = combiner.BlockError
 pub type Sample = sample.Sample
 pub type Mark = sample.Mark
-pub type Correction = sample.Correction
-pub const levels_per_code = sample.levels_per_code
-pub const unity = sample.unity
 pub const hole: Sample = sample.hole
+pub const levels_per_code = sample.levels_per_code
 
+// What calibration finds.
 pub type Calibration = calibration.Calibration
 pub type Turn = calibration.Turn
 pub type Converter = calibration.Converter
+pub type Correction = sample.Correction
+pub type Gain = sample.Gain
+pub type Offset = sample.Offset
+pub const unity = sample.unity
 
-pub type Combiner = combiner.Combiner
-pub type Buffer = combiner.Buffer
-pub type BlockError = combiner.BlockError
-
+// What it allows for, and why it may be refused.
 pub type Tolerances = fit.Tolerances
+pub type Skew = fit.Skew
+pub type Nonlinearity = fit.Nonlinearity
 pub type Refusal = refusal.Refusal
 
 // Works out a rig's firing order, delays and corrections.
