@@ -151,9 +151,7 @@ proof fn no_slip_of_one_tick(order: [Turn], lags: [Int]) {
   // A converter that gained a tick on the one before it would share that one's slot. That holds all
   // the way around the circle, so none can lose a tick either.
   last = order.size - 1
-  prove every s in 0..last { excess(order, lags, s + 1) <= excess(order, lags, s) } by {
-    cases order.size
-  }
+  prove every s in 0..last { excess(order, lags, s + 1) <= excess(order, lags, s) }
 
-  prove excess(order, lags, 0) <= excess(order, lags, last) by { cases order.size }
+  prove excess(order, lags, 0) <= excess(order, lags, last)
 }
