@@ -46,7 +46,7 @@ A *tick* is the time between two samples of the combined stream, and in a *round
 ## Calibrating
 Record a signal that **rests, ramps up or down, and rests again**, with no samples missing. The rests are essential: on a bare ramp, firing late looks exactly like having a higher zero.
 
-A good ramp covers about 80% of the range in 10 to 30 rounds, or in about 5 for 8-bit converters. Each rest needs about 35 rounds plus an eighth of the ramp's length, and longer rests give finer corrections.
+A good ramp covers about 80% of the range in about 10 rounds, or in 5 for converters of 8 or 9 bits. Each rest needs about 35 rounds plus an eighth of the ramp's length, and longer rests give finer corrections.
 
 `calibrate` returns plain data, which you can store or write by hand: each converter's delay and correction, in firing order. Or it fails with a `Refusal`, which names the converters at fault.
 
