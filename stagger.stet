@@ -13,7 +13,7 @@ import ./src/sample
 pub type Format = packing.Format
 pub type Bits = packing.Bits
 pub type Coding = packing.Coding
-pub type Buffer = combiner.Buffer
+pub type Buffer = packing.Buffer
 
 // Combining it, and the stream that comes out.
 pub type Combiner = combiner.Combiner

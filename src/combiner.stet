@@ -5,19 +5,12 @@
 
 import ./calibration { Calibration, max_converters }
 import ./interleave { interleave }
+import ./packing { Buffer }
 import ./sample { Sample, hole }
 import ./unpack { unpack }
 
 // A long block is worked through in tiles of this many rounds, which stay in the first-level cache.
 const tile_rounds = 512
-
-// Consecutive packed samples from one converter.
-pub data Buffer {
-  converter: Int,
-  // The first sample's number. Each firing since the trigger counts, even one that a stall lost.
-  first: Size,
-  bytes: [u8],
-}
 
 // Each case holds the index of the buffer that's at fault.
 pub type BlockError = unknown_converter(Int) | out_of_order(Int)

@@ -7,6 +7,16 @@ pub type Coding = twos_complement | offset_binary
 // Whatever the coding, a code is handled as a signed number that's 0 at mid-scale.
 pub data Format { bits: Bits, coding: Coding = :twos_complement }
 
+// Consecutive packed samples from one converter.
+pub data Buffer {
+  converter: Int,
+  // The first sample's number. Each firing since the trigger counts, even one that a stall lost.
+  first: Size,
+  bytes: [u8],
+}
+
+pub type BitInByte = Int where 0 <= it < 8
+
 pub fn Format.max_code(self) -> i16 { i16((1 << (@bits - 1)) - 1) }
 
 pub fn Format.min_code(self) -> i16 { -@max_code() - 1 }

@@ -12,7 +12,8 @@ pub type Mark = good | clipped | hole
 pub type Sample = distinct i32
 
 const level_shift = 11
-const clipped_bit = 1
+internal const level_mask = -(1 << level_shift)
+internal const clipped_bit = 1
 const hole_bit = 2
 
 pub const hole = Sample(hole_bit)
@@ -37,8 +38,14 @@ pub data Correction { gain: Gain = unity, offset: Offset = 0 }
 internal inline fn Correction.apply(self, code: i32, is_clipped: Bool) -> Sample {
   require -32_768 <= code <= 32_767
 
-  rounded = code * @gain + (@offset + (1 << (level_shift - 1)))
-  Sample((rounded & -(1 << level_shift)) + if is_clipped { clipped_bit } else { 0 })
+  Sample((@rounded(code) & level_mask) + if is_clipped { clipped_bit } else { 0 })
+}
+
+// The corrected code plus half a level, so that its high bits are the nearest level.
+internal inline fn Correction.rounded(self, code: i32) -> i32 {
+  require -32_768 <= code <= 32_767
+
+  code * @gain + (@offset + (1 << (level_shift - 1)))
 }
 
 pub proof fn corrects_to_the_nearest_level(correction: Correction, code: i16, is_clipped: Bool) {

@@ -1,6 +1,6 @@
 // Unpacks, corrects and marks one converter's codes, eight at a time.
 
-import ./packing { Bits, Format }
+import ./packing { BitInByte, Bits, Format }
 import ./sample { Correction, Sample }
 
 // Eight codes take exactly `bits` bytes, so every group of eight lies in its bytes the same way,
@@ -16,8 +16,6 @@ type Decoder {
   max_code: i32,
   correction: Correction,
 }
-
-type BitInByte = Int where 0 <= it < 8
 
 inline fn Decoder.new(format: Format, correction: Correction, first_bit: BitInByte) -> Decoder {
   var picks = [u8(0); 32], lifts = [u32(0); 8], lane_picks = [u32(0); 8]

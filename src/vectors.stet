@@ -1,0 +1,40 @@
+// Steps on vectors of up to 64 bytes. Each compiles to an instruction or two, or to none.
+
+// Bytes are shuffled within parts of this size, which any processor with vectors can do.
+pub const window_size = 16
+
+// Gives each 16-bit lane the two bytes that `picks` names, from the lane's own window. A pick past
+// the window's end wraps around.
+pub inline fn pick_words<n>(windows: [u8; 2 * n], picks: [u8; 2 * n]) -> [u16; n] {
+  var bytes = [u8(0); 2 * n], words = [u16(0); n]
+  for k in 0..2 * n { bytes[k] = windows[(k & 48) + Int(picks[k] & 15)] }
+  for k in 0..n { words[k] = bytes.load_le16(2 * k) }
+  words
+}
+
+// Moves each pick further into its window, wrapping around as `pick_words` does.
+pub inline fn advanced<n>(picks: [u8; n], distance: Int) -> [u8; n] {
+  var further = [u8(0); n]
+  for k in 0..n { further[k] = picks[k] +% u8.wrap(distance) }
+  further
+}
+
+pub inline fn as_bytes<n>(words: [u16; n]) -> [u8; 2 * n] {
+  var bytes = [u8(0); 2 * n]
+  for k in 0..n { bytes.store_le16(2 * k, words[k]) }
+  bytes
+}
+
+pub inline fn as_pairs<n>(words: [u16; n]) -> [u32; n / 2] {
+  bytes = as_bytes(words)
+  var pairs = [u32(0); n / 2]
+  for k in 0..n / 2 { pairs[k] = bytes.load_le32(4 * k) }
+  pairs
+}
+
+pub inline fn as_words<n>(pairs: [u32; n / 2]) -> [u16; n] {
+  var bytes = [u8(0); 2 * n], words = [u16(0); n]
+  for k in 0..n / 2 { bytes.store_le32(4 * k, pairs[k]) }
+  for k in 0..n { words[k] = bytes.load_le16(2 * k) }
+  words
+}

@@ -1,0 +1,383 @@
+// Unpacks, delays, interleaves and corrects in one pass, for as long as every converter delivers.
+//
+// It works on groups of eight rounds, with each code in a 16-bit lane. A row is a vector with eight
+// lanes for each of up to four slots. The shuffle that unpacks a slot's codes also rotates them by
+// as many rounds as they have to wait, so those that wrap around are due in the next group:
+//
+//     the last group, with a wait of 2    g h a b c d e f
+//     this group                          O P I J K L M N
+//     what's due now                      g h I J K L M N
+
+import cpu/simd512
+import ./calibration { Calibration, Converter, max_converters }
+import ./packing { BitInByte, Bits, Buffer }
+import ./sample { Correction, Sample, clipped_bit, level_mask }
+import ./vectors { advanced, as_bytes, as_pairs, as_words, pick_words, window_size }
+
+// A code can wait for the next group, but no longer.
+const max_wait = 8
+
+// How many bytes ahead each buffer is fetched into the cache.
+const prefetch_distance = 256
+
+type SlotCount = Int where 1 <= it <= max_converters
+type Slot = Int where 0 <= it < max_converters
+type RoundInGroup = Int where 0 <= it < 8
+type UnderEight = u16 where it < 8
+
+// A slot's lanes hold its rounds in pairs that are four apart, so that one shuffle of pairs
+// interleaves both halves of the group.
+fn lane_of(round: RoundInGroup) -> Int { round % 4 * 2 + round / 4 }
+
+pub type Weaver {
+  count: SlotCount,
+  converters: [Converter; max_converters] = [0; max_converters],
+  bits: Bits,
+  // A lane holds its code plus `bias`, so that a code of under 16 bits needs no sign extension.
+  // That's the packed field, with the bit in `flip` flipped.
+  bias: i16,
+  flip: u16,
+  field_mask: u16,
+  biased_max_code: u16,
+  // Which of its slot's eight codes each lane holds, and all ones if that waits for the next group.
+  indexes: [[UnderEight; 32]; 2] = [[0; 32]; 2],
+  waits: [[u16; 32]; 2] = [[0; 32]; 2],
+  // A lane picks two bytes of its window, and shifts them right. If some code spans three bytes,
+  // each lane picks four from one byte earlier, and multiplies by `scales` to shift them left
+  // instead.
+  spans_three_bytes: Bool = false,
+  picks: [[u8; 64]; 2] = [[0; 64]; 2],
+  shifts: [[UnderEight; 32]; 2] = [[0; 32]; 2],
+  scales: [[u16; 32]; 2] = [[0; 32]; 2],
+  // The furthest into its first byte that any buffer is taken to start.
+  pub readonly skipped_bits: BitInByte = 0,
+  corrections: [RowCorrection; 2] = [RowCorrection {}; 2],
+  // It takes one instruction to choose bits by a variable, and two by a constant.
+  level_mask: i32 = level_mask,
+  last_group: [[u16; 32]; 2] = [[0; 32]; 2],
+}
+
+// The corrections for a row of interleaved pairs. `gains[half]` multiplies that half of each pair
+// by its gain, and the other by 0. A gain is too large for an i16, so it comes in two parts.
+type RowCorrection { gains: [[[i16; 32]; 2]; 2] = [[[0; 32]; 2]; 2], offsets: [i32; 16] = [0; 16] }
+
+// Returns none if the rig's delays are too far apart.
+pub fn Weaver.of(calibration: Calibration) -> Weaver? {
+  Calibration { format, order } = calibration
+  latency = calibration.latency()
+  if order.any(turn => latency - turn.delay > max_wait) { return none }
+
+  is_biased = format.bits < 16
+  bias = if is_biased { -format.min_code() } else { 0 }
+  var weaver = Weaver {
+    count: order.size,
+    bits: format.bits,
+    bias,
+    flip: if is_biased == (format.coding is :offset_binary) { 0 } else { 1 << (format.bits - 1) },
+    field_mask: u16((1 << format.bits) - 1),
+    biased_max_code: u16(format.max_code() + bias),
+  }
+
+  for slot, turn in order {
+    weaver.converters[slot] = turn.converter
+    weaver.set_wait(slot, latency - turn.delay)
+    weaver.set_correction(slot, turn.correction)
+  }
+
+  weaver.skip_bits([0; max_converters])
+  weaver
+}
+
+fn Weaver.set_wait(edit self, slot: Slot, wait: Size) {
+  for round in 0..8 {
+    lane = slot % 4 * 8 + lane_of(round)
+    @indexes[slot / 4][lane] = u16((round - wait).floor_mod(8))
+    @waits[slot / 4][lane] = if round < wait { 0xffff } else { 0 }
+  }
+}
+
+fn Weaver.set_correction(edit self, slot: Slot, correction: Correction) {
+  for round in 0..4 {
+    pair = round * @count + slot
+    edit row = @corrections[pair / 16]
+    row.offsets[pair % 16] = correction.rounded(-@bias)
+    for half in 0..2 {
+      row.gains[half][0][pair % 16 * 2 + half] = i16(correction.gain / 2)
+      row.gains[half][1][pair % 16 * 2 + half] = i16(correction.gain - correction.gain / 2)
+    }
+  }
+}
+
+// From now on, each slot's buffers are taken to start at this bit of their first byte.
+pub simd fn Weaver.skip_bits(edit self, first_bits: [BitInByte; max_converters]) {
+  var starts = [[u16(0); 32]; 2], max_shift: u16 = 0
+  @skipped_bits = 0
+  for slot in 0..max_converters {
+    for k in 0..8 { starts[slot / 4][slot % 4 * 8 + k] = u16(first_bits[slot]) }
+    @skipped_bits = max(@skipped_bits, first_bits[slot])
+  }
+
+  for row in 0..2 {
+    for k in 0..32 { starts[row][k] += @indexes[row][k] * u16(@bits) }
+    for k in 0..32 { max_shift = max(max_shift, starts[row][k] % 8) }
+  }
+
+  @spans_three_bytes = max_shift + @bits > 16
+  for row in 0..2 {
+    var first_two_bytes = [u16(0); 32]
+    for k in 0..32 { first_two_bytes[k] = starts[row][k] / 8 * 0x0101 + 0x0100 }
+    @picks[row] = advanced(as_bytes(first_two_bytes), if @spans_three_bytes { -1 } else { 0 })
+    for k in 0..32 { @shifts[row][k] = starts[row][k] % 8 }
+    for k in 0..32 { @scales[row][k] = u16(256) >> Int(starts[row][k] % 8) }
+  }
+}
+
+// The code that a slot is holding back for one of the coming rounds.
+pub fn Weaver.waiting_code(self, slot: Slot, round: RoundInGroup) -> i16 {
+  i16.wrap(@last_group[slot / 4][slot % 4 * 8 + lane_of(round)]) - @bias
+}
+
+// Fills `out`, carrying on from the last call, and returns how many rounds that was.
+//
+// It needs exactly one buffer from each converter, in the order of their numbers. Each must start
+// at `first` and have a sample for every round, and those must fill a window. Otherwise it returns
+// none, and changes nothing.
+pub inline fn Weaver.weave(edit self, buffers: [Buffer], first: Size, edit out: [Sample]) -> Size? {
+  if @spans_three_bytes {
+    @weave_codes<3>(buffers, first, edit out)
+  } else {
+    @weave_codes<2>(buffers, first, edit out)
+  }
+}
+
+// `span` is the most bytes that a code touches.
+inline fn Weaver.weave_codes<span>(
+  edit self,
+  buffers: [Buffer],
+  first: Size,
+  edit out: [Sample],
+) -> Size? {
+  match @count {
+    8 => @weave_rows<span, 8, 2, 32>(buffers, first, edit out)
+    7 => @weave_rows<span, 7, 2, 32>(buffers, first, edit out)
+    6 => @weave_rows<span, 6, 2, 32>(buffers, first, edit out)
+    5 => @weave_rows<span, 5, 2, 32>(buffers, first, edit out)
+    4 => @weave_rows<span, 4, 1, 32>(buffers, first, edit out)
+    3 => @weave_rows<span, 3, 1, 32>(buffers, first, edit out)
+    2 => @weave_rows<span, 2, 1, 16>(buffers, first, edit out)
+    1 => @weave_rows<span, 1, 1, 8>(buffers, first, edit out)
+  }
+}
+
+simd fn Weaver.weave_rows<span, count, rows, lanes>(
+  edit self,
+  buffers: [Buffer],
+  first: Size,
+  edit out: [Sample],
+) -> Size? {
+  simd512.enable()
+  rounds = out.size / count
+  bits = @bits
+  size = (@skipped_bits + rounds * bits + 7) >> 3
+  if buffers.size != count or size < window_size { return none }
+  var sources = [buffers[0].bytes; count]
+  for slot in 0..count {
+    buffer = buffers[@converters[slot]]
+    if buffer.converter != @converters[slot] or buffer.first != first { return none }
+    if buffer.bytes.size < size { return none }
+    sources[slot] = buffer.bytes[..size]
+  }
+
+  var last = [[u16(0); lanes]; rows]
+  for row in 0..rows {
+    for k in 0..lanes { last[row][k] = @last_group[row][k] }
+  }
+
+  last_window = size - window_size
+  var at: Size = 0, done: Size = 0
+  while at <= last_window {
+    for slot in 0..count { sources[slot].prefetch(at + prefetch_distance) }
+    group = @unpack<span, count, rows, lanes>(sources, at, none)
+    @emit<count, rows, lanes>(last, group, edit out[done..done + 8 * count])
+    last = copy group
+    at += bits
+    done += 8 * count
+  }
+
+  // Less than a window is left, so the rest is read from the one that ends with the buffers.
+  if done + 8 * count <= out.size {
+    group = @unpack<span, count, rows, lanes>(sources, last_window, at - last_window)
+    @emit<count, rows, lanes>(last, group, edit out[done..done + 8 * count])
+    last = copy group
+    at += bits
+  }
+
+  left = rounds % 8
+  if left > 0 {
+    group = @unpack<span, count, rows, lanes>(sources, last_window, at - last_window)
+    var samples = [Sample(0); 8 * count]
+    @emit<count, rows, lanes>(last, group, edit samples)
+    edit rest = out[(rounds - left) * count..]
+    for round in 0..left {
+      for k in 0..count { rest[round * count + k] = samples[round * count + k] }
+    }
+
+    @regroup<rows, lanes>(edit last, group, left)
+  }
+
+  for row in 0..rows {
+    for k in 0..lanes { @last_group[row][k] = last[row][k] }
+  }
+
+  rounds
+}
+
+// Reads a group from each source's window at `at`. It starts `inset` bytes into the window, if any.
+inline fn Weaver.unpack<span, count, rows, lanes>(
+  self,
+  sources: [[u8]; count],
+  at: Size,
+  inset: Int?,
+) -> [[u16; lanes]; rows] {
+  var group = [[u16(0); lanes]; rows]
+  for row in 0..rows {
+    var windows = [u8(0); 2 * lanes], picks = [u8(0); 2 * lanes]
+    for part in 0..lanes / 8 {
+      if 4 * row + part < count {
+        window = sources[4 * row + part][at..at + window_size]
+        for k in 0..window_size { windows[window_size * part + k] = window[k] }
+      }
+    }
+
+    // A pick only wraps around if its byte is outside the code, or the code is past the last round.
+    for k in 0..2 * lanes { picks[k] = @picks[row][k] }
+    if inset is some(distance) { picks = advanced(picks, distance) }
+    var words = pick_words<lanes>(windows, picks)
+    if span == 2 {
+      for k in 0..lanes { words[k] >>= Int(@shifts[row][k]) }
+    } else {
+      upper = pick_words<lanes>(windows, advanced(picks, 2))
+      for k in 0..lanes { words[k] = u16((u32(words[k]) * u32(@scales[row][k])) >> 16) }
+      for k in 0..lanes { words[k] |= upper[k] *% @scales[row][k] }
+    }
+
+    for k in 0..lanes { group[row][k] = (words[k] ^ @flip) & @field_mask }
+  }
+
+  group
+}
+
+// Writes the eight rounds that are due once `group` has followed `last`.
+inline fn Weaver.emit<count, rows, lanes>(
+  self,
+  last: [[u16; lanes]; rows],
+  group: [[u16; lanes]; rows],
+  edit out: [Sample],
+) {
+  require out.size == 8 * count
+
+  var due = [[u32(0); lanes / 2]; rows]
+  for row in 0..rows {
+    var codes = [u16(0); lanes]
+    for k in 0..lanes {
+      codes[k] = group[row][k] ^ ((group[row][k] ^ last[row][k]) & @waits[row][k])
+    }
+
+    due[row] = as_pairs(codes)
+  }
+
+  for row in 0..rows {
+    // Pairs that are past the end of the four rounds are never stored.
+    var pairs = [u32(0); lanes / 2]
+    for k in 0..lanes / 2 {
+      (round, slot) = ((16 * row + k) / count % 4, (16 * row + k) % count)
+      pairs[k] = due[slot / 4][slot % 4 * 4 + round]
+    }
+
+    codes = as_words<lanes>(pairs)
+    marks = as_pairs(@marks(codes))
+    for half in 0..2 {
+      // With eight slots, the rows' corrections are alike, and sharing them saves registers.
+      sums = @corrections[if count == 8 { 0 } else { row }].apply(codes, half)
+      var samples = [Sample(0); lanes / 2]
+      for k in 0..lanes / 2 {
+        mark = i32.wrap(marks[k] >> (16 * half))
+        samples[k] = Sample(mark ^ ((mark ^ sums[k]) & @level_mask))
+      }
+
+      start = 4 * count * half + 16 * row
+      if 16 * row + lanes / 2 <= 4 * count {
+        for k in 0..lanes / 2 { out[start + k] = samples[k] }
+      } else {
+        for k in 0..4 * count % 16 { out[start + k] = samples[k] }
+      }
+    }
+  }
+}
+
+// Counting up from the highest code wraps around to the lowest, so those two come out as 0 and 1.
+inline fn Weaver.marks<lanes>(self, codes: [u16; lanes]) -> [u16; lanes] {
+  var marks = [u16(0); lanes]
+  for k in 0..lanes {
+    marks[k] = u16(clipped_bit).saturating_sub((codes[k] -% @biased_max_code) & (@field_mask & ~1))
+  }
+
+  marks
+}
+
+// Does what `Correction.rounded` does, to one half of each pair. The limits on a Correction keep
+// the sums in range, and only sums that wrap compile to a multiply-add of pairs.
+inline fn RowCorrection.apply<lanes>(self, codes: [u16; lanes], half: Size) -> [i32; lanes / 2] {
+  var sums = [i32(0); lanes / 2], signed = [i16(0); lanes]
+  for k in 0..lanes { signed[k] = i16.wrap(codes[k]) }
+  for k in 0..lanes / 2 { sums[k] = @offsets[k] }
+  for part in 0..2 {
+    var gains = [i16(0); lanes]
+    for k in 0..lanes { gains[k] = @gains[half][part][k] }
+    for k in 0..lanes / 2 {
+      sums[k] = sums[k] +% (
+        i32(signed[2 * k]) * i32(gains[2 * k]) +% i32(signed[2 * k + 1]) * i32(gains[2 * k + 1])
+      )
+    }
+  }
+
+  sums
+}
+
+// After a group that only had `rounds` rounds, makes `last` what it would be if the newest eight
+// rounds had been a group.
+inline fn Weaver.regroup<rows, lanes>(
+  self,
+  edit last: [[u16; lanes]; rows],
+  group: [[u16; lanes]; rows],
+  rounds: RoundInGroup,
+) {
+  for row in 0..rows {
+    var newest = [u16(0); lanes], picks = [u8(0); 2 * lanes]
+    for k in 0..lanes {
+      newest[k] = if @indexes[row][k] < u16(rounds) { group[row][k] } else { last[row][k] }
+    }
+
+    for k in 0..2 * lanes { picks[k] = rotations[rounds][k] }
+    last[row] = pick_words<lanes>(as_bytes(newest), picks)
+  }
+}
+
+// `rotations[n]` moves each of a row's codes n rounds earlier, around its slot's eight lanes.
+const rotations: [[u8; 64]; 8] = all_rotations()
+
+fn all_rotations() -> [[u8; 64]; 8] {
+  var picks = [[u8(0); 64]; 8]
+  for rounds in 0..8 {
+    for round in 0..8 {
+      for window in 0..64 by window_size {
+        for byte in 0..2 {
+          picks[rounds][window + 2 * lane_of(round) + byte] =
+            u8(2 * lane_of((round + rounds) % 8) + byte)
+        }
+      }
+    }
+  }
+
+  picks
+}
