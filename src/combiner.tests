@@ -63,3 +63,25 @@ test "a refused block can be sent again" {
   expect combiner.combine(2, [good, buffer(0, 1, [9])]) fails :out_of_order(1)
   expect shown(combiner.combine(2, [good])) == "_ 2 _ 4"
 }
+
+test "the weaver takes ordinary blocks, and gets them back after a stall" {
+  var combiner = pair(delay: 6)
+  bytes = List.filled(300, u8(1))
+  _ = combiner.combine(16, [buffer(0, 0, bytes[..16]), buffer(1, 0, bytes[..16])])
+  expect combiner.is_weaving
+  _ = combiner.combine(16, [buffer(0, 16, bytes[..16]), buffer(1, 16, [])])
+  expect not combiner.is_weaving
+  _ = combiner.combine(300, [buffer(0, 32, bytes), buffer(1, 33, bytes[1..])])
+  expect combiner.is_weaving
+}
+
+test "a block is checked while the weaver has the work too" {
+  var combiner = pair(delay: 1)
+  bytes = List.filled_by(16, index => u8(index))
+  _ = combiner.combine(16, [buffer(0, 0, bytes), buffer(1, 0, bytes)])
+  (a, b) = (buffer(0, 16, bytes), buffer(1, 16, bytes))
+  expect combiner.combine(16, [a, buffer(2, 16, bytes)]) fails :unknown_converter(1)
+  expect combiner.combine(16, [a, a]) fails :out_of_order(1)
+  expect combiner.combine(16, [a, b, b]) fails :out_of_order(2)
+  expect shown(combiner.combine(16, [a, b])[..4]) == "15 0 0 1"
+}

@@ -20,7 +20,7 @@ const max_wait = 8
 // How many bytes ahead each buffer is fetched into the cache.
 const prefetch_distance = 256
 
-type SlotCount = Int where 1 <= it <= max_converters
+type SlotCount = Int where 2 <= it <= max_converters
 type Slot = Int where 0 <= it < max_converters
 type RoundInGroup = Int where 0 <= it < 8
 type UnderEight = u16 where it < 8
@@ -49,7 +49,8 @@ pub type Weaver {
   picks: [[u8; 64]; 2] = [[0; 64]; 2],
   shifts: [[UnderEight; 32]; 2] = [[0; 32]; 2],
   scales: [[u16; 32]; 2] = [[0; 32]; 2],
-  // The furthest into its first byte that any buffer is taken to start.
+  // The bit that each slot's buffers are taken to start at, and the largest of those.
+  first_bits: [BitInByte; max_converters] = [0; max_converters],
   pub readonly skipped_bits: BitInByte = 0,
   corrections: [RowCorrection; 2] = [RowCorrection {}; 2],
   // It takes one instruction to choose bits by a variable, and two by a constant.
@@ -61,11 +62,11 @@ pub type Weaver {
 // by its gain, and the other by 0. A gain is too large for an i16, so it comes in two parts.
 type RowCorrection { gains: [[[i16; 32]; 2]; 2] = [[[0; 32]; 2]; 2], offsets: [i32; 16] = [0; 16] }
 
-// Returns none if the rig's delays are too far apart.
+// Returns none if the rig's delays are too far apart, or if one converter leaves nothing to weave.
 pub fn Weaver.of(calibration: Calibration) -> Weaver? {
   Calibration { format, order } = calibration
   latency = calibration.latency()
-  if order.any(turn => latency - turn.delay > max_wait) { return none }
+  if order.size == 1 or order.any(turn => latency - turn.delay > max_wait) { return none }
 
   is_biased = format.bits < 16
   bias = if is_biased { -format.min_code() } else { 0 }
@@ -84,7 +85,7 @@ pub fn Weaver.of(calibration: Calibration) -> Weaver? {
     weaver.set_correction(slot, turn.correction)
   }
 
-  weaver.skip_bits([0; max_converters])
+  weaver.locate_codes()
   weaver
 }
 
@@ -109,12 +110,18 @@ fn Weaver.set_correction(edit self, slot: Slot, correction: Correction) {
 }
 
 // From now on, each slot's buffers are taken to start at this bit of their first byte.
-pub simd fn Weaver.skip_bits(edit self, first_bits: [BitInByte; max_converters]) {
+pub fn Weaver.skip_bits(edit self, first_bits: [BitInByte; max_converters]) {
+  if first_bits == @first_bits { return }
+  @first_bits = first_bits
+  @locate_codes()
+}
+
+simd fn Weaver.locate_codes(edit self) {
   var starts = [[u16(0); 32]; 2], max_shift: u16 = 0
   @skipped_bits = 0
   for slot in 0..max_converters {
-    for k in 0..8 { starts[slot / 4][slot % 4 * 8 + k] = u16(first_bits[slot]) }
-    @skipped_bits = max(@skipped_bits, first_bits[slot])
+    for k in 0..8 { starts[slot / 4][slot % 4 * 8 + k] = u16(@first_bits[slot]) }
+    @skipped_bits = max(@skipped_bits, @first_bits[slot])
   }
 
   for row in 0..2 {
@@ -165,7 +172,6 @@ inline fn Weaver.weave_codes<span>(
     4 => @weave_rows<span, 4, 1, 32>(buffers, first, edit out)
     3 => @weave_rows<span, 3, 1, 32>(buffers, first, edit out)
     2 => @weave_rows<span, 2, 1, 16>(buffers, first, edit out)
-    1 => @weave_rows<span, 1, 1, 8>(buffers, first, edit out)
   }
 }
 

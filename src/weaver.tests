@@ -63,7 +63,7 @@ fn any_code(format: Format, edit rng: Rng) -> i16 {
 test "every format and count weaves, with every length of tail" {
   format = Format { bits: each(8..=16), coding: each(Coding.all) }
   var rng = random.new(format.bits)
-  for count in 1..=8 {
+  for count in 2..=8 {
     calibration = any_calibration(format, count, edit rng)
     shortest = 120 / format.bits + 1
     expect_plain_result(calibration, List.filled_by(17, extra => shortest + extra), edit rng)

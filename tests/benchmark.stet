@@ -5,9 +5,12 @@ import random
 import stagger { Buffer, Calibration, Coding, Combiner, Correction, Format, Sample, Turn }
 import ./plain { Reading }
 
+// With delays this far apart, everything goes through the delay lines.
+const long_delay = 40
+
 data Shot { calibration: Calibration, rounds: Size, packed: List<List<u8>> }
 
-fn Shot.new(format: Format, count: Size, rounds: Size) -> Shot {
+fn Shot.new(format: Format, count: Size, rounds: Size, extra_delay: Size = 0) -> Shot {
   var rng = random.new(count)
   var order = List.filled_by(count, converter => {
     correction = Correction {
@@ -18,6 +21,7 @@ fn Shot.new(format: Format, count: Size, rounds: Size) -> Shot {
     Turn { converter, delay: rng.below(6), correction }
   })
 
+  order[0].delay += extra_delay
   rng.shuffle(edit order)
   packed = List.filled_by(count, _ => rng.bytes((rounds * format.bits).ceil_div(8)))
   Shot { calibration: Calibration { format, order }, rounds, packed }
@@ -38,21 +42,30 @@ fn Shot.buffers(self, first: Size, rounds: Size) -> List<Buffer> {
   buffers
 }
 
-fn Shot.matches_plain(self, block: Size) -> Bool {
-  buffers = @buffers(0, @rounds)
-  var combiner = Combiner(@calibration), stream = List<Sample>()
-  for _ in 0..@rounds.ceil_div(block) { stream.append(combiner.combine(block, buffers)) }
-  readings = stream.map(sample => Reading { mark: sample.mark(), level: sample.level() })
-  readings == plain.combine(@calibration, combiner.next, buffers)
+// Feeds the shot in blocks. If they'd start in the middle of a byte, each gets the whole buffers.
+fn Shot.run(self, block: Size, consume: fn([Sample])) {
+  var combiner = Combiner(@calibration), out = List.filled(block * @packed.size, stagger.hole)
+  var buffers = @buffers(0, @rounds)
+  for _ in 0..@rounds / block {
+    if block % 8 == 0 { buffers = @buffers(combiner.next, block) }
+    combiner.combine_into(buffers, edit out)
+    consume(out)
+  }
 }
 
-fn Shot.run(self, block: Size) {
-  var combiner = Combiner(@calibration), out = List.filled(block * @packed.size, stagger.hole)
-  for _ in 0..@rounds.ceil_div(block) {
-    combiner.combine_into(@buffers(combiner.next, block), edit out)
-  }
+fn Shot.matches_plain(self, block: Size) -> Bool {
+  var stream = List<Sample>()
+  @run(block, out => stream.extend(out))
+  readings = stream.map(sample => Reading { mark: sample.mark(), level: sample.level() })
+  readings == plain.combine(@calibration, @rounds / block * block, @buffers(0, @rounds))
+}
 
-  if out[out.size - 1].mark() is :hole { panic("the last block was complete") }
+fn Shot.time_blocks(self, block: Size, note: Str = "") {
+  @time("blocks of {block}{note}", () => {
+    var newest = stagger.hole
+    @run(block, out => { newest = out[out.size - 1] })
+    if newest.mark() is :hole { panic("the last block was complete") }
+  })
 }
 
 // Prints the best rate of several runs.
@@ -72,23 +85,25 @@ fn main() -> u8 {
   for count in 1..=8 {
     for bits in 8..=16 {
       for coding in Coding.all {
-        shot = Shot(Format { bits, coding }, count, 3000)
-        if not [1, 61, 3000].all(block => shot.matches_plain(block)) {
-          Log.line("{count} converters of {bits} bits differ from the plain version")
-          return 1
+        for extra_delay in [0, long_delay] {
+          shot = Shot(Format { bits, coding }, count, 1500, extra_delay)
+          if not [1, 8, 16, 19, 61, 100, 1500].all(block => shot.matches_plain(block)) {
+            Log.line("{count} converters of {bits} bits differ from the plain version")
+            return 1
+          }
         }
       }
     }
   }
 
   Console.print("Every format matches the plain version. With 12-bit codes:")
-  for count in 1..8 {
-    shot = Shot(Format { bits: 12 }, count, 1 << 20)
-    shot.time("blocks of 4096", () => shot.run(4096))
-  }
+  for count in 1..8 { Shot(Format { bits: 12 }, count, 1 << 18).time_blocks(4096) }
 
-  full = Shot(Format { bits: 12 }, 8, 1 << 20)
-  for block in [4096, 512, 64, 8] { full.time("blocks of {block}", () => full.run(block)) }
+  delayed = Shot(Format { bits: 12 }, 8, 1 << 18, long_delay)
+  for block in [4096, 16] { delayed.time_blocks(block, " with a long delay") }
+
+  full = Shot(Format { bits: 12 }, 8, 1 << 18)
+  for block in [4096, 64, 61, 16, 8, 1] { full.time_blocks(block) }
   full.time("the plain version", () => {
     stream = plain.combine(full.calibration, full.rounds, full.buffers(0, full.rounds))
     if stream[stream.size - 1].mark is :hole { panic("the shot was complete") }

@@ -16,8 +16,16 @@ fn any_length(edit rng: Rng) -> Size {
 }
 
 fn any_shot(format: Format, count: Count, edit rng: Rng) -> Shot {
-  max_delay = any_length(edit rng)
-  min_rounds = any_length(edit rng) + any_length(edit rng)
+  shot_with(format, count, any_length(edit rng), 0, edit rng)
+}
+
+// Its delays are short and its buffers long, so the work goes to and fro between weaver and lines.
+fn any_steady_shot(format: Format, count: Count, edit rng: Rng) -> Shot {
+  shot_with(format, count, 8, 200, edit rng)
+}
+
+fn shot_with(format: Format, count: Count, max_delay: Size, min_size: Size, edit rng: Rng) -> Shot {
+  min_rounds = 2 * min_size + any_length(edit rng) + any_length(edit rng)
   var order = List<Turn>(), deliveries = List<Delivery>(), rounds = 0
   for converter in 0..count {
     gain = i32(rng.between(unity / 2, unity * 3 / 2))
@@ -28,7 +36,7 @@ fn any_shot(format: Format, count: Count, edit rng: Rng) -> Shot {
     var first = 0
     while first < min_rounds {
       if rng.chance(0.2) { first += any_length(edit rng) }  // It stalls.
-      size = any_length(edit rng)
+      size = min_size + any_length(edit rng)
       deliveries.push(Delivery { converter, first, bytes: rng.bytes(size) })
       first += size * 8 / format.bits
     }
@@ -61,6 +69,30 @@ fn Shot.combine_in_any_blocks(self, edit rng: Rng) -> List<Sample> {
   stream + combiner.finish()
 }
 
+// Gives each block only the samples that belong to it, packed afresh, as a driver would.
+fn Shot.combine_live(self, block_size: fn() -> Size) -> List<Sample> {
+  var combiner = Combiner(@calibration), stream = List<Sample>()
+  while combiner.next < @rounds {
+    rounds = min(block_size(), @rounds - combiner.next)
+    block = @cut(combiner.next, combiner.next + rounds)
+    stream.append(combiner.combine(rounds, block.buffers()))
+  }
+
+  stream + combiner.finish()
+}
+
+fn Shot.cut(self, from: Size, to: Size) -> Shot {
+  format = @calibration.format
+  deliveries = @deliveries.filter_map(it => {
+    (first, end) = (max(from, it.first), min(to, it.first + format.count(it.bytes)))
+    if first >= end { return none }
+    codes = List.filled_by(end - first, index => format.code_at(it.bytes, first - it.first + index))
+    Delivery { converter: it.converter, first, bytes: format.pack(codes) }
+  })
+
+  Shot { calibration: @calibration, rounds: to, deliveries }
+}
+
 fn readings(stream: [Sample]) -> List<Reading> {
   stream.map(sample => Reading { mark: sample.mark(), level: sample.level() })
 }
@@ -77,9 +109,24 @@ test "the stream matches the plain version in blocks of any size" (
   expect readings(shot.combine_in_any_blocks(edit rng)) == expected
 }
 
+test "a steady shot matches too, from long buffers or a block at a time" (
+  format: Format,
+  count: Count,
+  seed: Int,
+) {
+  var rng = random.new(seed)
+  shot = any_steady_shot(format, count, edit rng)
+  rounds = shot.rounds + shot.calibration.latency()
+  expected = plain.combine(shot.calibration, rounds, shot.buffers())
+  expect readings(shot.combine_in_any_blocks(edit rng)) == expected
+  expect readings(shot.combine_live(() => rng.below(40))) == expected
+  block = rng.between(1, 150)
+  expect readings(shot.combine_live(() => block)) == expected
+}
+
 test "it matches where blocks and delays meet the edge of a vector or a tile" {
-  block = each(1, 7, 8, 9, 511, 512, 513, 1025)
-  delay = each(0, 1, 511, 512, 513)
+  block = each(1, 7, 8, 9, 10, 11, 511, 512, 513, 1025)
+  delay = each(0, 1, 8, 9, 511, 512, 513)
   order: List<Turn> = [Turn { converter: 1, delay }, Turn { converter: 0 }]
   calibration = Calibration { format: Format { bits: 12 }, order }
   var rng = random.new(1)
