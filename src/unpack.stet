@@ -71,11 +71,17 @@ pub simd fn unpack(
 
   // The last group or two have less than a window to read, or fewer than eight samples to write.
   while done < out.size {
+    halves = [bytes[at..].load_le64_padded(), bytes[min(at + 8, bytes.size)..].load_le64_padded()]
     var window = [u8(0); 16]
-    rest = bytes[at..].first_items(16)
-    window[..rest.size].copy_from(rest)
+    for k in 0..2 { window.store_le64(8 * k, halves[k]) }
+    samples = decoder.decode(window)
     count = min(8, out.size - done)
-    out[done..done + count].copy_from(decoder.decode(window)[..count])
+    if count == 8 {
+      for k in 0..8 { out[done + k] = samples[k] }
+    } else {
+      out[done..].copy_from(samples[..count])
+    }
+
     at += format.bits
     done += count
   }
