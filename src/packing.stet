@@ -32,11 +32,9 @@ pub fn Format.code_at(self, bytes: [u8], index: Size) -> i16 {
   require index < @count(bytes)
 
   start = index * @bits
-  var window: u32 = 0
-  for byte in reverse bytes[start / 8..(start + @bits + 7) / 8] { window = (window << 8) | byte }
-
+  window = bytes[start / 8..].load_le64_padded()
   half = 1 << (@bits - 1)
-  field = Int(window >> (start % 8)) & (2 * half - 1)
+  field = Int((window >> (start % 8)) & u64(2 * half - 1))
   match @coding {
     :twos_complement => i16((field ^ half) - half)
     :offset_binary => i16(field - half)

@@ -12,7 +12,7 @@
 import ./calibration { Converter }
 import ./packing { Format }
 import ./refusal { Refusal }
-import ./statistics { Line, mean, median, variance }
+import ./statistics { Line, mean, median_code, median_step, variance }
 
 // Fewer samples than this don't give a usable measure of the noise.
 const min_rest = 32
@@ -34,71 +34,76 @@ pub fn measure(format: Format, converter: Converter, bytes: [u8], nonlinearity: 
     fails Refusal {
   codes = List.filled_by(format.count(bytes), index => format.code_at(bytes, index))
   if codes.any(code => format.is_clipped(code)) { fail :clipped(converter) }
-  values = codes.map(code => F64(code))
-  (start, end) = find_slope(converter, values)
+  (start, end) = find_slope(converter, codes)
 
   // The slope goes on for a sixth of this part's length at each end. Its corners get as much again.
   margin = (end - start) / 3 + 2
-  before = values[..max(start - margin, 0)]
-  after = values[min(end + margin, values.size)..]
+  before = codes[..max(start - margin, 0)]
+  after = codes[min(end + margin, codes.size)..]
   if not is_rest(before) or not is_rest(after) { fail :no_rest(converter) }
   if end - start < 3 { fail :too_steep(converter) }
 
   swing = mean(after) - mean(before)
   midpoint = mean(before) + swing / 2.0
-  line = Line.fit(values[start..end])
+  line = Line.fit(codes[start..end])
 
   // This part should climb three quarters of the swing. A step with a ledge in it doesn't.
   if not (line.slope * F64(end - start) / swing > 0.5) { fail :no_ramp(converter) }
 
   time = line.crossing(midpoint)
   bow = 2.0 * nonlinearity  // The rests may stray one way, and the slope the other.
-  error = noise_error(before, after, line, time) + rounding_error(before, after) + bow
+  (early, late) = (Noise(before), Noise(after))
+  error = noise_error(early, late, line, time) + rounding_error(early, late) + bow
   Ramp { midpoint, swing, time: F64(start) + time, doubt: error / line.slope.abs() }
 }
 
 // Finds where the middle three quarters of the swing start and end. Counting the samples on each
 // side of a level is steadier in noise than looking for the first one to pass it.
-fn find_slope(converter: Converter, values: [F64]) -> (Size, Size) fails Refusal {
-  if values.size < 2 * min_rest { fail :no_rest(converter) }
-  first = median(values.first_items(min_rest))
-  swing = median(values.last_items(min_rest)) - first
-  if swing.abs() <= 12.0 * scatter(values) { fail :no_ramp(converter) }
+simd fn find_slope(converter: Converter, codes: [i16]) -> (Size, Size) fails Refusal {
+  if codes.size < 2 * min_rest { fail :no_rest(converter) }
+  first = median_code(codes.first_items(min_rest))
+  swing = median_code(codes.last_items(min_rest)) - first
+  if swing.abs() <= 12.0 * scatter(codes) { fail :no_ramp(converter) }
 
-  start = values.count(value => (value - first) / swing < 0.125)
-  end = values.count(value => (value - first) / swing <= 0.875)
+  start = codes.count(code => (F64(code) - first) / swing < 0.125)
+  end = codes.count(code => (F64(code) - first) / swing <= 0.875)
   (start, end)
 }
 
 // A spike or a drift would spoil the level that the corrections come from.
-fn is_rest(values: [F64]) -> Bool {
-  if values.size < min_rest { return false }
-  level = median(values)
-  noise = scatter(values)
-  drift = mean(values[values.size / 2..]) - mean(values[..values.size / 2])
-  drift.abs() <= 3.0 * noise and values.all(value => (value - level).abs() <= 12.0 * noise)
+simd fn is_rest(codes: [i16]) -> Bool {
+  if codes.size < min_rest { return false }
+  level = median_code(codes)
+  noise = scatter(codes)
+  drift = mean(codes[codes.size / 2..]) - mean(codes[..codes.size / 2])
+  drift.abs() <= 3.0 * noise and codes.all(code => (F64(code) - level).abs() <= 12.0 * noise)
 }
 
 // Roughly the noise's standard deviation plus half a code, which spikes and slow drift don't
 // inflate.
-fn scatter(values: [F64]) -> F64 {
-  require values.size >= 2
+fn scatter(codes: [i16]) -> F64 {
+  require codes.size >= 2
 
-  median(List.filled_by(values.size - 1, index => (values[index + 1] - values[index]).abs())) + 0.5
+  median_step(codes) + 0.5
 }
 
+// The noise on a rest, and how many samples it was measured from.
+type Noise { variance: F64, count: Size }
+
+fn Noise.new(rest: [i16]) -> Noise { Noise { variance: variance(rest), count: rest.size } }
+
 // How many codes noise may have moved the line and the midpoint apart.
-fn noise_error(before: [F64], after: [F64], line: Line, time: F64) -> F64 {
+fn noise_error(before: Noise, after: Noise, line: Line, time: F64) -> F64 {
   // A few samples can lie close to a line by luck, so the slope is taken to be as noisy as the
   // rests.
-  slope_noise = max(line.variance, (variance(before) + variance(after)) / 2.0)
+  slope_noise = max(line.variance, (before.variance + after.variance) / 2.0)
   midpoint_variance =
-    (variance(before) / F64(before.size) + variance(after) / F64(after.size)) / 4.0
+    (before.variance / F64(before.count) + after.variance / F64(after.count)) / 4.0
   confidence * (slope_noise * line.leverage(time) + midpoint_variance).sqrt()
 }
 
 // Rounding only averages out if noise stirs it. Without any, the rests may be half a code off one
 // way, and the slope half a code the other, however many samples they have.
-fn rounding_error(before: [F64], after: [F64]) -> F64 {
-  max(1.0 - 2.0 * min(variance(before), variance(after)), 0.0)
+fn rounding_error(before: Noise, after: Noise) -> F64 {
+  max(1.0 - 2.0 * min(before.variance, after.variance), 0.0)
 }

@@ -1,9 +1,9 @@
 // The few statistics that calibration needs.
 
-pub fn mean(values: [F64]) -> F64 {
-  require not values.is_empty()
+pub simd fn mean(codes: [i16]) -> F64 {
+  require not codes.is_empty()
 
-  values.sum() / F64(values.size)
+  F64(codes.sum(code => Int(code))) / F64(codes.size)
 }
 
 pub fn median(values: [F64]) -> F64 {
@@ -13,11 +13,55 @@ pub fn median(values: [F64]) -> F64 {
   (sorted[(sorted.size - 1) / 2] + sorted[sorted.size / 2]) / 2.0
 }
 
-pub fn variance(values: [F64]) -> F64 {
-  require values.size >= 2
+pub simd fn median_code(codes: [i16]) -> F64 {
+  require not codes.is_empty()
 
-  center = mean(values)
-  values.sum(value => (value - center).powi(2)) / F64(values.size - 1)
+  median_by(codes.size, index => i32(codes[index]))
+}
+
+// The median distance from one code to the next.
+pub simd fn median_step(codes: [i16]) -> F64 {
+  require codes.size >= 2
+
+  median_by(codes.size - 1, index => i32((i32(codes[index + 1]) - i32(codes[index])).abs()))
+}
+
+// Halves the range that the median may be in until one number is left, which needs no sorted copy.
+inline fn median_by(count: Size, value: fn(Size) -> i32) -> F64 {
+  var low = value(0), high = low
+  for index in 0..count {
+    low = min(low, value(index))
+    high = max(high, value(index))
+  }
+
+  var up_to_high = count
+  while low < high {
+    middle = low + (high - low) / 2
+    var up_to_middle = 0
+    for index in 0..count { up_to_middle += Int(value(index) <= middle) }
+    if 2 * up_to_middle >= count {
+      (high, up_to_high) = (middle, up_to_middle)
+    } else {
+      low = middle + 1
+    }
+  }
+
+  if 2 * up_to_high > count { return F64(high) }
+
+  // Exactly half are higher, so the median is midway to the lowest of those.
+  var next = i32.max_value()
+  for index in 0..count {
+    if value(index) > high { next = min(next, value(index)) }
+  }
+
+  (F64(high) + F64(next)) / 2.0
+}
+
+pub fn variance(codes: [i16]) -> F64 {
+  require codes.size >= 2
+
+  center = mean(codes)
+  codes.sum(code => (F64(code) - center).powi(2)) / F64(codes.size - 1)
 }
 
 // The least-squares line through values, against their indexes.
@@ -29,19 +73,19 @@ pub type Line {
   pub readonly variance: F64,
 }
 
-pub fn Line.fit(values: [F64]) -> Line {
+pub fn Line.fit(values: [i16]) -> Line {
   require values.size >= 3
 
   count = F64(values.size)
   center = mean(values)
   var moment = 0.0, squares = 0.0
   for index, value in values {
-    moment += (F64(index) - middle_index(count)) * (value - center)
+    moment += (F64(index) - middle_index(count)) * (F64(value) - center)
   }
 
   slope = moment / index_spread(count)
   for index, value in values {
-    squares += (value - center - slope * (F64(index) - middle_index(count))).powi(2)
+    squares += (F64(value) - center - slope * (F64(index) - middle_index(count))).powi(2)
   }
 
   Line { count, mean: center, slope, variance: squares / (count - 2.0) }
