@@ -68,7 +68,8 @@ pub fn Combiner.new(take calibration: Calibration) -> Combiner {
 // used or kept, so pass a long buffer again with each block that it reaches.
 pub fn Combiner.combine(edit self, rounds: Size, buffers: [Buffer]) -> List<Sample>
     fails BlockError {
-  var out = List.filled(rounds * @calibration.order.size, hole)
+  // Zeros are the quickest to fill a list with, and every one is overwritten.
+  var out = List.filled(rounds * @calibration.order.size, Sample(0))
   @combine_into(buffers, edit out)
   out
 }
@@ -98,6 +99,7 @@ pub fn Combiner.finish(take self) -> List<Sample> {
 }
 
 fn Combiner.check_buffers(self, buffers: [Buffer]) fails BlockError {
+  hint.no_inline()
   var ends = [0; max_converters]
   for index, buffer in buffers {
     if not (0 <= buffer.converter < @calibration.order.size) { fail :unknown_converter(index) }

@@ -18,7 +18,7 @@ import ./vectors { advanced, as_bytes, as_pairs, as_words, pick_words, window_si
 const max_wait = 8
 
 // How many bytes ahead each buffer is fetched into the cache.
-const prefetch_distance = 256
+const prefetch_distance = 640
 
 type SlotCount = Int where 2 <= it <= max_converters
 type Slot = Int where 0 <= it < max_converters
