@@ -78,7 +78,7 @@ pub fn Combiner.combine(edit self, rounds: Size, buffers: [Buffer]) -> List<Samp
 pub fn Combiner.combine_into(edit self, buffers: [Buffer], edit out: [Sample]) fails BlockError {
   require out.size % @calibration.order.size == 0
 
-  tested claim if fails { identical(self, old self) and out == old out }
+  claim if fails { identical(self, old self) and out == old out }
   claim never allocates
 
   // The weaver only accepts one buffer from each converter, and such a block is never refused.
