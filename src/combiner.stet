@@ -6,7 +6,6 @@
 // While every converter delivers, a Weaver does the work in one pass. Whatever it can't take, such
 // as a stall, goes through a delay line for each converter.
 
-import hint
 import ./calibration { Calibration, max_converters }
 import ./interleave { interleave }
 import ./packing { BitInByte, Bits, Buffer }
@@ -99,7 +98,6 @@ pub fn Combiner.finish(take self) -> List<Sample> {
 }
 
 fn Combiner.check_buffers(self, buffers: [Buffer]) fails BlockError {
-  hint.no_inline()
   var ends = [0; max_converters]
   for index, buffer in buffers {
     if not (0 <= buffer.converter < @calibration.order.size) { fail :unknown_converter(index) }
@@ -118,7 +116,6 @@ fn Combiner.check_buffers(self, buffers: [Buffer]) fails BlockError {
 type Cursors = [Size; max_converters]
 
 fn Combiner.combine_in_parts(edit self, buffers: [Buffer], edit out: [Sample]) {
-  hint.no_inline()
   var cursors: Cursors = [0; max_converters], done: Size = 0
   while done < out.size {
     rounds = @weave_run(buffers, edit cursors, edit out[done..])

@@ -8,7 +8,6 @@
 //     this group                          O P I J K L M N
 //     what's due now                      g h I J K L M N
 
-import cpu/simd512
 import ./calibration { Calibration, Converter, max_converters }
 import ./packing { BitInByte, Bits, Buffer }
 import ./sample { Correction, Sample, clipped_bit, level_mask }
@@ -175,13 +174,13 @@ inline fn Weaver.weave_codes<span>(
   }
 }
 
+// The slots take up `rows` vectors of `lanes` lanes. Rows of 32 also get a version for AVX-512.
 simd fn Weaver.weave_rows<span, count, rows, lanes>(
   edit self,
   buffers: [Buffer],
   first: Size,
   edit out: [Sample],
 ) -> Size? {
-  simd512.enable()
   rounds = out.size / count
   bits = @bits
   size = (@skipped_bits + rounds * bits + 7) >> 3
