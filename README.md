@@ -73,19 +73,30 @@ It allows for five standard errors of noise, a clock skew of 0.1 ticks, and a no
 
 The stream runs `calibration.latency()` rounds behind, waiting for the most delayed buffer, so its first rounds have holes. At the end of a shot, `finish()` returns what's still waiting. `calibration.position(converter, number)` says where a sample lands. In a control loop, use `combine_into(buffers, edit out)`, which fills a slice of yours.
 
-With eight 12-bit converters, one core of a 2.7 GHz Xeon makes about 2.3 billion samples a second in blocks of 512 rounds, and 1.5 billion in blocks of 64. To time your own machine:
+## Speed
+With eight 12-bit converters, one core of a 2.7 GHz Xeon makes about this many billion samples a second:
+
+| Rounds in a block | With AVX-512 | With AVX2 | If delays differ by more than 8 |
+|-|-|-|-|
+| 4,096 | 9.5 | 3.7 | 3.4 |
+| 16 | 3.7 | 2.1 | 0.7 |
+
+Short blocks are quickest with one buffer from each converter, in the order of their numbers, that starts where the block does. Stalls, delays that differ by more than 8 samples, and blocks of under 16 bytes a converter take a slower way to the same stream. Blocks of 8 rounds make 0.4 billion samples a second.
+
+A `Combiner` takes about 6 KB, and more with long delays. Calibration needs 2 bytes for each sample of its longest recording. To time your own machine, by block size or over a day of 600 shots:
 
     stet build tests/benchmark.stet -o tmp/benchmark && tmp/benchmark
+    stet build tests/day.stet -o tmp/day && tmp/day
 
 ## What's proved, and what's tested
 Proved:
 - If the converters really take turns, and each one's measured timing is within its margin of error, then an accepted order and its delays are the true ones. Measuring the timings and their margins is only tested, and so is accepting a good ramp.
-- Correcting a code gives the nearest level, never reads lower for a higher code, and keeps the mark that it was given. Unpacking the code and seeing that it's clipped are only tested.
+- The formula that corrects one code gives the nearest level, never reads lower for a higher code, and keeps the mark that it was given. Most samples are corrected by vector code with its own arithmetic (src/weaver.stet), and that this agrees with the formula is only tested. So are unpacking a code and seeing that it's clipped.
 - `combine_into` never allocates, and changes nothing if it refuses a block.
 
 Only tested:
-- The stream matches a plain sample-by-sample version (tests/plain.stet), for generated formats, delays, stalls and block sizes. The optimized build is compared with it too.
+- The stream matches a plain sample-by-sample version (tests/plain.stet), for generated formats, delays, stalls and block sizes. The optimized builds, with and without AVX-512, are compared with it too.
 - A stall turns the lost samples into holes, and changes no other.
 - On simulated rigs, a good ramp gives the true timing and matches the converters to within a code, and a poor ramp gives the true timing or a refusal. It hasn't been tried on real hardware.
 
-Checked at run time, with a panic: a `Calibration` that you write names each converter once, `out` holds whole rounds, and the indexes and sums that aren't proved are in range.
+Checked at run time, with a panic: a `Calibration` that you write names each converter once, `out` holds whole rounds, and the indexes and sums that aren't proved are in range. The weaver's vector sums aren't checked, and rely on the limits of a `Correction`.
