@@ -1,5 +1,7 @@
 // How a converter packs its codes into bytes: back to back, low bit first.
 
+import ./model { code_at_bit, code_in }
+
 // With at least 8 bits, the padding in a buffer's last byte is never mistaken for a sample.
 pub type Bits = Int where 8 <= it <= 16
 pub type Coding = twos_complement | offset_binary
@@ -31,10 +33,19 @@ pub fn Format.count(self, bytes: [u8]) -> Size { bytes.size * 8 / @bits }
 pub fn Format.code_at(self, bytes: [u8], index: Size) -> i16 {
   require index < @count(bytes)
 
+  claim result == code_at_bit(self, bytes, index * @bits)
+
   start = index * @bits
   window = bytes[start / 8..].load_le64_padded()
+  @code_in_word(window, start % 8)
+}
+
+inline fn Format.code_in_word(self, word: u64, shift: BitInByte) -> i16 {
+  claim result
+    == code_in(self, shift, u8.wrap(word), u8.wrap(word >> 8), u8.wrap(word >> 16)) by bits
+
   half = 1 << (@bits - 1)
-  field = Int((window >> (start % 8)) & u64(2 * half - 1))
+  field = Int((word >> shift) & u64(2 * half - 1))
   match @coding {
     :twos_complement => i16((field ^ half) - half)
     :offset_binary => i16(field - half)

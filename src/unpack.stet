@@ -1,5 +1,8 @@
 // Unpacks, corrects and marks one converter's codes, eight at a time.
 
+part proofs/unpack
+
+import ./model { byte_at, code_at_bit, code_in, reads_own_bytes, sample_at, sample_for }
 import ./packing { BitInByte, Bits, Format }
 import ./sample { Correction, Sample }
 
@@ -18,6 +21,8 @@ type Decoder {
 }
 
 inline fn Decoder.new(format: Format, correction: Correction, first_bit: BitInByte) -> Decoder {
+  claim result.is_for(format, correction, first_bit)
+
   var picks = [u8(0); 32], lifts = [u32(0); 8], lane_picks = [u32(0); 8]
   for k in 0..8 {
     start = u32(first_bit) + u32(k) * u32(format.bits)
@@ -37,15 +42,18 @@ inline fn Decoder.new(format: Format, correction: Correction, first_bit: BitInBy
 }
 
 inline fn Decoder.decode(self, window: [u8; 16]) -> [Sample; 8] {
+  claim every k in 0..8 { result[k] == @lane(window, k) }
+
   var spread = [u8(0); 32], words = [u32(0); 8], samples = [Sample(0); 8]
   for k in 0..32 { spread[k] = window[Int(@picks[k] & 15)] }
   for k in 0..8 { words[k] = spread.load_le32(4 * k) }
-  for k in 0..8 {
-    code = (i32.wrap(words[k] <<% Int(@lifts[k] & 31)) ^ @flip) >> (32 - @bits)
-    samples[k] = @correction.apply(code, code == @max_code or code == ~@max_code)
-  }
-
+  for k in 0..8 { samples[k] = @sample_in(words[k], @lifts[k]) }
   samples
+}
+
+inline fn Decoder.sample_in(self, word: u32, lift: u32) -> Sample {
+  code = (i32.wrap(word <<% Int(lift & 31)) ^ @flip) >> (32 - @bits)
+  @correction.apply(code, code == @max_code or code == ~@max_code)
 }
 
 // Fills `out` with the buffer's samples, starting at the one whose index is `from`.
@@ -58,12 +66,28 @@ pub simd fn unpack(
 ) {
   require (from + out.size) * format.bits <= bytes.size * 8
 
-  decoder = Decoder(format, correction, from * format.bits % 8)
+  claim every i in 0..out.size { out[i] == sample_at(format, correction, bytes, from + i) }
+
+  claim never panics
+  claim terminates
+
+  first_bit = from * format.bits % 8
+  decoder = Decoder(format, correction, first_bit)
   var at = from * format.bits / 8, done: Size = 0
   while at + 16 <= bytes.size and done + 8 <= out.size {
+    invariant done <= out.size
+      and (done == out.size or 8 * at + first_bit == (from + done) * format.bits)
+    invariant every i in 0..done { out[i] == sample_at(format, correction, bytes, from + i) }
+
     var window = [u8(0); 16]
     for k in 0..16 { window[k] = bytes[at + k] }
     samples = decoder.decode(window)
+    prove every k in 0..8 {
+      samples[k] == sample_at(format, correction, bytes, from + done + k)
+    } by {
+      lane_is_right(decoder, format, correction, window, bytes, from + done, k)
+    }
+
     for k in 0..8 { out[done + k] = samples[k] }
     at += format.bits
     done += 8
@@ -71,10 +95,20 @@ pub simd fn unpack(
 
   // The last group or two have less than a window to read, or fewer than eight samples to write.
   while done < out.size {
+    invariant done <= out.size
+      and (done == out.size or 8 * at + first_bit == (from + done) * format.bits)
+    invariant every i in 0..done { out[i] == sample_at(format, correction, bytes, from + i) }
+
     halves = [bytes[at..].load_le64_padded(), bytes[min(at + 8, bytes.size)..].load_le64_padded()]
     var window = [u8(0); 16]
     for k in 0..2 { window.store_le64(8 * k, halves[k]) }
     samples = decoder.decode(window)
+    prove every k in 0..8 {
+      samples[k] == sample_at(format, correction, bytes, from + done + k)
+    } by {
+      lane_is_right(decoder, format, correction, window, bytes, from + done, k)
+    }
+
     count = min(8, out.size - done)
     if count == 8 {
       for k in 0..8 { out[done + k] = samples[k] }

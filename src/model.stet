@@ -1,0 +1,65 @@
+// What the stream has to be, a sample at a time. The fast code's claims are stated in these terms,
+// and none of this is compiled.
+
+import ./packing { BitInByte, Format }
+import ./sample { Correction, Sample }
+
+// The code that starts at this bit of a buffer.
+pub spec fn code_at_bit(format: Format, bytes: [u8], start: Int) -> i16 {
+  opaque
+
+  (at, shift) = (start.floor_div(8), start.floor_mod(8))
+  code_in(format, shift, byte_at(bytes, at), byte_at(bytes, at + 1), byte_at(bytes, at + 2))
+}
+
+pub spec fn byte_at(bytes: [u8], at: Int) -> u8 {
+  if 0 <= at < bytes.size { bytes[at] } else { 0 }
+}
+
+// The code that starts `shift` bits into the first of three bytes.
+pub spec fn code_in(format: Format, shift: BitInByte, low: u8, middle: u8, high: u8) -> i16 {
+  opaque
+
+  half = 1 << (format.bits - 1)
+  field = ((Int(low) + 256 * Int(middle) + 65_536 * Int(high)) >> shift) & (2 * half - 1)
+  match format.coding {
+    :twos_complement => i16(if field < half { field } else { field - 2 * half })
+    :offset_binary => i16(field - half)
+  }
+}
+
+// What a code comes out as. It's marked as clipped if it's the lowest or the highest.
+pub spec fn sample_for(format: Format, correction: Correction, code: i16) -> Sample {
+  opaque
+
+  half = 1 << (format.bits - 1)
+  correction.apply(code, code == -half or code == half - 1)
+}
+
+// What a buffer's code with this index comes out as.
+pub spec fn sample_at(format: Format, correction: Correction, bytes: [u8], index: Int) -> Sample {
+  sample_for(format, correction, code_at_bit(format, bytes, index * format.bits))
+}
+
+// A code only depends on the bytes that it lies in, so vector code may fetch anything for the rest.
+pub proof fn reads_own_bytes(format: Format, bytes: [u8], start: Int, fetched: (u8, u8, u8)) {
+  spec (at, shift) = (start / 8, start % 8)
+
+  require start >= 0, fetched.0 == byte_at(bytes, at)
+  require shift + format.bits <= 8 or fetched.1 == byte_at(bytes, at + 1)
+  require shift + format.bits <= 16 or fetched.2 == byte_at(bytes, at + 2)
+
+  claim code_in(format, shift, fetched.0, fetched.1, fetched.2) == code_at_bit(format, bytes, start)
+
+  unfold code_at_bit(format, bytes, start)
+  own = (byte_at(bytes, at), byte_at(bytes, at + 1), byte_at(bytes, at + 2))
+  ignores_other_bytes(format, shift, fetched, own)
+}
+
+proof fn ignores_other_bytes(format: Format, shift: BitInByte, a: (u8, u8, u8), b: (u8, u8, u8)) {
+  require a.0 == b.0,
+    shift + format.bits <= 8 or a.1 == b.1,
+    shift + format.bits <= 16 or a.2 == b.2
+
+  claim code_in(format, shift, a.0, a.1, a.2) == code_in(format, shift, b.0, b.1, b.2) by bits
+}
