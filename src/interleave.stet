@@ -9,6 +9,9 @@ type LineCount = Int where 1 <= it <= 8
 pub fn interleave(lines: [Sample], stride: Size, count: LineCount, edit out: [Sample]) {
   require out.size % count == 0, (count - 1) * stride + out.size / count <= lines.size
 
+  claim every at in 0..out.size { out[at] == lines[at % count * stride + at / count] }
+  claim never panics
+
   match count {
     1 => out.copy_from(lines[..out.size])
     2 => transpose<2, 2>(lines, stride, edit out)
@@ -26,14 +29,26 @@ pub fn interleave(lines: [Sample], stride: Size, count: LineCount, edit out: [Sa
 // they're padded to eight. Each vector is then one round, and its padding is overwritten by the
 // next.
 simd fn transpose<count, width>(lines: [Sample], stride: Size, edit out: [Sample]) {
+  require out.size % count == 0, (count - 1) * stride + out.size / count <= lines.size
+
+  claim every at in 0..out.size { out[at] == lines[at % count * stride + at / count] }
+  claim never panics
+
   rounds = out.size / count
   span = 7 * count + width  // Eight rounds, and the last one's padding.
   var done: Size = 0
   while done * count + span <= out.size {
+    invariant done <= rounds
+    invariant every at in 0..done * count { out[at] == lines[at % count * stride + at / count] }
+
     var rows = [[Sample(0); 8]; width]
     for line in 0..count {
       source = lines[line * stride + done..][..8]
       for k in 0..8 { rows[line][k] = source[k] }
+    }
+
+    prove every line in 0..count {
+      every k in 0..8 { rows[line][k] == lines[line * stride + done + k] }
     }
 
     edit target = out[done * count..][..span]
@@ -47,10 +62,25 @@ simd fn transpose<count, width>(lines: [Sample], stride: Size, edit out: [Sample
       for k in 0..8 { target[start + k] = woven[k] }
     }
 
+    prove every at in 0..8 * count { target[at] == rows[at % count][at / count] }
+    prove every at in done * count..(done + 8) * count {
+      out[at] == rows[at % count][at / count - done]
+    } by {
+      prove out[at] == out[done * count + (at - done * count)]
+    }
+
     done += 8
   }
 
   for round in done..rounds {
-    for line in 0..count { out[round * count + line] = lines[line * stride + round] }
+    invariant every at in 0..round * count { out[at] == lines[at % count * stride + at / count] }
+
+    for line in 0..count {
+      invariant every at in 0..round * count + line {
+        out[at] == lines[at % count * stride + at / count]
+      }
+
+      out[round * count + line] = lines[line * stride + round]
+    }
   }
 }
