@@ -18,7 +18,8 @@ pub data Turn {
 }
 
 // The turns are in firing order.
-pub data Calibration { format: Format, order: List<Turn> } where is_firing_order(order)
+pub data Calibration { format: Format, order: List<Turn> }
+  where 1 <= order.size <= max_converters, is_firing_order(order)
 
 // Says whether each converter, numbered from 0, has exactly one turn.
 pub fn is_firing_order(order: [Turn]) -> Bool {

@@ -81,7 +81,7 @@ pub fn Combiner.combine_into(edit self, buffers: [Buffer], edit out: [Sample]) f
   claim never allocates
 
   // The weaver only accepts one buffer from each converter, and such a block is never refused.
-  if @is_weaving and edit @weaver is some(weaver) and weaver.skipped_bits == 0 {
+  if @is_weaving and edit @weaver is some(weaver) and weaver.locations.skipped_bits == 0 {
     if weaver.weave(buffers, @next, edit out) is some(rounds) {
       @next += rounds
       return

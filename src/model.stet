@@ -1,6 +1,7 @@
 // What the stream has to be, a sample at a time. The fast code's claims are stated in these terms,
 // and none of this is compiled.
 
+import ./calibration { Calibration }
 import ./packing { BitInByte, Format }
 import ./sample { Correction, Sample }
 
@@ -39,6 +40,13 @@ pub spec fn sample_for(format: Format, correction: Correction, code: i16) -> Sam
 // What a buffer's code with this index comes out as.
 pub spec fn sample_at(format: Format, correction: Correction, bytes: [u8], index: Int) -> Sample {
   sample_for(format, correction, code_at_bit(format, bytes, index * format.bits))
+}
+
+// How many rounds a slot's samples are held back, for the most delayed converter to catch up.
+pub spec fn wait_of(calibration: Calibration, slot: Int) -> Int {
+  require 0 <= slot < calibration.order.size
+
+  calibration.latency() - calibration.order[slot].delay
 }
 
 // A code only depends on the bytes that it lies in, so vector code may fetch anything for the rest.

@@ -20,12 +20,18 @@ pub inline fn advanced<n>(picks: [u8; n], distance: Int) -> [u8; n] {
 }
 
 pub inline fn as_bytes<n>(words: [u16; n]) -> [u8; 2 * n] {
+  claim every k in 0..n {
+    Int(result[2 * k]) + 256 * Int(result[2 * k + 1]) == words[k]
+  }
+
   var bytes = [u8(0); 2 * n]
   for k in 0..n { bytes.store_le16(2 * k, words[k]) }
   bytes
 }
 
 pub inline fn as_pairs<n>(words: [u16; n]) -> [u32; n / 2] {
+  claim every k in 0..n / 2 { result[k] == pair_of(words[2 * k], words[2 * k + 1]) }
+
   bytes = as_bytes(words)
   var pairs = [u32(0); n / 2]
   for k in 0..n / 2 { pairs[k] = bytes.load_le32(4 * k) }
@@ -33,8 +39,12 @@ pub inline fn as_pairs<n>(words: [u16; n]) -> [u32; n / 2] {
 }
 
 pub inline fn as_words<n>(pairs: [u32; n / 2]) -> [u16; n] {
+  claim every k in 0..n / 2 { pair_of(result[2 * k], result[2 * k + 1]) == pairs[k] }
+
   var bytes = [u8(0); 2 * n], words = [u16(0); n]
   for k in 0..n / 2 { bytes.store_le32(4 * k, pairs[k]) }
   for k in 0..n { words[k] = bytes.load_le16(2 * k) }
   words
 }
+
+pub spec fn pair_of(low: u16, high: u16) -> u32 { u32(Int(low) + 65_536 * Int(high)) }

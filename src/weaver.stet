@@ -8,10 +8,13 @@
 //     this group                          O P I J K L M N
 //     what's due now                      g h I J K L M N
 
+part proofs/weaver_corrections
+
 import ./calibration { Calibration, Converter, max_converters }
-import ./packing { BitInByte, Bits, Buffer }
+import ./model { sample_for, wait_of }
+import ./packing { BitInByte, Bits, Buffer, Format }
 import ./sample { Correction, Sample, clipped_bit, level_mask }
-import ./vectors { advanced, as_bytes, as_pairs, as_words, pick_words, window_size }
+import ./vectors { advanced, as_bytes, as_pairs, as_words, pair_of, pick_words, window_size }
 
 // A code can wait for the next group, but no longer.
 const max_wait = 8
@@ -21,6 +24,8 @@ const prefetch_distance = 640
 
 type SlotCount = Int where 2 <= it <= max_converters
 type Slot = Int where 0 <= it < max_converters
+type Row = Int where 0 <= it < 2
+type Half = Int where 0 <= it < 2
 type RoundInGroup = Int where 0 <= it < 8
 type UnderEight = u16 where it < 8
 
@@ -28,19 +33,37 @@ type UnderEight = u16 where it < 8
 // interleaves both halves of the group.
 fn lane_of(round: RoundInGroup) -> Int { round % 4 * 2 + round / 4 }
 
+fn round_in(lane: Size) -> RoundInGroup { lane % 8 / 2 + lane % 2 * 4 }
+
 pub type Weaver {
+  pub readonly calibration: ProofOnly<Calibration>,
   count: SlotCount,
-  converters: [Converter; max_converters] = [0; max_converters],
+  converters: [Converter; max_converters],
   bits: Bits,
-  // A lane holds its code plus `bias`, so that a code of under 16 bits needs no sign extension.
-  // That's the packed field, with the bit in `flip` flipped.
-  bias: i16,
-  flip: u16,
-  field_mask: u16,
-  biased_max_code: u16,
-  // Which of its slot's eight codes each lane holds, and all ones if that waits for the next group.
-  indexes: [[UnderEight; 32]; 2] = [[0; 32]; 2],
-  waits: [[u16; 32]; 2] = [[0; 32]; 2],
+  lanes: LaneFormat,
+  delays: Delays,
+  pub readonly locations: Locations,
+  corrections: [RowCorrection; 2],
+  // It takes one instruction to choose bits by a variable, and two by a constant.
+  level_mask: i32 = level_mask,
+  last_group: [[u16; 32]; 2] = [[0; 32]; 2],
+}
+  claim @count == @calibration.order.size and @bits == @calibration.format.bits
+  claim every slot in 0..@count { @converters[slot] == @calibration.order[slot].converter }
+  claim @lanes.is_for(@calibration.format) and @level_mask == sample.level_mask
+  claim @delays.is_for(@calibration)
+  claim corrects_for(@corrections, @calibration, @lanes.bias)
+  claim @lanes.holds_all(@last_group)
+
+// A lane holds its code plus `bias`, so that a code of under 16 bits needs no sign extension.
+// That's the packed field, with the bit in `flip` flipped.
+type LaneFormat { bias: i16, flip: u16, field_mask: u16, biased_max_code: u16 }
+
+// Which of its slot's eight codes each lane holds, and all ones if that waits for the next group.
+type Delays { indexes: [[UnderEight; 32]; 2] = [[0; 32]; 2], waits: [[u16; 32]; 2] = [[0; 32]; 2] }
+
+// Where in its window each lane finds its code.
+pub type Locations {
   // A lane picks two bytes of its window, and shifts them right. If some code spans three bytes,
   // each lane picks four from one byte earlier, and multiplies by `scales` to shift them left
   // instead.
@@ -49,12 +72,8 @@ pub type Weaver {
   shifts: [[UnderEight; 32]; 2] = [[0; 32]; 2],
   scales: [[u16; 32]; 2] = [[0; 32]; 2],
   // The bit that each slot's buffers are taken to start at, and the largest of those.
-  first_bits: [BitInByte; max_converters] = [0; max_converters],
+  pub readonly first_bits: [BitInByte; max_converters] = [0; max_converters],
   pub readonly skipped_bits: BitInByte = 0,
-  corrections: [RowCorrection; 2] = [RowCorrection {}; 2],
-  // It takes one instruction to choose bits by a variable, and two by a constant.
-  level_mask: i32 = level_mask,
-  last_group: [[u16; 32]; 2] = [[0; 32]; 2],
 }
 
 // The corrections for a row of interleaved pairs. `gains[half]` multiplies that half of each pair
@@ -67,55 +86,110 @@ pub fn Weaver.of(calibration: Calibration) -> Weaver? {
   latency = calibration.latency()
   if order.size == 1 or order.any(turn => latency - turn.delay > max_wait) { return none }
 
+  var converters: [Converter; max_converters] = [0; max_converters], locations = Locations {}
+  for slot, turn in order { converters[slot] = turn.converter }
+  lanes = LaneFormat(format)
+  delays = Delays(calibration)
+  locations.update(delays, format.bits)
+  Weaver {
+    calibration: proof_only(calibration),
+    count: order.size,
+    converters,
+    bits: format.bits,
+    lanes,
+    delays,
+    locations,
+    corrections: [
+      RowCorrection(calibration, lanes.bias, 0),
+      RowCorrection(calibration, lanes.bias, 1),
+    ],
+  }
+}
+
+fn LaneFormat.new(format: Format) -> LaneFormat {
+  claim result.is_for(format)
+
   is_biased = format.bits < 16
   bias = if is_biased { -format.min_code() } else { 0 }
-  var weaver = Weaver {
-    count: order.size,
-    bits: format.bits,
+  LaneFormat {
     bias,
     flip: if is_biased == (format.coding is :offset_binary) { 0 } else { 1 << (format.bits - 1) },
     field_mask: u16((1 << format.bits) - 1),
     biased_max_code: u16(format.max_code() + bias),
   }
-
-  for slot, turn in order {
-    weaver.converters[slot] = turn.converter
-    weaver.set_wait(slot, latency - turn.delay)
-    weaver.set_correction(slot, turn.correction)
-  }
-
-  weaver.locate_codes()
-  weaver
 }
 
-fn Weaver.set_wait(edit self, slot: Slot, wait: Size) {
-  for round in 0..8 {
-    lane = slot % 4 * 8 + lane_of(round)
-    @indexes[slot / 4][lane] = u16((round - wait).floor_mod(8))
-    @waits[slot / 4][lane] = if round < wait { 0xffff } else { 0 }
+fn Delays.new(calibration: Calibration) -> Delays {
+  proved require every slot in 0..calibration.order.size { wait_of(calibration, slot) <= max_wait }
+
+  claim result.is_for(calibration)
+
+  latency = calibration.latency()
+  var delays = Delays {}
+  for lane in 0..8 * calibration.order.size {
+    invariant every done in 0..lane { delays.lane_is_for(calibration, done / 32, done % 32) }
+
+    wait = latency - calibration.order[lane / 8].delay
+    delays.indexes[lane / 32][lane % 32] = u16((round_in(lane % 32) - wait).floor_mod(8))
+    delays.waits[lane / 32][lane % 32] = if round_in(lane % 32) < wait { 0xffff } else { 0 }
   }
+
+  prove every row in 0..2 {
+    every k in 0..32 {
+      4 * row + k / 8 >= calibration.order.size or delays.lane_is_for(calibration, row, k)
+    }
+  } by {
+    prove 4 * row + k / 8 >= calibration.order.size
+      or delays.lane_is_for(calibration, (32 * row + k) / 32, (32 * row + k) % 32)
+  }
+
+  delays
 }
 
-fn Weaver.set_correction(edit self, slot: Slot, correction: Correction) {
-  for round in 0..4 {
-    pair = round * @count + slot
-    edit row = @corrections[pair / 16]
-    row.offsets[pair % 16] = correction.rounded(-@bias)
+// The pairs go through the slots in turn, and carry on from one row to the next.
+fn RowCorrection.new(calibration: Calibration, bias: i16, row: Row) -> RowCorrection {
+  require bias >= 0
+
+  claim every pair in 0..16 {
+    result.is_for(
+      pair,
+      calibration.order[(16 * row + pair) % calibration.order.size].correction,
+      bias,
+    )
+  }
+
+  var corrections = RowCorrection {}
+  for pair in 0..16 {
+    invariant every done in 0..pair {
+      corrections.is_for(
+        done,
+        calibration.order[(16 * row + done) % calibration.order.size].correction,
+        bias,
+      )
+    }
+
+    correction = calibration.order[(16 * row + pair) % calibration.order.size].correction
+    corrections.offsets[pair] = correction.rounded(-bias)
     for half in 0..2 {
-      row.gains[half][0][pair % 16 * 2 + half] = i16(correction.gain / 2)
-      row.gains[half][1][pair % 16 * 2 + half] = i16(correction.gain - correction.gain / 2)
+      corrections.gains[half][0][2 * pair + half] = i16(correction.gain / 2)
+      corrections.gains[half][1][2 * pair + half] = i16(correction.gain - correction.gain / 2)
+      corrections.gains[half][0][2 * pair + 1 - half] = 0
+      corrections.gains[half][1][2 * pair + 1 - half] = 0
     }
   }
+
+  corrections
 }
 
 // From now on, each slot's buffers are taken to start at this bit of their first byte.
 pub fn Weaver.skip_bits(edit self, first_bits: [BitInByte; max_converters]) {
-  if first_bits == @first_bits { return }
-  @first_bits = first_bits
-  @locate_codes()
+  if first_bits == @locations.first_bits { return }
+  @locations.first_bits = first_bits
+  @locations.update(@delays, @bits)
 }
 
-simd fn Weaver.locate_codes(edit self) {
+// Works out the other fields from `first_bits`.
+simd fn Locations.update(edit self, delays: Delays, bits: Bits) {
   var starts = [[u16(0); 32]; 2], max_shift: u16 = 0
   @skipped_bits = 0
   for slot in 0..max_converters {
@@ -124,11 +198,11 @@ simd fn Weaver.locate_codes(edit self) {
   }
 
   for row in 0..2 {
-    for k in 0..32 { starts[row][k] += @indexes[row][k] * u16(@bits) }
+    for k in 0..32 { starts[row][k] += delays.indexes[row][k] * u16(bits) }
     for k in 0..32 { max_shift = max(max_shift, starts[row][k] % 8) }
   }
 
-  @spans_three_bytes = max_shift + @bits > 16
+  @spans_three_bytes = max_shift + bits > 16
   for row in 0..2 {
     var first_two_bytes = [u16(0); 32]
     for k in 0..32 { first_two_bytes[k] = starts[row][k] / 8 * 0x0101 + 0x0100 }
@@ -140,7 +214,7 @@ simd fn Weaver.locate_codes(edit self) {
 
 // The code that a slot is holding back for one of the coming rounds.
 pub fn Weaver.waiting_code(self, slot: Slot, round: RoundInGroup) -> i16 {
-  i16.wrap(@last_group[slot / 4][slot % 4 * 8 + lane_of(round)]) - @bias
+  i16.wrap(@last_group[slot / 4][slot % 4 * 8 + lane_of(round)]) - @lanes.bias
 }
 
 // Fills `out`, carrying on from the last call, and returns how many rounds that was.
@@ -149,7 +223,7 @@ pub fn Weaver.waiting_code(self, slot: Slot, round: RoundInGroup) -> i16 {
 // at `first` and have a sample for every round, and those must fill a window. Otherwise it returns
 // none, and changes nothing.
 pub inline fn Weaver.weave(edit self, buffers: [Buffer], first: Size, edit out: [Sample]) -> Size? {
-  if @spans_three_bytes {
+  if @locations.spans_three_bytes {
     @weave_codes<3>(buffers, first, edit out)
   } else {
     @weave_codes<2>(buffers, first, edit out)
@@ -181,9 +255,11 @@ simd fn Weaver.weave_rows<span, count, rows, lanes>(
   first: Size,
   edit out: [Sample],
 ) -> Size? {
+  proved require count == @count
+
   rounds = out.size / count
   bits = @bits
-  size = (@skipped_bits + rounds * bits + 7) >> 3
+  size = (@locations.skipped_bits + rounds * bits + 7) >> 3
   if buffers.size != count or size < window_size { return none }
   var sources = [buffers[0].bytes; count]
   for slot in 0..count {
@@ -201,6 +277,8 @@ simd fn Weaver.weave_rows<span, count, rows, lanes>(
   last_window = size - window_size
   var at: Size = 0, done: Size = 0
   while at <= last_window {
+    invariant @lanes.holds_all(last)
+
     for slot in 0..count { sources[slot].prefetch(at + prefetch_distance) }
     group = @unpack<span, count, rows, lanes>(sources, at, none)
     @emit<count, rows, lanes>(last, group, edit out[done..done + 8 * count])
@@ -244,6 +322,8 @@ inline fn Weaver.unpack<span, count, rows, lanes>(
   at: Size,
   inset: Int?,
 ) -> [[u16; lanes]; rows] {
+  claim @lanes.holds_all(result)
+
   var group = [[u16(0); lanes]; rows]
   for row in 0..rows {
     var windows = [u8(0); 2 * lanes], picks = [u8(0); 2 * lanes]
@@ -255,18 +335,21 @@ inline fn Weaver.unpack<span, count, rows, lanes>(
     }
 
     // A pick only wraps around if its byte is outside the code, or the code is past the last round.
-    for k in 0..2 * lanes { picks[k] = @picks[row][k] }
+    for k in 0..2 * lanes { picks[k] = @locations.picks[row][k] }
     if inset is some(distance) { picks = advanced(picks, distance) }
     var words = pick_words<lanes>(windows, picks)
     if span == 2 {
-      for k in 0..lanes { words[k] >>= Int(@shifts[row][k]) }
+      for k in 0..lanes { words[k] >>= Int(@locations.shifts[row][k]) }
     } else {
       upper = pick_words<lanes>(windows, advanced(picks, 2))
-      for k in 0..lanes { words[k] = u16((u32(words[k]) * u32(@scales[row][k])) >> 16) }
-      for k in 0..lanes { words[k] |= upper[k] *% @scales[row][k] }
+      for k in 0..lanes {
+        words[k] = u16((u32(words[k]) * u32(@locations.scales[row][k])) >> 16)
+      }
+
+      for k in 0..lanes { words[k] |= upper[k] *% @locations.scales[row][k] }
     }
 
-    for k in 0..lanes { group[row][k] = (words[k] ^ @flip) & @field_mask }
+    for k in 0..lanes { group[row][k] = (words[k] ^ @lanes.flip) & @lanes.field_mask }
   }
 
   group
@@ -280,18 +363,32 @@ inline fn Weaver.emit<count, rows, lanes>(
   edit out: [Sample],
 ) {
   require out.size == 8 * count
+  proved require count == @count, @lanes.holds_all(last), @lanes.holds_all(group)
+
+  // Each one is the model's sample, so its correction doesn't wrap around, and its mark is right.
+  claim every at in 0..8 * count {
+    out[at] == @sample_in(at % count, @due(last, group, at % count, at / count))
+  }
 
   var due = [[u32(0); lanes / 2]; rows]
   for row in 0..rows {
-    var codes = [u16(0); lanes]
-    for k in 0..lanes {
-      codes[k] = group[row][k] ^ ((group[row][k] ^ last[row][k]) & @waits[row][k])
-    }
+    due[row] = as_pairs(@due_in_row<lanes>(row, last[row], group[row]))
+  }
 
-    due[row] = as_pairs(codes)
+  prove every slot in 0..count {
+    every round in 0..4 {
+      due[slot / 4][slot % 4 * 4 + round]
+        == pair_of(@due(last, group, slot, round), @due(last, group, slot, round + 4))
+    }
   }
 
   for row in 0..rows {
+    invariant every at in 0..8 * count {
+      if at % (4 * count) < 16 * row {
+        out[at] == @sample_in(at % count, @due(last, group, at % count, at / count))
+      }
+    }
+
     // Pairs that are past the end of the four rounds are never stored.
     var pairs = [u32(0); lanes / 2]
     for k in 0..lanes / 2 {
@@ -300,17 +397,26 @@ inline fn Weaver.emit<count, rows, lanes>(
     }
 
     codes = as_words<lanes>(pairs)
-    marks = as_pairs(@marks(codes))
+    marks = as_pairs(@lanes.marks(codes))
     for half in 0..2 {
-      // With eight slots, the rows' corrections are alike, and sharing them saves registers.
-      sums = @corrections[if count == 8 { 0 } else { row }].apply(codes, half)
-      var samples = [Sample(0); lanes / 2]
-      for k in 0..lanes / 2 {
-        mark = i32.wrap(marks[k] >> (16 * half))
-        samples[k] = Sample(mark ^ ((mark ^ sums[k]) & @level_mask))
+      invariant every at in 0..8 * count {
+        if at % (4 * count) < 16 * row
+            or (at % (4 * count) < 16 * row + 16 and at < 4 * count * half) {
+          out[at] == @sample_in(at % count, @due(last, group, at % count, at / count))
+        }
       }
 
+      samples = @corrected<count, lanes>(row, codes, marks, half)
       start = 4 * count * half + 16 * row
+      prove every k in 0..lanes / 2 {
+        if 16 * row + k < 4 * count {
+          samples[k] == @sample_in(
+            (start + k) % count,
+            @due(last, group, (start + k) % count, (start + k) / count),
+          )
+        }
+      }
+
       if 16 * row + lanes / 2 <= 4 * count {
         for k in 0..lanes / 2 { out[start + k] = samples[k] }
       } else {
@@ -320,19 +426,85 @@ inline fn Weaver.emit<count, rows, lanes>(
   }
 }
 
-// Counting up from the highest code wraps around to the lowest, so those two come out as 0 and 1.
-inline fn Weaver.marks<lanes>(self, codes: [u16; lanes]) -> [u16; lanes] {
-  var marks = [u16(0); lanes]
-  for k in 0..lanes {
-    marks[k] = u16(clipped_bit).saturating_sub((codes[k] -% @biased_max_code) & (@field_mask & ~1))
+inline fn Weaver.due_in_row<lanes>(
+  self,
+  row: Row,
+  last: [u16; lanes],
+  group: [u16; lanes],
+) -> [u16; lanes] {
+  claim every k in 0..lanes {
+    if 4 * row + k / 8 < @count {
+      result[k]
+        == if round_in(k) < wait_of(@calibration, 4 * row + k / 8) { last[k] } else { group[k] }
+    }
   }
 
+  var codes = [u16(0); lanes]
+  for k in 0..lanes {
+    codes[k] = group[k] ^ ((group[k] ^ last[k]) & @delays.waits[row][k])
+  }
+
+  codes
+}
+
+// The samples for one half of each of a row's pairs.
+inline fn Weaver.corrected<count, lanes>(
+  self,
+  row: Row,
+  codes: [u16; lanes],
+  marks: [u32; lanes / 2],
+  half: Half,
+) -> [Sample; lanes / 2] {
+  proved require count == @count
+  proved require every k in 0..lanes / 2 {
+    marks[k] == pair_of(@lanes.mark(codes[2 * k]), @lanes.mark(codes[2 * k + 1]))
+  }
+
+  claim every k in 0..lanes / 2 {
+    if @lanes.holds(codes[2 * k + half]) {
+      result[k] == @sample_in((16 * row + k) % count, codes[2 * k + half])
+    }
+  }
+
+  // With eight slots, the rows' corrections are alike, and sharing them saves registers.
+  shared_row = if count == 8 { 0 } else { row }
+  sums = @corrections[shared_row].apply(codes, half)
+  var samples = [Sample(0); lanes / 2]
+  for k in 0..lanes / 2 { samples[k] = @marked(sums[k], marks[k], half) }
+  prove every k in 0..lanes / 2 {
+    if @lanes.holds(codes[2 * k + half]) {
+      samples[k] == @sample_in((16 * shared_row + k) % count, codes[2 * k + half])
+    }
+  } by {
+    corrects_like_the_formula(self, shared_row, k, half, codes[2 * k], codes[2 * k + 1])
+  }
+
+  samples
+}
+
+inline fn Weaver.marked(self, sum: i32, marks: u32, half: Half) -> Sample {
+  mark = i32.wrap(marks >> (16 * half))
+  Sample(mark ^ ((mark ^ sum) & @level_mask))
+}
+
+inline fn LaneFormat.marks<lanes>(self, codes: [u16; lanes]) -> [u16; lanes] {
+  claim every k in 0..lanes { result[k] == @mark(codes[k]) }
+
+  var marks = [u16(0); lanes]
+  for k in 0..lanes { marks[k] = @mark(codes[k]) }
   marks
+}
+
+// Counting up from the highest code wraps around to the lowest, so those two come out as 0 and 1.
+inline fn LaneFormat.mark(self, code: u16) -> u16 {
+  u16(clipped_bit).saturating_sub((code -% @biased_max_code) & (@field_mask & ~1))
 }
 
 // Does what `Correction.rounded` does, to one half of each pair. The limits on a Correction keep
 // the sums in range, and only sums that wrap compile to a multiply-add of pairs.
-inline fn RowCorrection.apply<lanes>(self, codes: [u16; lanes], half: Size) -> [i32; lanes / 2] {
+inline fn RowCorrection.apply<lanes>(self, codes: [u16; lanes], half: Half) -> [i32; lanes / 2] {
+  claim every k in 0..lanes / 2 { result[k] == @sum(k, half, codes[2 * k], codes[2 * k + 1]) }
+
   var sums = [i32(0); lanes / 2], signed = [i16(0); lanes]
   for k in 0..lanes { signed[k] = i16.wrap(codes[k]) }
   for k in 0..lanes / 2 { sums[k] = @offsets[k] }
@@ -357,10 +529,12 @@ inline fn Weaver.regroup<rows, lanes>(
   group: [[u16; lanes]; rows],
   rounds: RoundInGroup,
 ) {
+  claim if @lanes.holds_all(old last) and @lanes.holds_all(group) { @lanes.holds_all(last) }
+
   for row in 0..rows {
     var newest = [u16(0); lanes], picks = [u8(0); 2 * lanes]
     for k in 0..lanes {
-      newest[k] = if @indexes[row][k] < u16(rounds) { group[row][k] } else { last[row][k] }
+      newest[k] = if @delays.indexes[row][k] < u16(rounds) { group[row][k] } else { last[row][k] }
     }
 
     for k in 0..2 * lanes { picks[k] = rotations[rounds][k] }

@@ -1,6 +1,6 @@
 import random { Rng }
 import ./calibration { Turn }
-import ./packing { Coding, Format }
+import ./packing { Coding }
 import ./sample { hole, unity }
 
 fn any_calibration(format: Format, count: SlotCount, edit rng: Rng) -> Calibration {
@@ -35,7 +35,7 @@ fn expect_plain_result(calibration: Calibration, lengths: [Int], edit rng: Rng) 
     for slot, turn in order {
       codes = List.filled_by(skipped[slot] + rounds + 1, _ => any_code(format, edit rng))
       queues[slot].extend(codes[skipped[slot]..][..rounds])
-      size = (weaver.skipped_bits + rounds * format.bits).ceil_div(8)
+      size = (weaver.locations.skipped_bits + rounds * format.bits).ceil_div(8)
       packed[turn.converter] = format.pack(codes)[skipped[slot] * format.bits / 8..][..size]
     }
 
