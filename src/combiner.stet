@@ -12,7 +12,7 @@ import ./packing { BitInByte, Bits, Buffer }
 import ./sample { Sample, hole }
 import ./unpack { unpack }
 import ./vectors { window_size }
-import ./weaver { Weaver }
+import ./weaver { Weaver, fit_their_windows }
 
 // The delay lines take this many rounds at a time, which stay in the first-level cache. If there's
 // a weaver, they take fewer, so that it gets the work back soon after a stall.
@@ -49,6 +49,7 @@ pub type Combiner {
   // Whether the samples that are waiting are in the weaver, and not in the lines.
   is_weaving: Bool = false,
 }
+  claim if @weaver is some(weaver) { identical(weaver.calibration, @calibration) }
 
 // Starts a stream at sample number 0. Each shot needs a new one.
 pub fn Combiner.new(take calibration: Calibration) -> Combiner {
@@ -140,6 +141,8 @@ fn Combiner.weave_run(
   var run = [Buffer { converter: 0, first: 0, bytes: [] }; max_converters], size = Int.max_value()
   var first_bits: [BitInByte; max_converters] = [0; max_converters], skipped_bits = 0
   for slot, turn in @calibration.order {
+    invariant fit_their_windows(first_bits, bits)
+
     buffer = buffers[try find_sample(buffers, bits, turn.converter, @next, edit cursors[slot])]
     start = (@next - buffer.first) * bits
     run[turn.converter] = Buffer { ..buffer, first: @next, bytes: buffer.bytes[start / 8..] }

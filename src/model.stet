@@ -64,6 +64,18 @@ pub proof fn reads_own_bytes(format: Format, bytes: [u8], start: Int, fetched: (
   ignores_other_bytes(format, shift, fetched, own)
 }
 
+// Cutting a buffer doesn't change the codes that are left whole.
+pub proof fn reads_the_same_in_part(format: Format, bytes: [u8], from: Int, to: Int, start: Int) {
+  require 0 <= from <= to <= bytes.size, 0 <= start, start + format.bits <= 8 * (to - from)
+
+  claim code_at_bit(format, bytes[from..to], start) == code_at_bit(format, bytes, 8 * from + start)
+
+  (part, at) = (bytes[from..to], start / 8)
+  unfold code_at_bit(format, part, start)
+  fetched = (byte_at(part, at), byte_at(part, at + 1), byte_at(part, at + 2))
+  reads_own_bytes(format, bytes, 8 * from + start, fetched)
+}
+
 proof fn ignores_other_bytes(format: Format, shift: BitInByte, a: (u8, u8, u8), b: (u8, u8, u8)) {
   require a.0 == b.0,
     shift + format.bits <= 8 or a.1 == b.1,

@@ -6,6 +6,10 @@ pub const window_size = 16
 // Gives each 16-bit lane the two bytes that `picks` names, from the lane's own window. A pick past
 // the window's end wraps around.
 pub inline fn pick_words<n>(windows: [u8; 2 * n], picks: [u8; 2 * n]) -> [u16; n] {
+  claim every k in 0..n {
+    result[k] == word_of(picked(windows, k, picks[2 * k]), picked(windows, k, picks[2 * k + 1]))
+  }
+
   var bytes = [u8(0); 2 * n], words = [u16(0); n]
   for k in 0..2 * n { bytes[k] = windows[(k & 48) + Int(picks[k] & 15)] }
   for k in 0..n { words[k] = bytes.load_le16(2 * k) }
@@ -14,6 +18,8 @@ pub inline fn pick_words<n>(windows: [u8; 2 * n], picks: [u8; 2 * n]) -> [u16; n
 
 // Moves each pick further into its window, wrapping around as `pick_words` does.
 pub inline fn advanced<n>(picks: [u8; n], distance: Int) -> [u8; n] {
+  claim every k in 0..n { result[k] == u8.wrap(picks[k] + distance) }
+
   var further = [u8(0); n]
   for k in 0..n { further[k] = picks[k] +% u8.wrap(distance) }
   further
@@ -48,3 +54,12 @@ pub inline fn as_words<n>(pairs: [u32; n / 2]) -> [u16; n] {
 }
 
 pub spec fn pair_of(low: u16, high: u16) -> u32 { u32(Int(low) + 65_536 * Int(high)) }
+
+pub spec fn word_of(low: u8, high: u8) -> u16 { u16(Int(low) + 256 * Int(high)) }
+
+// The byte that a pick names in a 16-bit lane's window.
+pub spec fn picked(windows: [u8], lane: Int, pick: Int) -> u8 {
+  require 0 <= lane, (lane / 8 + 1) * window_size <= windows.size
+
+  windows[lane / 8 * window_size + pick.floor_mod(window_size)]
+}

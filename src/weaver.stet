@@ -8,13 +8,15 @@
 //     this group                          O P I J K L M N
 //     what's due now                      g h I J K L M N
 
-part proofs/weaver_corrections
+part proofs/weaver_corrections, proofs/weaver_unpacking
 
 import ./calibration { Calibration, Converter, max_converters }
-import ./model { sample_for, wait_of }
+import ./model { code_at_bit, code_in, reads_own_bytes, sample_for, wait_of }
 import ./packing { BitInByte, Bits, Buffer, Format }
 import ./sample { Correction, Sample, clipped_bit, level_mask }
-import ./vectors { advanced, as_bytes, as_pairs, as_words, pair_of, pick_words, window_size }
+import ./vectors {
+  advanced, as_bytes, as_pairs, as_words, pair_of, pick_words, picked, window_size, word_of,
+}
 
 // A code can wait for the next group, but no longer.
 const max_wait = 8
@@ -52,6 +54,7 @@ pub type Weaver {
   claim every slot in 0..@count { @converters[slot] == @calibration.order[slot].converter }
   claim @lanes.is_for(@calibration.format) and @level_mask == sample.level_mask
   claim @delays.is_for(@calibration)
+  claim @locations.is_for(@delays, @bits)
   claim corrects_for(@corrections, @calibration, @lanes.bias)
   claim @lanes.holds_all(@last_group)
 
@@ -82,6 +85,8 @@ type RowCorrection { gains: [[[i16; 32]; 2]; 2] = [[[0; 32]; 2]; 2], offsets: [i
 
 // Returns none if the rig's delays are too far apart, or if one converter leaves nothing to weave.
 pub fn Weaver.of(calibration: Calibration) -> Weaver? {
+  claim if result is some(weaver) { identical(weaver.calibration, calibration) }
+
   Calibration { format, order } = calibration
   latency = calibration.latency()
   if order.size == 1 or order.any(turn => latency - turn.delay > max_wait) { return none }
@@ -90,7 +95,7 @@ pub fn Weaver.of(calibration: Calibration) -> Weaver? {
   for slot, turn in order { converters[slot] = turn.converter }
   lanes = LaneFormat(format)
   delays = Delays(calibration)
-  locations.update(delays, format.bits)
+  locations.update(delays, format.bits, [0; max_converters])
   Weaver {
     calibration: proof_only(calibration),
     count: order.size,
@@ -183,27 +188,64 @@ fn RowCorrection.new(calibration: Calibration, bias: i16, row: Row) -> RowCorrec
 
 // From now on, each slot's buffers are taken to start at this bit of their first byte.
 pub fn Weaver.skip_bits(edit self, first_bits: [BitInByte; max_converters]) {
+  proved require fit_their_windows(first_bits, @bits)
+
+  claim @locations.first_bits == first_bits
+  claim identical(self, Weaver { ..old self, locations: @locations })
+
   if first_bits == @locations.first_bits { return }
-  @locations.first_bits = first_bits
-  @locations.update(@delays, @bits)
+  @locations.update(@delays, @bits, first_bits)
 }
 
-// Works out the other fields from `first_bits`.
-simd fn Locations.update(edit self, delays: Delays, bits: Bits) {
+simd fn Locations.update(
+  edit self,
+  delays: Delays,
+  bits: Bits,
+  first_bits: [BitInByte; max_converters],
+) {
+  proved require fit_their_windows(first_bits, bits)
+
+  claim @first_bits == first_bits and @is_for(delays, bits)
+
   var starts = [[u16(0); 32]; 2], max_shift: u16 = 0
-  @skipped_bits = 0
+  (@first_bits, @skipped_bits) = (first_bits, 0)
   for slot in 0..max_converters {
-    for k in 0..8 { starts[slot / 4][slot % 4 * 8 + k] = u16(@first_bits[slot]) }
-    @skipped_bits = max(@skipped_bits, @first_bits[slot])
+    invariant every done in 0..8 * slot { starts[done / 32][done % 32] == first_bits[done / 8] }
+    invariant every done in 0..slot { first_bits[done] <= @skipped_bits }
+    invariant @skipped_bits + 8 * bits <= 128
+
+    for k in 0..8 { starts[slot / 4][slot % 4 * 8 + k] = u16(first_bits[slot]) }
+    @skipped_bits = max(@skipped_bits, first_bits[slot])
+  }
+
+  prove every row in 0..2 {
+    every k in 0..32 { starts[row][k] == first_bits[4 * row + k / 8] }
+  } by {
+    prove starts[row][k] == starts[(32 * row + k) / 32][(32 * row + k) % 32]
   }
 
   for row in 0..2 {
+    invariant every later in row..2 {
+      every k in 0..32 { starts[later][k] == first_bits[4 * later + k / 8] }
+    }
+
+    invariant every done in 0..row {
+      every k in 0..32 {
+        starts[done][k] == start_of(first_bits, delays, bits, done, k)
+          and starts[done][k] % 8 <= max_shift
+      }
+    }
+
     for k in 0..32 { starts[row][k] += delays.indexes[row][k] * u16(bits) }
     for k in 0..32 { max_shift = max(max_shift, starts[row][k] % 8) }
   }
 
   @spans_three_bytes = max_shift + bits > 16
   for row in 0..2 {
+    invariant every done in 0..row {
+      every k in 0..32 { @finds(done, k, starts[done][k]) }
+    }
+
     var first_two_bytes = [u16(0); 32]
     for k in 0..32 { first_two_bytes[k] = starts[row][k] / 8 * 0x0101 + 0x0100 }
     @picks[row] = advanced(as_bytes(first_two_bytes), if @spans_three_bytes { -1 } else { 0 })
@@ -255,7 +297,7 @@ simd fn Weaver.weave_rows<span, count, rows, lanes>(
   first: Size,
   edit out: [Sample],
 ) -> Size? {
-  proved require count == @count
+  proved require count == @count, (span == 3) == @locations.spans_three_bytes
 
   rounds = out.size / count
   bits = @bits
@@ -322,37 +364,88 @@ inline fn Weaver.unpack<span, count, rows, lanes>(
   at: Size,
   inset: Int?,
 ) -> [[u16; lanes]; rows] {
+  proved require every slot in 0..count { at + window_size <= sources[slot].size }
+  proved require (span == 3) == @locations.spans_three_bytes, (inset else 0) >= 0
+
   claim @lanes.holds_all(result)
+  claim every row in 0..rows {
+    every k in 0..lanes {
+      4 * row + k / 8 >= count
+        or @has_found(result[row][k], row, k, sources[4 * row + k / 8], at, inset else 0)
+    }
+  }
 
   var group = [[u16(0); lanes]; rows]
   for row in 0..rows {
-    var windows = [u8(0); 2 * lanes], picks = [u8(0); 2 * lanes]
+    invariant @lanes.holds_all(group)
+    invariant every done in 0..row {
+      every k in 0..lanes {
+        4 * done + k / 8 >= count
+          or @has_found(group[done][k], done, k, sources[4 * done + k / 8], at, inset else 0)
+      }
+    }
+
+    var windows = [u8(0); 2 * lanes]
     for part in 0..lanes / 8 {
+      invariant every k in 0..window_size * part {
+        4 * row + k / 16 >= count or windows[k] == sources[4 * row + k / 16][at + k % 16]
+      }
+
       if 4 * row + part < count {
         window = sources[4 * row + part][at..at + window_size]
         for k in 0..window_size { windows[window_size * part + k] = window[k] }
       }
     }
 
-    // A pick only wraps around if its byte is outside the code, or the code is past the last round.
-    for k in 0..2 * lanes { picks[k] = @locations.picks[row][k] }
-    if inset is some(distance) { picks = advanced(picks, distance) }
-    var words = pick_words<lanes>(windows, picks)
-    if span == 2 {
-      for k in 0..lanes { words[k] >>= Int(@locations.shifts[row][k]) }
-    } else {
-      upper = pick_words<lanes>(windows, advanced(picks, 2))
-      for k in 0..lanes {
-        words[k] = u16((u32(words[k]) * u32(@locations.scales[row][k])) >> 16)
+    group[row] = @unpack_row<span, lanes>(row, windows, inset)
+    prove every k in 0..lanes {
+      4 * row + k / 8 >= count
+        or @has_found(group[row][k], row, k, sources[4 * row + k / 8], at, inset else 0)
+    } by {
+      if 4 * row + k / 8 < count {
+        finds_its_code(self, row, k, windows, sources[4 * row + k / 8], at, inset else 0)
       }
-
-      for k in 0..lanes { words[k] |= upper[k] *% @locations.scales[row][k] }
     }
-
-    for k in 0..lanes { group[row][k] = (words[k] ^ @lanes.flip) & @lanes.field_mask }
   }
 
   group
+}
+
+inline fn Weaver.unpack_row<span, lanes>(
+  self,
+  row: Row,
+  windows: [u8; 2 * lanes],
+  inset: Int?,
+) -> [u16; lanes] {
+  proved require (span == 3) == @locations.spans_three_bytes
+
+  claim every k in 0..lanes {
+    result[k] == @unpacked(row, k, windows, inset else 0) and @lanes.holds(result[k])
+  }
+
+  // A pick only wraps around if its byte is outside the code, or the code is past the last round.
+  var picks = [u8(0); 2 * lanes]
+  for k in 0..2 * lanes { picks[k] = @locations.picks[row][k] }
+  if inset is some(distance) { picks = advanced(picks, distance) }
+  var words = pick_words<lanes>(windows, picks)
+  prove every k in 0..lanes { words[k] == @locations.word(row, k, windows, inset else 0) }
+  if span == 2 {
+    for k in 0..lanes { words[k] >>= Int(@locations.shifts[row][k]) }
+  } else {
+    upper = pick_words<lanes>(windows, advanced(picks, 2))
+    prove every k in 0..lanes {
+      upper[k] == @locations.word(row, k, windows, (inset else 0) + 2)
+    }
+
+    for k in 0..lanes {
+      words[k] = u16((u32(words[k]) * u32(@locations.scales[row][k])) >> 16)
+    }
+
+    for k in 0..lanes { words[k] |= upper[k] *% @locations.scales[row][k] }
+  }
+
+  for k in 0..lanes { words[k] = (words[k] ^ @lanes.flip) & @lanes.field_mask }
+  words
 }
 
 // Writes the eight rounds that are due once `group` has followed `last`.
