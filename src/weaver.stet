@@ -8,10 +8,12 @@
 //     this group                          O P I J K L M N
 //     what's due now                      g h I J K L M N
 
-part proofs/weaver_corrections, proofs/weaver_unpacking
+part proofs/weaver_corrections, proofs/weaver_unpacking, proofs/weaver_order
 
 import ./calibration { Calibration, Converter, max_converters }
-import ./model { code_at_bit, code_in, reads_own_bytes, sample_for, wait_of }
+import ./model {
+  code_at_bit, code_in, reads_own_bytes, reads_the_same_in_part, sample_for, wait_of,
+}
 import ./packing { BitInByte, Bits, Buffer, Format }
 import ./sample { Correction, Sample, clipped_bit, level_mask }
 import ./vectors {
@@ -39,7 +41,7 @@ fn round_in(lane: Size) -> RoundInGroup { lane % 8 / 2 + lane % 2 * 4 }
 
 pub type Weaver {
   pub readonly calibration: ProofOnly<Calibration>,
-  count: SlotCount,
+  pub readonly count: SlotCount,
   converters: [Converter; max_converters],
   bits: Bits,
   lanes: LaneFormat,
@@ -51,9 +53,11 @@ pub type Weaver {
   last_group: [[u16; 32]; 2] = [[0; 32]; 2],
 }
   claim @count == @calibration.order.size and @bits == @calibration.format.bits
-  claim every slot in 0..@count { @converters[slot] == @calibration.order[slot].converter }
+  claim every slot in 0..@count {
+    @converters[slot] == @calibration.order[slot].converter and @converters[slot] < @count
+  }
   claim @lanes.is_for(@calibration.format) and @level_mask == sample.level_mask
-  claim @delays.is_for(@calibration)
+  claim has_short_waits(@calibration) and @delays.is_for(@calibration)
   claim @locations.is_for(@delays, @bits)
   claim corrects_for(@corrections, @calibration, @lanes.bias)
   claim @lanes.holds_all(@last_group)
@@ -85,6 +89,7 @@ type RowCorrection { gains: [[[i16; 32]; 2]; 2] = [[[0; 32]; 2]; 2], offsets: [i
 
 // Returns none if the rig's delays are too far apart, or if one converter leaves nothing to weave.
 pub fn Weaver.of(calibration: Calibration) -> Weaver? {
+  claim (result is not none) == (calibration.order.size > 1 and has_short_waits(calibration))
   claim if result is some(weaver) { identical(weaver.calibration, calibration) }
 
   Calibration { format, order } = calibration
@@ -111,6 +116,10 @@ pub fn Weaver.of(calibration: Calibration) -> Weaver? {
   }
 }
 
+pub spec fn has_short_waits(calibration: Calibration) -> Bool {
+  every slot in 0..calibration.order.size { wait_of(calibration, slot) <= max_wait }
+}
+
 fn LaneFormat.new(format: Format) -> LaneFormat {
   claim result.is_for(format)
 
@@ -125,7 +134,7 @@ fn LaneFormat.new(format: Format) -> LaneFormat {
 }
 
 fn Delays.new(calibration: Calibration) -> Delays {
-  proved require every slot in 0..calibration.order.size { wait_of(calibration, slot) <= max_wait }
+  proved require has_short_waits(calibration)
 
   claim result.is_for(calibration)
 
@@ -256,6 +265,9 @@ simd fn Locations.update(
 
 // The code that a slot is holding back for one of the coming rounds.
 pub fn Weaver.waiting_code(self, slot: Slot, round: RoundInGroup) -> i16 {
+  claim result == @lanes.code_in(lane_at(@last_group, slot, round))
+  claim never panics
+
   i16.wrap(@last_group[slot / 4][slot % 4 * 8 + lane_of(round)]) - @lanes.bias
 }
 
@@ -265,11 +277,51 @@ pub fn Weaver.waiting_code(self, slot: Slot, round: RoundInGroup) -> i16 {
 // at `first` and have a sample for every round, and those must fill a window. Otherwise it returns
 // none, and changes nothing.
 pub inline fn Weaver.weave(edit self, buffers: [Buffer], first: Size, edit out: [Sample]) -> Size? {
+  proved require out.size % @count == 0
+
+  claim (result is not none) == (old self).can_weave(buffers, first, out.size / @count)
+  claim if result is some(rounds) {
+    rounds * @count == out.size and @has_woven(old self, buffers, out)
+  } else {
+    identical(self, old self) and out == old out
+  }
+
+  claim never panics
+  claim terminates
+
   if @locations.spans_three_bytes {
     @weave_codes<3>(buffers, first, edit out)
   } else {
     @weave_codes<2>(buffers, first, edit out)
   }
+}
+
+pub spec fn Weaver.can_weave(self, buffers: [Buffer], first: Int, rounds: Int) -> Bool {
+  size = (@locations.skipped_bits + rounds * @bits + 7) / 8
+  buffers.size == @count and size >= window_size and every slot in 0..@count {
+    buffer = buffers[@converters[slot]]
+    buffer.converter == @converters[slot] and buffer.first == first and buffer.bytes.size >= size
+  }
+}
+
+// Each slot is a queue, of the codes that are waiting and then those in its converter's buffer.
+pub spec fn Weaver.queued(self, buffers: [Buffer], slot: Int, index: Int) -> i16 {
+  opaque
+
+  require 0 <= slot < @count, buffers.size == @count, index >= 0
+
+  wait = wait_of(@calibration, slot)
+  if index < wait { return @waiting_code(slot, index) }
+  start = @locations.first_bits[slot] + (index - wait) * @bits
+  code_at_bit(@calibration.format, buffers[@converters[slot]].bytes, start)
+}
+
+// Says whether `out` took turns from the fronts of the queues, and the rest of them is now waiting.
+pub spec fn Weaver.has_woven(self, before: Weaver, buffers: [Buffer], out: [Sample]) -> Bool {
+  identical(self, Weaver { ..before, last_group: @last_group })
+    and buffers.size == @count
+    and before.has_written(buffers, out, out.size)
+    and before.carries(buffers, @last_group, out.size / @count)
 }
 
 // `span` is the most bytes that a code touches.
@@ -298,6 +350,17 @@ simd fn Weaver.weave_rows<span, count, rows, lanes>(
   edit out: [Sample],
 ) -> Size? {
   proved require count == @count, (span == 3) == @locations.spans_three_bytes
+  proved require out.size % count == 0
+
+  claim (result is not none) == (old self).can_weave(buffers, first, out.size / count)
+  claim if result is some(rounds) {
+    rounds * count == out.size and @has_woven(old self, buffers, out)
+  } else {
+    identical(self, old self) and out == old out
+  }
+
+  claim never panics
+  claim terminates
 
   rounds = out.size / count
   bits = @bits
@@ -305,6 +368,14 @@ simd fn Weaver.weave_rows<span, count, rows, lanes>(
   if buffers.size != count or size < window_size { return none }
   var sources = [buffers[0].bytes; count]
   for slot in 0..count {
+    invariant every earlier in 0..slot {
+      buffer = buffers[@converters[earlier]]
+      buffer.converter == @converters[earlier]
+        and buffer.first == first
+        and buffer.bytes.size >= size
+        and sources[earlier] == buffer.bytes[..size]
+    }
+
     buffer = buffers[@converters[slot]]
     if buffer.converter != @converters[slot] or buffer.first != first { return none }
     if buffer.bytes.size < size { return none }
@@ -316,45 +387,138 @@ simd fn Weaver.weave_rows<span, count, rows, lanes>(
     for k in 0..lanes { last[row][k] = @last_group[row][k] }
   }
 
+  prove @are_cut_from(sources, buffers, rounds)
+  proof carries_at_first(self, buffers, last)
   last_window = size - window_size
   var at: Size = 0, done: Size = 0
   while at <= last_window {
-    invariant @lanes.holds_all(last)
+    invariant done % (8 * count) == 0 and done <= out.size and 8 * at == done / count * bits
+    invariant @lanes.holds_all(last) and @carries(buffers, last, done / count)
+    invariant @has_written(buffers, out, done)
+    decreases out.size - done
 
+    proof window_has_a_group(@locations.skipped_bits, bits, rounds, done / count, at)
     for slot in 0..count { sources[slot].prefetch(at + prefetch_distance) }
     group = @unpack<span, count, rows, lanes>(sources, at, none)
+    proof is_the_next_group(self, buffers, sources, rounds, group, at, 0, done / count, 8)
+    spec before = out
     @emit<count, rows, lanes>(last, group, edit out[done..done + 8 * count])
+    proof writes_the_next_rounds<count, rows, lanes>(
+      self,
+      buffers,
+      last,
+      group,
+      before,
+      out,
+      done,
+      8,
+    )
+    proof carries_a_whole_group(self, buffers, group, done / count)
     last = copy group
     at += bits
     done += 8 * count
   }
 
   // Less than a window is left, so the rest is read from the one that ends with the buffers.
+  proof window_has_a_group(@locations.skipped_bits, bits, rounds, done / count, at)
   if done + 8 * count <= out.size {
     group = @unpack<span, count, rows, lanes>(sources, last_window, at - last_window)
+    proof is_the_next_group(
+      self,
+      buffers,
+      sources,
+      rounds,
+      group,
+      last_window,
+      at - last_window,
+      done / count,
+      8,
+    )
+    spec before = out
     @emit<count, rows, lanes>(last, group, edit out[done..done + 8 * count])
+    proof writes_the_next_rounds<count, rows, lanes>(
+      self,
+      buffers,
+      last,
+      group,
+      before,
+      out,
+      done,
+      8,
+    )
+    proof carries_a_whole_group(self, buffers, group, done / count)
     last = copy group
     at += bits
+    prove rounds - rounds % 8 == done / count + 8
+  } else {
+    prove rounds - rounds % 8 == done / count
   }
 
   left = rounds % 8
+  prove 8 * at == (rounds - left) * bits and at > last_window
+  prove @lanes.holds_all(last) and @carries(buffers, last, rounds - left)
+  prove @has_written(buffers, out, (rounds - left) * count)
   if left > 0 {
     group = @unpack<span, count, rows, lanes>(sources, last_window, at - last_window)
+    proof is_the_next_group(
+      self,
+      buffers,
+      sources,
+      rounds,
+      group,
+      last_window,
+      at - last_window,
+      rounds - left,
+      left,
+    )
     var samples = [Sample(0); 8 * count]
     @emit<count, rows, lanes>(last, group, edit samples)
-    edit rest = out[(rounds - left) * count..]
-    for round in 0..left {
-      for k in 0..count { rest[round * count + k] = samples[round * count + k] }
-    }
-
+    spec before = out
+    copy_rounds<count>(samples, left, edit out[(rounds - left) * count..])
+    proof writes_the_next_rounds<count, rows, lanes>(
+      self,
+      buffers,
+      last,
+      group,
+      before,
+      out,
+      (rounds - left) * count,
+      left,
+    )
+    spec earlier = last
     @regroup<rows, lanes>(edit last, group, left)
+    proof carries_part_of_a_group(self, buffers, earlier, group, last, rounds - left, left)
   }
 
+  prove @lanes.holds_all(last) and @carries(buffers, last, rounds)
+  prove @has_written(buffers, out, out.size)
+  spec start = self
   for row in 0..rows {
     for k in 0..lanes { @last_group[row][k] = last[row][k] }
   }
 
+  proof carries_a_copy(start, buffers, last, @last_group, rounds)
   rounds
+}
+
+inline fn copy_rounds<count>(
+  samples: [Sample; 8 * count],
+  rounds: RoundInGroup,
+  edit out: [Sample],
+) {
+  proved require rounds * count <= out.size
+
+  claim every at in 0..rounds * count { out[at] == samples[at] }
+
+  for round in 0..rounds {
+    invariant every at in 0..round * count { out[at] == samples[at] }
+
+    for k in 0..count {
+      invariant every at in 0..round * count + k { out[at] == samples[at] }
+
+      out[round * count + k] = samples[round * count + k]
+    }
+  }
 }
 
 // Reads a group from each source's window at `at`. It starts `inset` bytes into the window, if any.
@@ -622,20 +786,49 @@ inline fn Weaver.regroup<rows, lanes>(
   group: [[u16; lanes]; rows],
   rounds: RoundInGroup,
 ) {
-  claim if @lanes.holds_all(old last) and @lanes.holds_all(group) { @lanes.holds_all(last) }
+  proved require @lanes.holds_all(last), @lanes.holds_all(group)
+
+  claim @lanes.holds_all(last)
+  claim every row in 0..rows {
+    every k in 0..lanes {
+      last[row][k] == @newest(old last, group, rounds, row, rotated(k, rounds))
+    }
+  }
 
   for row in 0..rows {
-    var newest = [u16(0); lanes], picks = [u8(0); 2 * lanes]
+    invariant every done in 0..row {
+      every k in 0..lanes {
+        last[done][k] == @newest(old last, group, rounds, done, rotated(k, rounds))
+      }
+    }
+
+    invariant every later in row..rows { last[later] == (old last)[later] }
+
+    var newest = [u16(0); lanes]
     for k in 0..lanes {
       newest[k] = if @delays.indexes[row][k] < u16(rounds) { group[row][k] } else { last[row][k] }
     }
 
-    for k in 0..2 * lanes { picks[k] = rotations[rounds][k] }
-    last[row] = pick_words<lanes>(as_bytes(newest), picks)
+    last[row] = rotate(newest, rounds)
   }
 }
 
-// `rotations[n]` moves each of a row's codes n rounds earlier, around its slot's eight lanes.
+// Moves each of a row's codes this many rounds earlier, around its slot's eight lanes.
+inline fn rotate<lanes>(codes: [u16; lanes], rounds: RoundInGroup) -> [u16; lanes] {
+  claim every k in 0..lanes { result[k] == codes[rotated(k, rounds)] }
+
+  var picks = [u8(0); 2 * lanes]
+  for k in 0..2 * lanes { picks[k] = rotations[rounds][k] }
+  prove every k in 0..lanes {
+    picks[2 * k] == 2 * (rotated(k, rounds) % 8) and picks[2 * k + 1] == picks[2 * k] + 1
+  } by {
+    rotations_are_right(rounds, k)
+  }
+
+  pick_words<lanes>(as_bytes(codes), picks)
+}
+
+// The picks that `rotate` uses, for each number of rounds.
 const rotations: [[u8; 64]; 8] = all_rotations()
 
 fn all_rotations() -> [[u8; 64]; 8] {
