@@ -6,13 +6,18 @@
 // While every converter delivers, a Weaver does the work in one pass. Whatever it can't take, such
 // as a stall, goes through a delay line for each converter.
 
+part proofs/combiner
+
 import ./calibration { Calibration, max_converters }
 import ./interleave { interleave }
-import ./packing { BitInByte, Bits, Buffer }
+import ./model {
+  delivered, end_of, has_sample, is_acceptable, is_delivered, is_missing, sample_for, wait_of,
+}
+import ./packing { BitInByte, Bits, Buffer, Format }
 import ./sample { Sample, hole }
 import ./unpack { unpack }
 import ./vectors { window_size }
-import ./weaver { Weaver, fit_their_windows }
+import ./weaver { Weaver, fit_their_windows, has_short_waits }
 
 // The delay lines take this many rounds at a time, which stay in the first-level cache. If there's
 // a weaver, they take fewer, so that it gets the work back soon after a stall.
@@ -21,6 +26,10 @@ const short_tile = 128
 
 // In the middle of a block, a shorter run than this isn't worth handing to the weaver.
 const min_run = 48
+
+// A sample's number is a Size, so a shot can't be longer. At a billion rounds a second, that's two
+// years.
+const max_rounds = Size.largest()
 
 // Each case holds the index of the buffer that's at fault.
 pub type BlockError = unknown_converter(Int) | out_of_order(Int)
@@ -49,7 +58,65 @@ pub type Combiner {
   // Whether the samples that are waiting are in the weaver, and not in the lines.
   is_weaving: Bool = false,
 }
-  claim if @weaver is some(weaver) { identical(weaver.calibration, @calibration) }
+  claim @latency == @calibration.latency() and @lines.size == @stride * @calibration.order.size
+  claim @tile_rounds > 0
+    and 2 * @latency + @tile_rounds <= @stride
+    and @head <= @latency + @tile_rounds
+  claim if @weaver is some(weaver) {
+    identical(weaver.calibration, @calibration)
+  } else {
+    not @is_weaving
+  }
+
+// One of the samples that a slot is holding back, wherever they're kept.
+pub spec fn Combiner.waiting(self, slot: Int, round: Int) -> Sample {
+  require 0 <= slot < @calibration.order.size, 0 <= round < wait_of(@calibration, slot)
+
+  if @is_weaving and @weaver is some(weaver) {
+    code = weaver.waiting_code(slot, round)
+    sample_for(@calibration.format, @calibration.order[slot].correction, code)
+  } else {
+    in_line(@lines, @stride, slot, @head + round)
+  }
+}
+
+// Each slot is a queue, of the samples that are waiting and then those from number `next` on.
+pub spec fn Combiner.queued(self, buffers: [Buffer], slot: Int, round: Int) -> Sample {
+  require 0 <= slot < @calibration.order.size, round >= 0
+
+  wait = wait_of(@calibration, slot)
+  if round < wait {
+    @waiting(slot, round)
+  } else {
+    delivered(@calibration, buffers, slot, @next + round - wait)
+  }
+}
+
+// Says whether `out` starts with this many rounds from the fronts of the queues, in firing order,
+// and the samples that follow those are now waiting.
+pub spec fn Combiner.has_advanced(
+  self,
+  before: Combiner,
+  buffers: [Buffer],
+  out: [Sample],
+  rounds: Int,
+) -> Bool {
+  opaque
+
+  count = before.calibration.order.size
+  identical(@calibration, before.calibration)
+    and 0 <= rounds
+    and @next == before.next + rounds
+    and rounds * count <= out.size
+    and (every at in 0..rounds * count {
+      out[at] == before.queued(buffers, at % count, at / count)
+    })
+    and every slot in 0..count {
+      every round in 0..wait_of(@calibration, slot) {
+        @waiting(slot, round) == before.queued(buffers, slot, rounds + round)
+      }
+    }
+}
 
 // Starts a stream at sample number 0. Each shot needs a new one.
 pub fn Combiner.new(take calibration: Calibration) -> Combiner {
@@ -122,7 +189,6 @@ fn Combiner.combine_in_parts(edit self, buffers: [Buffer], edit out: [Sample]) {
     rounds = @weave_run(buffers, edit cursors, edit out[done..])
       else @combine_tile(buffers, edit cursors, edit out[done..])
     done += rounds * @calibration.order.size
-    @next += rounds
   }
 }
 
@@ -157,6 +223,7 @@ fn Combiner.weave_run(
   _ = weaver.weave(run[..count], @next, edit out[..rounds * count])
     else panic("each buffer was cut to hold the run")
   if not @is_weaving { @drain_lines(edit out) }
+  @next += rounds
   rounds
 }
 
@@ -193,13 +260,27 @@ fn Combiner.drain_lines(edit self, edit out: [Sample]) {
 
 // Takes the waiting samples back from the weaver.
 fn Combiner.refill_lines(edit self) {
-  weaver = @weaver else panic("it was weaving")
+  proved require @is_weaving
+
+  claim @waits_like(old self) and not @is_weaving and @head == 0
+  claim never panics
+
+  weaver = @weaver else never
   for slot, turn in @calibration.order {
-    for round in 0..@latency - turn.delay {
+    invariant @lines.size == (old @lines).size
+    invariant every done in 0..slot { (old self).is_kept_in(@lines, done, 0) }
+
+    spec before = @lines
+    edit line = @lines[slot * @stride..][..@latency - turn.delay]
+    for round in 0..line.size {
+      invariant every done in 0..round { line[done] == (old self).waiting(slot, done) }
+
       code = weaver.waiting_code(slot, round)
-      is_clipped = @calibration.format.is_clipped(code)
-      @lines[slot * @stride + round] = turn.correction.apply(code, is_clipped)
+      line[round] = turn.correction.apply(code, @calibration.format.is_clipped(code))
+      proof unfold sample_for(@calibration.format, turn.correction, code)
     }
+
+    proof leaves_other_lines(before, @lines, @stride, slot)
   }
 
   @head = 0
@@ -213,50 +294,143 @@ fn Combiner.combine_tile(
   edit cursors: Cursors,
   edit out: [Sample],
 ) -> Size {
+  proved require @is_ready(buffers, cursors, out)
+
+  claim @has_advanced(old self, buffers, out, result)
+    and are_past(@calibration, buffers, cursors, @next)
+  claim never panics
+  claim terminates
+  claim result > 0 or out.size < @calibration.order.size
+
   count = @calibration.order.size
   rounds = min(@tile_rounds, out.size / count)
   if @is_weaving { @refill_lines() }
   if @head > @latency { @rewind() }
-  for slot in 0..count { @fill_line(slot, rounds, buffers, edit cursors[slot]) }
+  spec ready = self
+  prove ready.waits_like(old self)
+  @fill_lines(rounds, buffers, edit cursors)
+  spec filled = @lines
+  proof mul_monotonic(rounds, out.size / count, count)
   interleave(@lines[@head..], @stride, count, edit out[..rounds * count])
   @head += rounds
+  @next += rounds
+  proof tile_advances(old self, ready, self, buffers, out, rounds)
   rounds
 }
 
 // Moves the waiting samples back to the start of their lines. That's done at most once in `latency`
 // rounds, so a long delay doesn't slow down short blocks.
 fn Combiner.rewind(edit self) {
+  proved require not @is_weaving
+
+  claim @waits_like(old self) and not @is_weaving and @head == 0
+  claim never panics
+
   for slot, turn in @calibration.order {
+    invariant @lines.size == (old @lines).size
+    invariant every done in 0..slot { (old self).is_kept_in(@lines, done, 0) }
+    invariant every at in slot * @stride..@lines.size { @lines[at] == (old @lines)[at] }
+
+    spec before = @lines
+    proof mul_monotonic(slot + 1, @calibration.order.size, @stride)
     @lines.copy_items(slot * @stride + @head, slot * @stride, @latency - turn.delay)
+    proof leaves_other_lines(before, @lines, @stride, slot)
   }
 
   @head = 0
 }
 
-// Writes the next `rounds` samples of one line. `cursor` skips the buffers that it has finished
-// with.
-fn Combiner.fill_line(edit self, slot: Size, rounds: Size, buffers: [Buffer], edit cursor: Size) {
-  format = @calibration.format
-  turn = @calibration.order[slot]
-  edit line = @lines[slot * @stride + @head + @latency - turn.delay..][..rounds]
+// Adds the next `rounds` samples to each line, behind those that are waiting.
+inline fn Combiner.fill_lines(edit self, rounds: Size, buffers: [Buffer], edit cursors: Cursors) {
+  proved require not @is_weaving, @head <= @latency, rounds <= @tile_rounds
+  proved require is_acceptable(@calibration, buffers),
+    are_past(@calibration, buffers, cursors, @next)
+
+  claim identical(self, Combiner { ..old self, lines: @lines })
+  claim are_past(@calibration, buffers, cursors, @next + rounds)
+  claim every slot in 0..@calibration.order.size {
+    (old self).is_queued_in(@lines, buffers, slot, rounds)
+  }
+
+  claim never panics
+  claim terminates
+
+  for slot, turn in @calibration.order {
+    invariant @lines.size == (old @lines).size
+    invariant every at in slot * @stride..@lines.size { @lines[at] == (old @lines)[at] }
+    invariant every later in slot..max_converters { cursors[later] == (old cursors)[later] }
+    invariant every done in 0..slot {
+      is_past(@calibration, buffers, done, cursors[done], @next + rounds)
+    }
+
+    invariant every done in 0..slot { (old self).is_queued_in(@lines, buffers, done, rounds) }
+
+    spec before = @lines
+    proof mul_monotonic(slot + 1, @calibration.order.size, @stride)
+    edit line = @lines[slot * @stride + @head + @latency - turn.delay..][..rounds]
+    fill_line(@calibration, slot, @next, buffers, edit cursors[slot], edit line)
+    proof leaves_other_lines(before, @lines, @stride, slot)
+  }
+}
+
+// Fills `line` with a slot's samples from number `first` on. `cursor` skips the buffers that it has
+// finished with.
+fn fill_line(
+  calibration: Calibration,
+  slot: Size,
+  first: Size,
+  buffers: [Buffer],
+  edit cursor: Size,
+  edit line: [Sample],
+) {
+  require slot < calibration.order.size
+  proved require is_acceptable(calibration, buffers),
+    is_past(calibration, buffers, slot, cursor, first)
+
+  claim every round in 0..line.size {
+    line[round] == delivered(calibration, buffers, slot, first + round)
+  }
+
+  claim is_past(calibration, buffers, slot, cursor, first + line.size)
+  claim never panics
+  claim terminates
+
+  format = calibration.format
+  turn = calibration.order[slot]
   var filled = 0
   while buffers.get(cursor) is some(buffer) {
+    invariant 0 <= filled <= line.size
+      and is_past(calibration, buffers, slot, cursor, first + filled)
+    invariant filled == 0 or is_ahead(calibration, buffers, slot, cursor, first + filled)
+    invariant every round in 0..filled {
+      line[round] == delivered(calibration, buffers, slot, first + round)
+    }
+
     if buffer.converter == turn.converter {
       // The buffer's extent, measured from the start of this tile.
-      start = buffer.first - @next
+      start = buffer.first - first
       end = start + format.count(buffer.bytes)
-      (from, to) = (max(start, 0), min(end, rounds))
+      (from, to) = (max(start, 0), min(end, line.size))
       if from < to {
+        proof gap_has_holes(calibration, buffers, slot, cursor, first, filled, from)
         line[filled..from].fill(hole)
         unpack(format, turn.correction, buffer.bytes, from - start, edit line[from..to])
+        prove every round in from..to {
+          line[round] == delivered(calibration, buffers, slot, first + round)
+        } by {
+          prove line[round] == line[from..to][round - from]
+          is_delivered(calibration, buffers, slot, cursor, first + round)
+        }
+
         filled = to
       }
 
-      if end > max(start, rounds) { break }  // It has samples for a later tile.
+      if end > max(start, line.size) { break }  // It has samples for a later tile.
     }
 
     cursor += 1
   }
 
+  proof gap_has_holes(calibration, buffers, slot, cursor, first, filled, line.size)
   line[filled..].fill(hole)
 }

@@ -2,8 +2,50 @@
 // and none of this is compiled.
 
 import ./calibration { Calibration }
-import ./packing { BitInByte, Format }
-import ./sample { Correction, Sample }
+import ./packing { BitInByte, Buffer, Format }
+import ./sample { Correction, Sample, hole }
+
+// What a slot's sample with this number comes out as. It's a hole if no buffer has it.
+pub spec fn delivered(
+  calibration: Calibration,
+  buffers: [Buffer],
+  slot: Int,
+  number: Int,
+) -> Sample {
+  opaque
+
+  require 0 <= slot < calibration.order.size
+
+  (format, turn) = (calibration.format, calibration.order[slot])
+  index = buffers.find_where(buffer => has_sample(format, buffer, turn.converter, number))
+    else return hole
+  sample_at(format, turn.correction, buffers[index].bytes, number - buffers[index].first)
+}
+
+pub spec fn has_sample(format: Format, buffer: Buffer, converter: Int, number: Int) -> Bool {
+  buffer.converter == converter and buffer.first <= number < end_of(format, buffer)
+}
+
+// The number that follows a buffer's last whole sample.
+pub spec fn end_of(format: Format, buffer: Buffer) -> Int {
+  buffer.first + buffer.bytes.size * 8 / format.bits
+}
+
+// Says whether each buffer is from a known converter, and starts after that one's earlier buffers.
+pub spec fn is_acceptable(calibration: Calibration, buffers: [Buffer]) -> Bool {
+  every later in 0..buffers.size {
+    0 <= buffers[later].converter < calibration.order.size and every earlier in 0..later {
+      are_in_order(calibration.format, buffers[earlier], buffers[later])
+    }
+  }
+}
+
+pub spec fn are_in_order(format: Format, a: Buffer, b: Buffer) -> Bool {
+  a.converter != b.converter
+    or end_of(format, a) == a.first
+    or end_of(format, b) == b.first
+    or end_of(format, a) <= b.first
+}
 
 // The code that starts at this bit of a buffer.
 pub spec fn code_at_bit(format: Format, bytes: [u8], start: Int) -> i16 {
@@ -47,6 +89,37 @@ pub spec fn wait_of(calibration: Calibration, slot: Int) -> Int {
   require 0 <= slot < calibration.order.size
 
   calibration.latency() - calibration.order[slot].delay
+}
+
+// No two buffers of an acceptable block have the same sample, so it doesn't matter which is found.
+pub proof fn is_delivered(
+  calibration: Calibration,
+  buffers: [Buffer],
+  slot: Int,
+  index: Int,
+  number: Int,
+) {
+  spec (format, turn) = (calibration.format, calibration.order[slot])
+
+  require 0 <= slot < calibration.order.size, 0 <= index < buffers.size
+  require is_acceptable(calibration, buffers),
+    has_sample(format, buffers[index], turn.converter, number)
+
+  claim delivered(calibration, buffers, slot, number)
+    == sample_at(format, turn.correction, buffers[index].bytes, number - buffers[index].first)
+
+  unfold delivered(calibration, buffers, slot, number)
+}
+
+pub proof fn is_missing(calibration: Calibration, buffers: [Buffer], slot: Int, number: Int) {
+  require 0 <= slot < calibration.order.size
+  require every buffer in buffers {
+    not has_sample(calibration.format, buffer, calibration.order[slot].converter, number)
+  }
+
+  claim delivered(calibration, buffers, slot, number) == hole
+
+  unfold delivered(calibration, buffers, slot, number)
 }
 
 // A code only depends on the bytes that it lies in, so vector code may fetch anything for the rest.

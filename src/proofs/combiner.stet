@@ -1,0 +1,177 @@
+// Why the delay lines act as the queues that `Combiner.queued` describes.
+
+part of combiner
+
+// Says whether a slot has finished with the buffers before `cursor`, by this sample number.
+spec fn is_past(
+  calibration: Calibration,
+  buffers: [Buffer],
+  slot: Int,
+  cursor: Int,
+  number: Int,
+) -> Bool {
+  require 0 <= slot < calibration.order.size
+
+  0 <= cursor <= buffers.size and every index in 0..cursor {
+    not has_any(calibration, buffers[index], slot)
+      or end_of(calibration.format, buffers[index]) <= number
+  }
+}
+
+spec fn are_past(
+  calibration: Calibration,
+  buffers: [Buffer],
+  cursors: Cursors,
+  number: Int,
+) -> Bool {
+  every slot in 0..calibration.order.size {
+    is_past(calibration, buffers, slot, cursors[slot], number)
+  }
+}
+
+// Says whether a slot's buffers from `cursor` on have no samples before this number.
+spec fn is_ahead(
+  calibration: Calibration,
+  buffers: [Buffer],
+  slot: Int,
+  cursor: Int,
+  number: Int,
+) -> Bool {
+  require 0 <= slot < calibration.order.size, cursor >= 0
+
+  every index in cursor..buffers.size {
+    not has_any(calibration, buffers[index], slot) or number <= buffers[index].first
+  }
+}
+
+spec fn has_any(calibration: Calibration, buffer: Buffer, slot: Int) -> Bool {
+  require 0 <= slot < calibration.order.size
+
+  has_sample(calibration.format, buffer, calibration.order[slot].converter, buffer.first)
+}
+
+// What each part of a block starts from.
+spec fn Combiner.is_ready(self, buffers: [Buffer], cursors: Cursors, out: [Sample]) -> Bool {
+  is_acceptable(@calibration, buffers)
+    and are_past(@calibration, buffers, cursors, @next)
+    and out.size % @calibration.order.size == 0
+    and @next + out.size / @calibration.order.size <= max_rounds
+}
+
+proof fn gap_has_holes(
+  calibration: Calibration,
+  buffers: [Buffer],
+  slot: Int,
+  cursor: Int,
+  first: Int,
+  from: Int,
+  to: Int,
+) {
+  require 0 <= slot < calibration.order.size, is_acceptable(calibration, buffers)
+  require is_past(calibration, buffers, slot, cursor, first + from)
+  require to <= from
+    or cursor == buffers.size
+    or (has_any(calibration, buffers[cursor], slot) and first + to <= buffers[cursor].first)
+
+  claim every round in from..to {
+    delivered(calibration, buffers, slot, first + round) == hole
+  } by {
+    is_missing(calibration, buffers, slot, first + round)
+  }
+}
+
+spec fn in_line(lines: [Sample], stride: Int, slot: Int, index: Int) -> Sample {
+  lines.get(slot * stride + index) else hole
+}
+
+proof fn leaves_other_lines(before: [Sample], after: [Sample], stride: Int, slot: Int) {
+  require 0 <= slot, 0 <= stride, slot * stride <= before.size, before.size == after.size
+  require every at in 0..slot * stride { after[at] == before[at] }
+
+  claim every earlier in 0..slot {
+    every index in 0..stride {
+      in_line(after, stride, earlier, index) == in_line(before, stride, earlier, index)
+    }
+  } by {
+    mul_monotonic(earlier + 1, slot, stride)
+    mul_nonnegative(earlier, stride)
+  }
+}
+
+// Says whether a slot's line has the waiting samples, from `head` on.
+spec fn Combiner.is_kept_in(self, lines: [Sample], slot: Int, head: Int) -> Bool {
+  require 0 <= slot < @calibration.order.size
+
+  every round in 0..wait_of(@calibration, slot) {
+    in_line(lines, @stride, slot, head + round) == @waiting(slot, round)
+  }
+}
+
+// Says whether a slot's line has the waiting samples, and those of `rounds` more rounds.
+spec fn Combiner.is_queued_in(
+  self,
+  lines: [Sample],
+  buffers: [Buffer],
+  slot: Int,
+  rounds: Int,
+) -> Bool {
+  require 0 <= slot < @calibration.order.size
+
+  every round in 0..wait_of(@calibration, slot) + rounds {
+    in_line(lines, @stride, slot, @head + round) == @queued(buffers, slot, round)
+  }
+}
+
+// Says whether the same samples are waiting as before, though they may have moved.
+spec fn Combiner.waits_like(self, before: Combiner) -> Bool {
+  identical(@calibration, before.calibration)
+    and @next == before.next
+    and @tile_rounds == before.tile_rounds
+    and every slot in 0..@calibration.order.size {
+      every round in 0..wait_of(@calibration, slot) {
+        @waiting(slot, round) == before.waiting(slot, round)
+      }
+    }
+}
+
+proof fn tile_advances(
+  before: Combiner,
+  ready: Combiner,
+  after: Combiner,
+  buffers: [Buffer],
+  out: [Sample],
+  rounds: Int,
+) {
+  spec count = before.calibration.order.size
+
+  require ready.waits_like(before), identical(after.calibration, before.calibration)
+  require not after.is_weaving,
+    after.stride == ready.stride,
+    0 <= rounds,
+    rounds * count <= out.size
+  require after.head == ready.head + rounds, after.next == before.next + rounds
+  require every slot in 0..count { ready.is_queued_in(after.lines, buffers, slot, rounds) }
+  require every at in 0..rounds * count {
+    out[at] == in_line(after.lines, ready.stride, at % count, ready.head + at / count)
+  }
+
+  claim after.has_advanced(before, buffers, out, rounds)
+
+  unfold after.has_advanced(before, buffers, out, rounds)
+  prove every at in 0..rounds * count {
+    out[at] == before.queued(buffers, at % count, at / count)
+  } by {
+    quotient_bound(at, count, rounds)
+    prove ready.is_queued_in(after.lines, buffers, at % count, rounds)
+    prove out[at] == ready.queued(buffers, at % count, at / count)
+  }
+
+  prove every slot in 0..count {
+    every round in 0..wait_of(before.calibration, slot) {
+      after.waiting(slot, round) == before.queued(buffers, slot, rounds + round)
+    }
+  } by {
+    prove in_line(after.lines, ready.stride, slot, ready.head + (rounds + round))
+      == ready.queued(buffers, slot, rounds + round)
+  }
+}
