@@ -29,6 +29,14 @@ pub fn is_firing_order(order: [Turn]) -> Bool {
   }
 }
 
+pub proof fn each_converter_has_a_turn(calibration: Calibration, converter: Int) {
+  require 0 <= converter < calibration.order.size
+
+  claim any turn in calibration.order { turn.converter == converter }
+
+  pigeonhole_in_range(calibration.order, turn => turn.converter, 0, calibration.order.size)
+}
+
 // How many rounds the stream runs behind, as it waits for the most delayed buffer.
 pub fn Calibration.latency(self) -> Size {
   claim every turn in @order { turn.delay <= result }

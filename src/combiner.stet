@@ -6,12 +6,13 @@
 // While every converter delivers, a Weaver does the work in one pass. Whatever it can't take, such
 // as a stall, goes through a delay line for each converter.
 
-part proofs/combiner
+part proofs/combiner, proofs/handover
 
-import ./calibration { Calibration, max_converters }
+import ./calibration { Calibration, each_converter_has_a_turn, max_converters }
 import ./interleave { interleave }
 import ./model {
-  delivered, end_of, has_sample, is_acceptable, is_delivered, is_missing, sample_for, wait_of,
+  are_in_order, code_at_bit, delivered, end_of, has_sample, is_acceptable, is_delivered, is_missing,
+  reads_the_same_in_part, sample_for, wait_of,
 }
 import ./packing { BitInByte, Bits, Buffer, Format }
 import ./sample { Sample, hole }
@@ -120,10 +121,21 @@ pub spec fn Combiner.has_advanced(
 
 // Starts a stream at sample number 0. Each shot needs a new one.
 pub fn Combiner.new(take calibration: Calibration) -> Combiner {
+  claim identical(result.calibration, calibration) and result.next == 0
+  claim every slot in 0..calibration.order.size {
+    every round in 0..wait_of(calibration, slot) { result.waiting(slot, round) == hole }
+  }
+
   latency = calibration.latency()
   weaver = Weaver.of(calibration)
   tile_rounds = if weaver is none { long_tile } else { short_tile }
   stride = (2 * latency + tile_rounds).round_up(8)
+  prove every slot in 0..calibration.order.size {
+    0 <= slot * stride and slot * stride + stride <= calibration.order.size * stride
+  } by {
+    mul_monotonic(slot + 1, calibration.order.size, stride)
+  }
+
   lines = List.filled(stride * calibration.order.size, hole)
   Combiner { calibration, latency, lines, stride, tile_rounds, weaver }
 }
@@ -135,6 +147,19 @@ pub fn Combiner.new(take calibration: Calibration) -> Combiner {
 // used or kept, so pass a long buffer again with each block that it reaches.
 pub fn Combiner.combine(edit self, rounds: Size, buffers: [Buffer]) -> List<Sample>
     fails BlockError {
+  require rounds * @calibration.order.size <= Size.max_items(), @next + rounds <= max_rounds
+
+  claim succeeds == is_acceptable(old @calibration, buffers)
+  claim if succeeds {
+    result.size == rounds * @calibration.order.size
+      and @has_advanced(old self, buffers, result, rounds)
+  } else {
+    identical(self, old self)
+  }
+
+  claim never panics
+  claim terminates
+
   // Zeros are the quickest to fill a list with, and every one is overwritten.
   var out = List.filled(rounds * @calibration.order.size, Sample(0))
   @combine_into(buffers, edit out)
@@ -144,30 +169,76 @@ pub fn Combiner.combine(edit self, rounds: Size, buffers: [Buffer]) -> List<Samp
 // Does what `combine` does without allocating, for as many rounds as fill `out`.
 pub fn Combiner.combine_into(edit self, buffers: [Buffer], edit out: [Sample]) fails BlockError {
   require out.size % @calibration.order.size == 0
+  require @next + out.size / @calibration.order.size <= max_rounds
+
+  claim succeeds == is_acceptable(old @calibration, buffers)
+  claim if succeeds {
+    @has_advanced(old self, buffers, out, out.size / old @calibration.order.size)
+  }
 
   claim if fails { identical(self, old self) and out == old out }
+  claim identical(@calibration, old @calibration)
   claim never allocates
+  claim never panics
+  claim terminates
 
   // The weaver only accepts one buffer from each converter, and such a block is never refused.
   if @is_weaving and edit @weaver is some(weaver) and weaver.locations.skipped_bits == 0 {
+    spec start = weaver
     if weaver.weave(buffers, @next, edit out) is some(rounds) {
+      spec end = weaver
       @next += rounds
+      proof is_its_own_run(start, buffers, old @next, rounds)
+      proof run_advances(old self, self, start, end, buffers, buffers, out, out, rounds)
       return
     }
   }
 
+  prove identical(self, old self)
   @check_buffers(buffers)
   @combine_in_parts(buffers, edit out)
 }
 
 // Returns the samples that are still waiting for more delayed ones, at the end of a shot.
 pub fn Combiner.finish(take self) -> List<Sample> {
-  @combine(@latency, []) catch _ { panic("only a buffer can be refused") }
+  spec count = old @calibration.order.size
+
+  require @next + @latency <= max_rounds
+
+  claim result.size == @calibration.latency() * count
+  claim every at in 0..result.size { result[at] == @queued([], at % count, at / count) }
+  claim never panics
+  claim terminates
+
+  proof mul_monotonic(@latency, @stride, count)
+  @combine(@latency, []) catch _ { never }
 }
 
 fn Combiner.check_buffers(self, buffers: [Buffer]) fails BlockError {
+  claim succeeds == is_acceptable(@calibration, buffers)
+  claim never panics
+
+  spec format = @calibration.format
   var ends = [0; max_converters]
   for index, buffer in buffers {
+    invariant every later in 0..index {
+      0 <= buffers[later].converter < @calibration.order.size
+        and every earlier in 0..later { are_in_order(format, buffers[earlier], buffers[later]) }
+    }
+
+    invariant every earlier in 0..index {
+      is_empty(format, buffers[earlier])
+        or end_of(format, buffers[earlier]) <= ends[buffers[earlier].converter]
+    }
+
+    invariant every converter in 0..max_converters {
+      ends[converter] == 0 or any earlier in 0..index {
+        buffers[earlier].converter == converter
+          and not is_empty(format, buffers[earlier])
+          and end_of(format, buffers[earlier]) == ends[converter]
+      }
+    }
+
     if not (0 <= buffer.converter < @calibration.order.size) { fail :unknown_converter(index) }
     count = @calibration.format.count(buffer.bytes)
 
@@ -184,12 +255,33 @@ fn Combiner.check_buffers(self, buffers: [Buffer]) fails BlockError {
 type Cursors = [Size; max_converters]
 
 fn Combiner.combine_in_parts(edit self, buffers: [Buffer], edit out: [Sample]) {
+  spec count = old @calibration.order.size
+
+  proved require @is_ready(buffers, [0; max_converters], out)
+
+  claim @has_advanced(old self, buffers, out, out.size / count)
+    and identical(@calibration, old @calibration)
+  claim never panics
+  claim terminates
+
   var cursors: Cursors = [0; max_converters], done: Size = 0
+  proof has_not_advanced(self, buffers, out)
   while done < out.size {
+    invariant identical(@calibration, old @calibration)
+      and are_past(@calibration, buffers, cursors, @next)
+    invariant done <= out.size and done == (@next - old @next) * count
+    invariant @has_advanced(old self, buffers, out, @next - old @next)
+    decreases out.size - done
+
+    spec (middle, earlier) = (self, out)
+    proof whole_rounds_are_left(out.size, count, @next - old @next)
     rounds = @weave_run(buffers, edit cursors, edit out[done..])
       else @combine_tile(buffers, edit cursors, edit out[done..])
+    proof advances_twice(old self, middle, self, buffers, earlier, out, rounds)
     done += rounds * @calibration.order.size
   }
+
+  proof whole_rounds_are_left(out.size, count, @next - old @next)
 }
 
 // Weaves the start of `out`, up to where the first of the converters' buffers ends. Returns how
@@ -200,17 +292,40 @@ fn Combiner.weave_run(
   edit cursors: Cursors,
   edit out: [Sample],
 ) -> Size? {
+  proved require @is_ready(buffers, cursors, out)
+
+  claim identical(@calibration, old @calibration)
+    and are_past(@calibration, buffers, cursors, @next)
+  claim if result is some(rounds) {
+    rounds > 0 and @has_advanced(old self, buffers, out, rounds)
+  } else {
+    identical(self, old self)
+  }
+
+  claim never panics
+  claim terminates
+
   edit weaver = @weaver else return none
   (bits, count) = (@calibration.format.bits, @calibration.order.size)
   if out.size * bits < 8 * window_size * count { return none }
 
-  var run = [Buffer { converter: 0, first: 0, bytes: [] }; max_converters], size = Int.max_value()
-  var first_bits: [BitInByte; max_converters] = [0; max_converters], skipped_bits = 0
+  var run = [Buffer { converter: 0, first: 0, bytes: [] }; max_converters], size = Size.largest()
+  var first_bits: [BitInByte; max_converters] = [0; max_converters], skipped_bits: BitInByte = 0
   for slot, turn in @calibration.order {
     invariant fit_their_windows(first_bits, bits)
+      and are_past(@calibration, buffers, cursors, @next)
+    invariant every any_slot in 0..max_converters { first_bits[any_slot] <= skipped_bits }
+    invariant every done in 0..slot {
+      converter = @calibration.order[done].converter
+      run[converter].converter == converter
+        and run[converter].first == @next
+        and run[converter].bytes.size >= size
+        and reads_on(@calibration, buffers, done, @next, run[converter].bytes, first_bits[done])
+    }
 
-    buffer = buffers[try find_sample(buffers, bits, turn.converter, @next, edit cursors[slot])]
+    buffer = buffers[try find_sample(@calibration, slot, buffers, @next, edit cursors[slot])]
     start = (@next - buffer.first) * bits
+    proof cut_reads_on(@calibration, buffers, slot, cursors[slot], @next)
     run[turn.converter] = Buffer { ..buffer, first: @next, bytes: buffer.bytes[start / 8..] }
     size = min(size, buffer.bytes.size - start / 8)
     first_bits[slot] = start % 8
@@ -219,24 +334,44 @@ fn Combiner.weave_run(
 
   rounds = min(out.size / count, (size * 8 - skipped_bits) / bits)
   if rounds < min(out.size / count, min_run) { return none }
+  proof run_fills_a_window(out.size, count, bits, size * 8 - skipped_bits, rounds)
   weaver.skip_bits(first_bits)
-  _ = weaver.weave(run[..count], @next, edit out[..rounds * count])
-    else panic("each buffer was cut to hold the run")
+  spec start = weaver
+  prove start.can_weave(run[..count], @next, rounds)
+  _ = weaver.weave(run[..count], @next, edit out[..rounds * count]) else never
+  spec (end, woven) = (weaver, out[..rounds * count])
   if not @is_weaving { @drain_lines(edit out) }
   @next += rounds
+  proof run_advances(old self, self, start, end, buffers, run[..count], woven, out, rounds)
   rounds
 }
 
-// Returns the index of the buffer that holds a converter's sample, if one does.
+// Returns the index of the buffer that holds a slot's sample, if one does.
 fn find_sample(
+  calibration: Calibration,
+  slot: Size,
   buffers: [Buffer],
-  bits: Bits,
-  converter: Int,
   number: Size,
   edit cursor: Size,
 ) -> Size? {
+  require slot < calibration.order.size
+  proved require is_past(calibration, buffers, slot, cursor, number)
+
+  claim is_past(calibration, buffers, slot, cursor, number)
+  claim if result is some(index) { index == cursor and index < buffers.size }
+  claim if result is some(index) {
+    has_sample(calibration.format, buffers[index], calibration.order[slot].converter, number)
+  }
+
+  claim never panics
+  claim terminates
+
+  (bits, converter) = (calibration.format.bits, calibration.order[slot].converter)
   while buffers.get(cursor) is some(buffer) {
+    invariant is_past(calibration, buffers, slot, cursor, number)
+
     index = number - buffer.first
+    proof quotient_bound(buffer.bytes.size * 8, bits, max(index, 0) + 1)
     if buffer.converter == converter and (max(index, 0) + 1) * bits <= buffer.bytes.size * 8 {
       return if index >= 0 { cursor } else { none }
     }
@@ -249,9 +384,34 @@ fn find_sample(
 
 // Hands over to the weaver, which has begun `out` without the samples that waited in the lines.
 fn Combiner.drain_lines(edit self, edit out: [Sample]) {
+  spec count = old @calibration.order.size
+
+  proved require not @is_weaving, @weaver is not none, 8 * count <= out.size
+
+  claim identical(self, Combiner { ..old self, is_weaving: true })
+  claim every at in 0..out.size {
+    out[at]
+      == if at / count < wait_of(@calibration, at % count) {
+        in_line(@lines, @stride, at % count, @head + at / count)
+      } else {
+        (old out)[at]
+      }
+  }
+
+  claim never panics
+
   for slot, turn in @calibration.order {
+    invariant @has_drained(old out, out, slot, 0)
+
+    proof mul_monotonic(slot + 1, count, @stride)
+    prove wait_of(@calibration, slot) <= 8
     for round, sample in @lines[slot * @stride + @head..][..@latency - turn.delay] {
+      invariant @has_drained(old out, out, slot, round)
+
+      spec before = out
+      proof mul_monotonic(round + 1, 8, count)
       out[round * @calibration.order.size + slot] = sample
+      proof drains_one_more(self, old out, before, out, slot, round)
     }
   }
 

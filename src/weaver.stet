@@ -200,7 +200,8 @@ pub fn Weaver.skip_bits(edit self, first_bits: [BitInByte; max_converters]) {
   proved require fit_their_windows(first_bits, @bits)
 
   claim @locations.first_bits == first_bits
-  claim identical(self, Weaver { ..old self, locations: @locations })
+  claim @waits_like(old self)
+  claim never panics
 
   if first_bits == @locations.first_bits { return }
   @locations.update(@delays, @bits, first_bits)
@@ -221,7 +222,8 @@ simd fn Locations.update(
   for slot in 0..max_converters {
     invariant every done in 0..8 * slot { starts[done / 32][done % 32] == first_bits[done / 8] }
     invariant every done in 0..slot { first_bits[done] <= @skipped_bits }
-    invariant @skipped_bits + 8 * bits <= 128
+    invariant slot == 0 or any done in 0..slot { first_bits[done] == @skipped_bits }
+    invariant slot > 0 or @skipped_bits == 0
 
     for k in 0..8 { starts[slot / 4][slot % 4 * 8 + k] = u16(first_bits[slot]) }
     @skipped_bits = max(@skipped_bits, first_bits[slot])
@@ -314,6 +316,10 @@ pub spec fn Weaver.queued(self, buffers: [Buffer], slot: Int, index: Int) -> i16
   if index < wait { return @waiting_code(slot, index) }
   start = @locations.first_bits[slot] + (index - wait) * @bits
   code_at_bit(@calibration.format, buffers[@converters[slot]].bytes, start)
+}
+
+pub spec fn Weaver.waits_like(self, other: Weaver) -> Bool {
+  identical(self, Weaver { ..other, locations: @locations })
 }
 
 // Says whether `out` took turns from the fronts of the queues, and the rest of them is now waiting.

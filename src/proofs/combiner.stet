@@ -50,6 +50,8 @@ spec fn has_any(calibration: Calibration, buffer: Buffer, slot: Int) -> Bool {
   has_sample(calibration.format, buffer, calibration.order[slot].converter, buffer.first)
 }
 
+spec fn is_empty(format: Format, buffer: Buffer) -> Bool { end_of(format, buffer) == buffer.first }
+
 // What each part of a block starts from.
 spec fn Combiner.is_ready(self, buffers: [Buffer], cursors: Cursors, out: [Sample]) -> Bool {
   is_acceptable(@calibration, buffers)
@@ -173,5 +175,65 @@ proof fn tile_advances(
   } by {
     prove in_line(after.lines, ready.stride, slot, ready.head + (rounds + round))
       == ready.queued(buffers, slot, rounds + round)
+  }
+}
+
+proof fn has_not_advanced(combiner: Combiner, buffers: [Buffer], out: [Sample]) {
+  claim combiner.has_advanced(combiner, buffers, out, 0)
+
+  unfold combiner.has_advanced(combiner, buffers, out, 0)
+}
+
+proof fn whole_rounds_are_left(size: Int, count: Int, done: Int) {
+  require 1 <= count <= max_converters, size % count == 0, 0 <= done, done * count <= size
+
+  claim (size - done * count) % count == 0
+      and (size - done * count) / count == size / count - done by {
+    cases count
+  }
+}
+
+// Two parts of a block, one after the other, do what a single part would.
+proof fn advances_twice(
+  first: Combiner,
+  middle: Combiner,
+  last: Combiner,
+  buffers: [Buffer],
+  earlier: [Sample],
+  out: [Sample],
+  rounds: Int,
+) {
+  spec count = first.calibration.order.size
+  spec done = middle.next - first.next
+
+  require 0 <= done, done * count <= out.size, earlier.size == out.size
+  require middle.has_advanced(first, buffers, earlier, done)
+  require last.has_advanced(middle, buffers, out[done * count..], rounds)
+  require every at in 0..done * count { out[at] == earlier[at] }
+
+  claim last.has_advanced(first, buffers, out, done + rounds)
+  claim last.next == middle.next + rounds and (done + rounds) * count <= out.size
+  claim identical(last.calibration, first.calibration)
+
+  unfold middle.has_advanced(first, buffers, earlier, done)
+  unfold last.has_advanced(middle, buffers, out[done * count..], rounds)
+  unfold last.has_advanced(first, buffers, out, done + rounds)
+  prove every at in done * count..(done + rounds) * count {
+    out[at] == first.queued(buffers, at % count, at / count)
+  } by {
+    rest = at - done * count
+    prove rest % count == at % count and done + rest / count == at / count by { cases count }
+    prove out[done * count..][rest] == middle.queued(buffers, rest % count, rest / count)
+    prove middle.queued(buffers, rest % count, rest / count)
+      == first.queued(buffers, rest % count, done + rest / count)
+  }
+
+  prove every slot in 0..count {
+    every round in 0..wait_of(first.calibration, slot) {
+      last.waiting(slot, round) == first.queued(buffers, slot, done + rounds + round)
+    }
+  } by {
+    prove middle.queued(buffers, slot, rounds + round)
+      == first.queued(buffers, slot, done + (rounds + round))
   }
 }

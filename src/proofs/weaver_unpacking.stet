@@ -23,6 +23,7 @@ spec fn start_of(
 spec fn Locations.is_for(self, delays: Delays, bits: Bits) -> Bool {
   @skipped_bits + 8 * bits <= 8 * window_size
     and (every slot in 0..max_converters { @first_bits[slot] <= @skipped_bits })
+    and (any slot in 0..max_converters { @first_bits[slot] == @skipped_bits })
     and @finds_all(delays, bits)
 }
 
