@@ -51,7 +51,14 @@ pub fn Calibration.latency(self) -> Size {
 pub fn Calibration.position(self, converter: Converter, sample_number: Size) -> Int {
   require converter < @order.size
 
-  slot =
-    @order.find_where(turn => turn.converter == converter) else panic("each converter has a turn")
+  claim every slot, turn in @order {
+    turn.converter != converter
+      or result == (sample_number + @latency() - turn.delay) * @order.size + slot
+  }
+
+  claim never panics
+
+  proof each_converter_has_a_turn(self, converter)
+  slot = @order.find_where(turn => turn.converter == converter) else never
   (sample_number + @latency() - @order[slot].delay) * @order.size + slot
 }

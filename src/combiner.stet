@@ -45,7 +45,7 @@ pub BlockError is Shown {
 }
 
 pub type Combiner {
-  calibration: Calibration,
+  internal readonly calibration: Calibration,
   latency: Size,
   // The sample number that the next block starts at.
   pub readonly next: Size = 0,
@@ -157,6 +157,7 @@ pub fn Combiner.combine(edit self, rounds: Size, buffers: [Buffer]) -> List<Samp
     identical(self, old self)
   }
 
+  claim identical(@calibration, old @calibration)
   claim never panics
   claim terminates
 

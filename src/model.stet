@@ -5,6 +5,15 @@ import ./calibration { Calibration }
 import ./packing { BitInByte, Buffer, Format }
 import ./sample { Correction, Sample, hole }
 
+// The sample at this position of a shot's stream. The slots take turns, and each is held back by
+// its wait.
+pub spec fn stream_at(calibration: Calibration, shot: [Buffer], position: Int) -> Sample {
+  require position >= 0
+
+  (round, slot) = (position / calibration.order.size, position % calibration.order.size)
+  delivered(calibration, shot, slot, round - wait_of(calibration, slot))
+}
+
 // What a slot's sample with this number comes out as. It's a hole if no buffer has it.
 pub spec fn delivered(
   calibration: Calibration,
