@@ -3,7 +3,7 @@
 
 import ./calibration { Calibration }
 import ./packing { BitInByte, Buffer, Format }
-import ./sample { Correction, Sample, hole }
+import ./sample { Correction, Mark, Sample, corrects_to_the_nearest_level, hole }
 
 // The sample at this position of a shot's stream. The slots take turns, and each is held back by
 // its wait.
@@ -72,6 +72,8 @@ pub spec fn byte_at(bytes: [u8], at: Int) -> u8 {
 pub spec fn code_in(format: Format, shift: BitInByte, low: u8, middle: u8, high: u8) -> i16 {
   opaque
 
+  claim -(1 << (format.bits - 1)) <= result < 1 << (format.bits - 1)
+
   half = 1 << (format.bits - 1)
   field = ((Int(low) + 256 * Int(middle) + 65_536 * Int(high)) >> shift) & (2 * half - 1)
   match format.coding {
@@ -98,6 +100,33 @@ pub spec fn wait_of(calibration: Calibration, slot: Int) -> Int {
   require 0 <= slot < calibration.order.size
 
   calibration.latency() - calibration.order[slot].delay
+}
+
+// Says whether a code is marked as good just if it's inside the range, and has its nearest level.
+pub spec fn reads_as(
+  format: Format,
+  correction: Correction,
+  code: Int,
+  mark: Mark,
+  level: Int,
+) -> Bool {
+  half = 1 << (format.bits - 1)
+  exact = code * correction.gain + correction.offset
+  mark == (if -half < code < half - 1 { :good } else { :clipped })
+    and -1024 < level * 2048 - exact <= 1024
+}
+
+pub proof fn reads_truly(format: Format, correction: Correction, bytes: [u8], start: Int) {
+  spec code = code_at_bit(format, bytes, start)
+  spec sample = sample_for(format, correction, code)
+
+  claim sample.level() is some(level) and reads_as(format, correction, code, sample.mark(), level)
+
+  half = 1 << (format.bits - 1)
+  unfold code_at_bit(format, bytes, start)
+  prove -half <= code < half
+  unfold sample_for(format, correction, code)
+  corrects_to_the_nearest_level(correction, code, code == -half or code == half - 1)
 }
 
 // No two buffers of an acceptable block have the same sample, so it doesn't matter which is found.

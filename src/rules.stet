@@ -1,10 +1,10 @@
 // The rules of the stream, proved of a whole shot. Nothing calls these.
 
-import ./calibration { Calibration }
+import ./calibration { Calibration, Converter }
 import ./combiner { BlockError, Combiner }
 import ./model {
-  code_at_bit, delivered, end_of, has_sample, is_acceptable, is_delivered, is_missing, sample_at,
-  sample_for, stream_at, wait_of,
+  reads_as, reads_truly, code_at_bit, delivered, end_of, has_sample, is_acceptable, is_delivered,
+  is_missing, sample_at, sample_for, stream_at, wait_of,
 }
 import ./packing { Buffer }
 import ./sample { Sample, hole }
@@ -57,6 +57,93 @@ pub fn combine_in_blocks(
   proof queues_the_shot(last, shot, [], calibration.latency())
   proof continues_the_stream(last, shot, [], stream, rest, calibration.latency())
   stream + rest
+}
+
+// A sample that arrived is in its own place, whatever else was lost. One that didn't leaves a hole.
+pub proof fn a_stall_shifts_nothing(
+  calibration: Calibration,
+  shot: [Buffer],
+  slot: Size,
+  number: Size,
+) {
+  spec (format, turn) = (calibration.format, calibration.order[slot])
+  spec sample = stream_at(calibration, shot, calibration.position(turn.converter, number))
+
+  require slot < calibration.order.size, is_acceptable(calibration, shot)
+
+  claim every buffer in shot {
+    if has_sample(format, buffer, turn.converter, number) {
+      sample == sample_at(format, turn.correction, buffer.bytes, number - buffer.first)
+    }
+  }
+
+  claim if every buffer in shot { not has_sample(format, buffer, turn.converter, number) } {
+    sample.mark() == :hole and sample.level() is none
+  }
+
+  index_splits(number + wait_of(calibration, slot), slot, calibration.order.size)
+  prove sample == delivered(calibration, shot, slot, number)
+  prove every index in 0..shot.size {
+    not has_sample(format, shot[index], turn.converter, number)
+      or sample == sample_at(format, turn.correction, shot[index].bytes, number - shot[index].first)
+  } by {
+    if has_sample(format, shot[index], turn.converter, number) {
+      is_delivered(calibration, shot, slot, index, number)
+    }
+  }
+
+  if every buffer in shot { not has_sample(format, buffer, turn.converter, number) } {
+    is_missing(calibration, shot, slot, number)
+  }
+}
+
+// Two samples are as far apart in the stream as they were in time, so no two share a place.
+pub proof fn samples_are_evenly_timed(
+  calibration: Calibration,
+  slots: (Size, Size),
+  numbers: (Size, Size),
+) {
+  spec (a, b) = (calibration.order[slots.0], calibration.order[slots.1])
+  spec distance =
+    calibration.position(b.converter, numbers.1) - calibration.position(a.converter, numbers.0)
+  spec rounds_apart = (numbers.1 - b.delay) - (numbers.0 - a.delay)
+
+  require slots.0 < calibration.order.size, slots.1 < calibration.order.size
+
+  claim distance == rounds_apart * calibration.order.size + slots.1 - slots.0
+  claim (distance == 0) == (slots.0 == slots.1 and numbers.0 == numbers.1) by {
+    cases calibration.order.size
+  }
+}
+
+// Whatever has a level is a code that arrived, in the one place that's its own. It's only marked as
+// good if it's inside the converter's range, and its level is the nearest to the exact correction.
+pub proof fn no_sample_is_made_up(calibration: Calibration, shot: [Buffer], position: Size) {
+  spec (format, slot) = (calibration.format, position % calibration.order.size)
+  spec turn = calibration.order[slot]
+  spec number = position / calibration.order.size - wait_of(calibration, slot)
+  spec sample = stream_at(calibration, shot, position)
+
+  claim if sample.level() is some(level) {
+    any buffer in shot {
+      code = code_at_bit(format, buffer.bytes, (number - buffer.first) * format.bits)
+      has_sample(format, buffer, turn.converter, number)
+        and reads_as(format, turn.correction, code, sample.mark(), level)
+    }
+  }
+
+  claim (sample.level() is none) == (sample.mark() == :hole)
+
+  unfold delivered(calibration, shot, slot, number)
+  if shot.find_where(buffer => has_sample(format, buffer, turn.converter, number)) is some(index) {
+    code = code_at_bit(format, shot[index].bytes, (number - shot[index].first) * format.bits)
+    reads_truly(
+      format,
+      turn.correction,
+      shot[index].bytes,
+      (number - shot[index].first) * format.bits,
+    )
+  }
 }
 
 // Says whether the blocks follow one another to the shot's end, and each has its share of the shot.
