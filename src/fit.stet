@@ -1,12 +1,14 @@
 // Puts the converters' measurements of a ramp together into a calibration.
 
 import ./calibration { Calibration, max_converters }
-import ./order { Window, firing_order, tick }
+import ./order { Time, Window, firing_order, tick }
 import ./packing { Format }
 import ./ramp { Ramp, measure }
 import ./refusal { Refusal }
 import ./sample { Correction, Gain, Offset, unity }
 import ./statistics { median }
+
+type ConverterCount = Int where 1 <= it <= max_converters
 
 // In ticks. With a quarter each, two converters' lag could round to the wrong tick.
 pub type Skew = F64 where 0.0 <= it < 0.25
@@ -38,7 +40,11 @@ pub fn calibrate(format: Format, recordings: [List<u8>], tolerances: Tolerances)
     correction(ramps[converter], midpoint, swing) else fail Refusal.mismatched(converter)
   })
 
-  var order = firing_order(ramps.map(ramp => window(ramp, count, tolerances.skew)))
+  windows = List.filled_by(count, converter => {
+    window(ramps[converter], count, tolerances.skew) else fail Refusal.no_ramp(converter)
+  })
+
+  var order = firing_order(windows)
   for edit turn in order { turn.correction = corrections[turn.converter] }
   Calibration { format, order }
 }
@@ -50,11 +56,12 @@ fn correction(ramp: Ramp, midpoint: F64, swing: F64) -> Correction? {
   Correction { gain, offset }
 }
 
-fn window(ramp: Ramp, ticks_per_sample: Size, skew: Skew) -> Window {
-  time = ramp.time * F64(ticks_per_sample * tick)
-  doubt = ramp.doubt * F64(ticks_per_sample * tick) + skew * F64(tick)
+// When the ramp may have passed its midpoint, or none if it's too flat to say at all.
+fn window(ramp: Ramp, count: ConverterCount, skew: Skew) -> Window? {
+  time = ramp.time * F64(count * tick)
+  doubt = ramp.doubt * F64(count * tick) + skew * F64(tick)
   Window {
-    earliest: (time - doubt).floor().to_int() else panic("a ramp that was measured isn't flat"),
-    latest: (time + doubt).ceil().to_int() else panic("a ramp that was measured isn't flat"),
+    earliest: try Time.of(try (time - doubt).floor().to_int()),
+    latest: try Time.of(try (time + doubt).ceil().to_int()),
   }
 }

@@ -8,8 +8,11 @@ import ./refusal { Refusal }
 // Times here are in thousandths of a tick.
 pub const tick = 1000
 
+// A delay has to be a Size. This is far longer than any recording that fits in memory.
+pub type Time = Int where -Size.largest() <= it <= Size.largest()
+
 // How long after a buffer's sample 0 the instant may have come, allowing for every error.
-pub data Window { earliest: Int, latest: Int }
+pub data Window { earliest: Time, latest: Time }
 
 // Returns the turns in firing order, with no corrections yet.
 //

@@ -106,6 +106,19 @@ test "a converter that's wired backward or on another range is named" {
   expect calibrate(twelve_bits, rig.record_ramp(80)) fails :mismatched(2)
 }
 
+test "a recording whose slope is all but flat is refused, and doesn't panic" {
+  // The rests are noisy, with means a millionth of a code apart. The slope between them is so
+  // slight that the doubt in its timing is too large for an Int.
+  var before =
+    List.filled_by(1000, index => i16(100 * if index < 64 { index / 32 } else { index % 2 }))
+  var after = before.reversed().map(code => 100 - code)
+  after.insert(500, 100)
+  var slope = List.filled(8000, i16(80))
+  (before[101], after[100], slope[3996]) = (101, -49, 81)
+  codes = before + List.filled(2668, i16(0)) + slope + List.filled(2668, i16(100)) + after
+  expect calibrate(twelve_bits, [twelve_bits.pack(codes)]) fails :no_ramp(0)
+}
+
 test "there have to be from one to eight converters" {
   expect calibrate(twelve_bits, List.filled(each(0, 9), List<u8>())) fails :converter_count
 }
