@@ -2,7 +2,9 @@
 //
 // A converter's lag is how many ticks further into its buffer the instant comes than in another's.
 
-import ./calibration { Turn, max_converters }
+part proofs/order
+
+import ./calibration { Turn, is_firing_order, max_converters }
 import ./refusal { Refusal }
 
 // Times here are in thousandths of a tick.
@@ -10,6 +12,9 @@ pub const tick = 1000
 
 // A delay has to be a Size. This is far longer than any recording that fits in memory.
 pub type Time = Int where -Size.largest() <= it <= Size.largest()
+
+// In ticks. Any two windows are this close.
+type Lag = Int where -(1 << 48) <= it <= 1 << 48
 
 // How long after a buffer's sample 0 the instant may have come, allowing for every error.
 pub data Window { earliest: Time, latest: Time }
@@ -21,12 +26,39 @@ pub data Window { earliest: Time, latest: Time }
 pub fn firing_order(windows: [Window]) -> List<Turn> fails Refusal {
   require 1 <= windows.size <= max_converters
 
+  // Whatever the rig really is, if it fits the windows then the answer is that rig or a refusal.
+  claim every truth: Timing {
+    if succeeds and truth.fits(windows) { has_lags(result, truth.lags) }
+  }
+
+  claim every truth: Timing {
+    if truth.is_clear_from(windows) { succeeds }
+  }
+
+  claim if succeeds { result.size == windows.size and is_firing_order(result) }
+  claim never panics
+  claim terminates
+
   lags = windows.map(window => nearest_lag(windows[0], window))
+  prove every truth: Timing {
+    if truth.is_clear_from(windows) { are_settled(windows, lags) }
+  } by {
+    finds_clear_lags(windows, lags, truth)
+  }
+
   check_lags(windows, lags)
-  turns_for(lags)
+  proof settled_lags_take_turns(windows, lags)
+  order = turns_for(lags)
+  prove every truth: Timing {
+    if truth.fits(windows) { has_lags(order, truth.lags) }
+  } by {
+    never_guesses(windows, lags, order, truth)
+  }
+
+  order
 }
 
-fn nearest_lag(a: Window, b: Window) -> Int {
+fn nearest_lag(a: Window, b: Window) -> Lag {
   (b.earliest + b.latest - a.earliest - a.latest + tick).floor_div(2 * tick)
 }
 
@@ -36,16 +68,11 @@ fn allows(a: Window, b: Window, lag: Int) -> Bool {
 }
 
 // Fails unless the lags fit the windows, and no others could.
-fn check_lags(windows: [Window], lags: [Int]) fails Refusal {
+fn check_lags(windows: [Window], lags: [Lag]) fails Refusal {
   require lags.size == windows.size
 
-  claim if succeeds {
-    every b in 0..lags.size {
-      every a in 0..b {
-        rules_out_two_ticks(windows[a], windows[b], lags[b] - lags[a])
-      }
-    }
-  }
+  claim succeeds == are_settled(windows, lags)
+  claim never panics
 
   for b in 0..lags.size {
     for a in 0..b {
@@ -65,13 +92,15 @@ fn check_lags(windows: [Window], lags: [Int]) fails Refusal {
   }
 }
 
-fn turns_for(lags: [Int]) -> List<Turn> {
+fn turns_for(lags: [Lag]) -> List<Turn> {
   require 1 <= lags.size <= max_converters
+  proved require take_turns(lags)
 
-  claim has_lags(result, lags)
+  claim has_lags(result, lags) and is_firing_order(result)
+  claim never panics
 
   count = lags.size
-  least = lags.min() else panic("there's at least one converter")
+  least = lags.min() else never
   var order = List<Turn>()
   for slot in 0..count {
     invariant order.size == slot
@@ -81,16 +110,40 @@ fn turns_for(lags: [Int]) -> List<Turn> {
     }
 
     undelayed = least + count - 1 - slot
-    converter = lags.find_where(lag => (lag - undelayed) % count == 0)
-      else panic("no two share a slot, so each slot has one")
+    proof each_slot_is_taken(lags, undelayed)
+    converter = lags.find_where(lag => (lag - undelayed) % count == 0) else never
+    proof delay_is_whole(lags[converter] - undelayed, count)
     order.push(Turn { converter, delay: (lags[converter] - undelayed) / count })
   }
 
   order
 }
 
-spec fn rules_out_two_ticks(a: Window, b: Window, lag: Int) -> Bool {
-  (lag - 2) * tick < b.earliest - a.latest and b.latest - a.earliest < (lag + 2) * tick
+// How a rig might really be timed. Its converter `c` shows the instant `lags[c]` ticks after this.
+pub spec data Timing { instant: Int, lags: List<Int> }
+
+// Says whether its converters take turns, and each one's window holds the truth.
+pub spec fn Timing.fits(self, windows: [Window]) -> Bool {
+  @lags.size == windows.size
+    and (every c in 0..windows.size {
+      windows[c].earliest <= @instant + @lags[c] * tick <= windows[c].latest
+    })
+    and take_turns(@lags)
+}
+
+// Says whether each window is also at most a tick and a half wide, and its middle is less than a
+// quarter of a tick from the truth.
+pub spec fn Timing.is_clear_from(self, windows: [Window]) -> Bool {
+  @fits(windows) and every c in 0..windows.size {
+    error = windows[c].earliest + windows[c].latest - 2 * (@instant + @lags[c] * tick)
+    windows[c].latest - windows[c].earliest <= 3 * tick / 2 and -tick / 2 < error < tick / 2
+  }
+}
+
+spec fn take_turns(lags: [Int]) -> Bool {
+  every a in 0..lags.size {
+    every b in 0..lags.size { a == b or (lags[b] - lags[a]) % lags.size != 0 }
+  }
 }
 
 // How far a converter's lag is from what its turn implies. A buffer shows the instant later if it's
@@ -102,59 +155,8 @@ spec fn excess(order: [Turn], lags: [Int], slot: Int) -> Int {
 }
 
 // Says whether the turns describe a rig with these lags. Only the differences of lags matter.
-spec fn has_lags(order: [Turn], lags: [Int]) -> Bool {
+pub spec fn has_lags(order: [Turn], lags: [Int]) -> Bool {
   order.size == lags.size
     and (every slot in 0..order.size { order[slot].converter < lags.size })
     and every slot in 0..order.size { excess(order, lags, slot) == excess(order, lags, 0) }
-}
-
-// Whatever the rig really is, if its converters take turns and each window holds the truth, then
-// the answer is that rig or a refusal.
-pub fn never_guesses(windows: [Window], instant: Int, true_lags: [Int]) -> ProofOnly<Bool> {
-  proved require 1 <= windows.size <= max_converters, true_lags.size == windows.size
-  proved require every c in 0..windows.size {
-    windows[c].earliest <= instant + true_lags[c] * tick <= windows[c].latest
-  }
-
-  proved require every a in 0..windows.size {
-    every b in 0..windows.size { a == b or (true_lags[b] - true_lags[a]) % windows.size != 0 }
-  }
-
-  claim result
-
-  order = firing_order(windows) catch _ { return proof_only(true) }
-  spec count = windows.size
-  prove every s in 0..count {
-    every t in 0..count {
-      excess(order, true_lags, t) - excess(order, true_lags, s) <= 1
-    }
-  }
-
-  proof no_slip_of_one_tick(order, true_lags)
-  proof_only(has_lags(order, true_lags))
-}
-
-proof fn no_slip_of_one_tick(order: [Turn], lags: [Int]) {
-  require 1 <= order.size <= max_converters, order.size == lags.size
-  require every slot in 0..order.size { order[slot].converter < lags.size }
-  require every a in 0..lags.size {
-    every b in 0..lags.size { a == b or (lags[b] - lags[a]) % lags.size != 0 }
-  }
-
-  require every s in 0..order.size {
-    every t in 0..order.size { s == t or order[s].converter != order[t].converter }
-  }
-
-  require every s in 0..order.size {
-    every t in 0..order.size { excess(order, lags, t) - excess(order, lags, s) <= 1 }
-  }
-
-  claim has_lags(order, lags)
-
-  // A converter that gained a tick on the one before it would share that one's slot. That holds all
-  // the way around the circle, so none can lose a tick either.
-  last = order.size - 1
-  prove every s in 0..last { excess(order, lags, s + 1) <= excess(order, lags, s) }
-
-  prove excess(order, lags, 0) <= excess(order, lags, last)
 }
