@@ -5,6 +5,7 @@ pub module
 import ./src/calibration
 import ./src/combiner
 import ./src/fit
+import ./src/order { Timing, firing_order, has_lags }
 import ./src/packing
 import ./src/refusal
 import ./src/sample
@@ -47,5 +48,32 @@ pub fn calibrate(
   recordings: [List<u8>],
   tolerances: Tolerances = Tolerances {},
 ) -> Calibration fails Refusal {
-  fit.calibrate(format, recordings, tolerances)
+  spec survey = fit.survey(format, recordings, tolerances)
+
+  // However the rig is really timed, if that fits what was measured then it's the answer, or
+  // there's a refusal. So two timings that both fit can't be told apart by a guess.
+  claim if succeeds {
+    survey returns found and every truth: Timing {
+      if truth.fits(found.windows) { has_lags(result.order, truth.lags) }
+    }
+  }
+
+  claim if survey returns found {
+    every truth: Timing {
+      if truth.is_clear_from(found.windows) { succeeds }
+    }
+  }
+
+  // Each converter keeps its own correction.
+  claim if succeeds {
+    survey returns found
+      and result.format == format
+      and result.order.size == recordings.size
+      and every turn in result.order { turn.correction == found.corrections[turn.converter] }
+  }
+
+  found = fit.survey(format, recordings, tolerances)
+  timed = firing_order(found.windows)
+  turns = timed.map(turn => Turn { ..turn, correction: found.corrections[turn.converter] })
+  Calibration { format, order: turns }
 }

@@ -1,7 +1,7 @@
-// Puts the converters' measurements of a ramp together into a calibration.
+// Compares the converters' measurements of a ramp, to find their timings and their corrections.
 
-import ./calibration { Calibration, max_converters }
-import ./order { Time, Window, firing_order, tick }
+import ./calibration { max_converters }
+import ./order { Time, Window, tick }
 import ./packing { Format }
 import ./ramp { Ramp, measure }
 import ./refusal { Refusal }
@@ -24,13 +24,35 @@ pub data Tolerances {
   nonlinearity: Nonlinearity = 0.5,
 }
 
-pub fn calibrate(format: Format, recordings: [List<u8>], tolerances: Tolerances) -> Calibration
+// What the recordings show of each converter, by its number.
+pub data Survey { windows: List<Window>, corrections: List<Correction> }
+
+pub fn survey(format: Format, recordings: [List<u8>], tolerances: Tolerances) -> Survey
     fails Refusal {
+  claim if succeeds {
+    1 <= recordings.size <= max_converters
+      and result.windows.size == recordings.size
+      and result.corrections.size == recordings.size
+  }
+
+  // Each converter's window comes from its own recording.
+  claim if succeeds {
+    every c in 0..recordings.size {
+      measure(format, c, recordings[c], tolerances.nonlinearity) returns ramp
+        and window(ramp, recordings.size, tolerances.skew) == result.windows[c]
+    }
+  }
+
   count = recordings.size
   if not (1 <= count <= max_converters) { fail :converter_count }
   ramps = List.filled_by(count, converter => {
     measure(format, converter, recordings[converter], tolerances.nonlinearity)
   })
+
+  prove every c in 0..count {
+    measure(format, c, recordings[c], tolerances.nonlinearity) returns ramp
+      and identical(ramp, ramps[c])
+  }
 
   // Nothing says what the ramp's true levels are, so the converters are matched to the median one.
   // A mean would let one bad converter change the scale of the whole stream.
@@ -44,9 +66,8 @@ pub fn calibrate(format: Format, recordings: [List<u8>], tolerances: Tolerances)
     window(ramps[converter], count, tolerances.skew) else fail Refusal.no_ramp(converter)
   })
 
-  var order = firing_order(windows)
-  for edit turn in order { turn.correction = corrections[turn.converter] }
-  Calibration { format, order }
+  prove every c in 0..count { window(ramps[c], count, tolerances.skew) == windows[c] }
+  Survey { windows, corrections }
 }
 
 // The correction that gives a ramp this midpoint and swing, or none if it's out of range.
