@@ -2,6 +2,9 @@
 
 pub module
 
+// In a control loop, a panic loses the shot.
+must not panic
+
 import ./src/calibration
 import ./src/combiner
 import ./src/fit
@@ -71,6 +74,9 @@ pub fn calibrate(
       and result.order.size == recordings.size
       and every turn in result.order { turn.correction == found.corrections[turn.converter] }
   }
+
+  claim never panics
+  claim terminates
 
   found = fit.survey(format, recordings, tolerances)
   timed = firing_order(found.windows)

@@ -60,6 +60,8 @@ pub fn measure(format: Format, converter: Converter, bytes: [u8], nonlinearity: 
 // Finds where the middle three quarters of the swing start and end. Counting the samples on each
 // side of a level is steadier in noise than looking for the first one to pass it.
 simd fn find_slope(converter: Converter, codes: [i16]) -> (Size, Size) fails Refusal {
+  claim if succeeds { result.0 <= codes.size and result.1 <= codes.size }
+
   if codes.size < 2 * min_rest { fail :no_rest(converter) }
   first = median_code(codes.first_items(min_rest))
   swing = median_code(codes.last_items(min_rest)) - first
@@ -72,6 +74,8 @@ simd fn find_slope(converter: Converter, codes: [i16]) -> (Size, Size) fails Ref
 
 // A spike or a drift would spoil the level that the corrections come from.
 simd fn is_rest(codes: [i16]) -> Bool {
+  claim if result { codes.size >= min_rest }
+
   if codes.size < min_rest { return false }
   level = median_code(codes)
   noise = scatter(codes)
@@ -90,7 +94,11 @@ fn scatter(codes: [i16]) -> F64 {
 // The noise on a rest, and how many samples it was measured from.
 type Noise { variance: F64, count: Size }
 
-fn Noise.new(rest: [i16]) -> Noise { Noise { variance: variance(rest), count: rest.size } }
+fn Noise.new(rest: [i16]) -> Noise {
+  require rest.size >= min_rest
+
+  Noise { variance: variance(rest), count: rest.size }
+}
 
 // How many codes noise may have moved the line and the midpoint apart.
 fn noise_error(before: Noise, after: Noise, line: Line, time: F64) -> F64 {
