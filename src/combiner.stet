@@ -255,6 +255,9 @@ fn Combiner.check_buffers(self, buffers: [Buffer]) fails BlockError {
 // For each slot, how many of the block's buffers it has finished with.
 type Cursors = [Size; max_converters]
 
+// Each part of a block has at least one round, so the block comes to an end.
+type SomeRounds = Size where it > 0
+
 fn Combiner.combine_in_parts(edit self, buffers: [Buffer], edit out: [Sample]) {
   spec count = old @calibration.order.size
 
@@ -292,13 +295,13 @@ fn Combiner.weave_run(
   buffers: [Buffer],
   edit cursors: Cursors,
   edit out: [Sample],
-) -> Size? {
+) -> SomeRounds? {
   proved require @is_ready(buffers, cursors, out)
 
   claim identical(@calibration, old @calibration)
     and are_past(@calibration, buffers, cursors, @next)
   claim if result is some(rounds) {
-    rounds > 0 and @has_advanced(old self, buffers, out, rounds)
+    @has_advanced(old self, buffers, out, rounds)
   } else {
     identical(self, old self)
   }
@@ -454,14 +457,13 @@ fn Combiner.combine_tile(
   buffers: [Buffer],
   edit cursors: Cursors,
   edit out: [Sample],
-) -> Size {
-  proved require @is_ready(buffers, cursors, out)
+) -> SomeRounds {
+  proved require @is_ready(buffers, cursors, out), out.size > 0
 
   claim @has_advanced(old self, buffers, out, result)
     and are_past(@calibration, buffers, cursors, @next)
   claim never panics
   claim terminates
-  claim result > 0 or out.size < @calibration.order.size
 
   count = @calibration.order.size
   rounds = min(@tile_rounds, out.size / count)

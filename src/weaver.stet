@@ -401,7 +401,6 @@ simd fn Weaver.weave_rows<span, count, rows, lanes>(
     invariant done % (8 * count) == 0 and done <= out.size and 8 * at == done / count * bits
     invariant @lanes.holds_all(last) and @carries(buffers, last, done / count)
     invariant @has_written(buffers, out, done)
-    decreases out.size - done
 
     proof window_has_a_group(@locations.skipped_bits, bits, rounds, done / count, at)
     for slot in 0..count { sources[slot].prefetch(at + prefetch_distance) }
