@@ -72,6 +72,17 @@ pub fn survey(format: Format, recordings: [List<u8>], tolerances: Tolerances) ->
 
 // The correction that gives a ramp this midpoint and swing, or none if it's out of range.
 fn correction(ramp: Ramp, midpoint: F64, swing: F64) -> Correction? {
+  spec is_in_range = ramp.midpoint.abs() <= 32_768.0
+    and midpoint.abs() <= 32_768.0
+    and 1.0 <= ramp.swing.abs() <= 65_536.0
+    and swing.abs() <= 65_536.0
+
+  // Once it's corrected, the ramp has the midpoint and the swing, as nearly as fixed point allows.
+  claim if is_in_range and result is some(found) {
+    (ramp.midpoint * F64(found.gain) + F64(found.offset) - midpoint * F64(unity)).abs() <= 0.501
+      and (F64(found.gain) - swing / ramp.swing * F64(unity)).abs() <= 0.501
+  }
+
   gain = try Gain.of(try (swing / ramp.swing * F64(unity)).round().to_int())
   offset = try Offset.of(try (midpoint * F64(unity) - ramp.midpoint * F64(gain)).round().to_int())
   Correction { gain, offset }

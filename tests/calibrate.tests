@@ -146,6 +146,30 @@ test "after calibration, a live signal comes out smooth and on time" (count: Cou
   }
 }
 
+test "after calibration, the converters agree on a steady input in any format" (
+  format: Format,
+  count: Count,
+  seed: Int,
+) {
+  // With 8 bits a tick is only six codes, so 0.6 of noise can rightly leave the order in doubt.
+  var rig = Rig(format, count, if format.bits == 8 { 0.3 } else { 0.6 }, seed)
+  calibration = calibrate(format, rig.record_ramp(4 * count + 4, -0.9, 0.9))
+
+  // Each rest averages 200 samples, so the corrections are good to about a fifth of a code. With
+  // the noise off, rounding adds half a code, and a gain's last bit up to another half at 16 bits.
+  rig.noise = 0.0
+  limit = 2.0 * (0.2 + 0.5 + F64(format.max_code()) / F64(2 * stagger.unity))
+  rounds = calibration.latency() + 24
+  for input in [-0.9, -0.37, 0.0, 0.11, 0.9] {
+    live = rig.record(rounds, _ => input)
+    var buffers = List<Buffer>(), combiner = Combiner(calibration)
+    for converter, bytes in live { buffers.push(Buffer { converter, first: 0, bytes }) }
+    round = combiner.combine(rounds, buffers).last_items(count).filter_map(sample => sample.level())
+    expect round.size == count
+    expect round.all(a => round.all(b => F64(a - b) / 16.0 <= limit))
+  }
+}
+
 fn median(values: [F64]) -> F64 {
   sorted = values.sorted()
   (sorted[(sorted.size - 1) / 2] + sorted[sorted.size / 2]) / 2.0
