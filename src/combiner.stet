@@ -11,14 +11,13 @@ part proofs/combiner, proofs/handover
 import ./calibration { Calibration, each_converter_has_a_turn, max_converters }
 import ./interleave { interleave }
 import ./model {
-  are_in_order, code_at_bit, delivered, end_of, has_sample, is_acceptable, is_delivered, is_missing,
-  reads_the_same_in_part, sample_for, wait_of,
+  code_at_bit, delivered, end_of, has_sample, is_acceptable, is_delivered, sample_for, wait_of,
 }
 import ./packing { BitInByte, Bits, Buffer, Format }
 import ./sample { Sample, hole }
 import ./unpack { unpack }
 import ./vectors { window_size }
-import ./weaver { Weaver, fit_their_windows, has_short_waits }
+import ./weaver { Weaver, fit_their_windows }
 
 // The delay lines take this many rounds at a time, which stay in the first-level cache. If there's
 // a weaver, they take fewer, so that it gets the work back soon after a stall.
@@ -130,12 +129,6 @@ pub fn Combiner.new(take calibration: Calibration) -> Combiner {
   weaver = Weaver.of(calibration)
   tile_rounds = if weaver is none { long_tile } else { short_tile }
   stride = (2 * latency + tile_rounds).round_up(8)
-  prove every slot in 0..calibration.order.size {
-    0 <= slot * stride and slot * stride + stride <= calibration.order.size * stride
-  } by {
-    mul_monotonic(slot + 1, calibration.order.size, stride)
-  }
-
   lines = List.filled(stride * calibration.order.size, hole)
   Combiner { calibration, latency, lines, stride, tile_rounds, weaver }
 }
@@ -195,7 +188,6 @@ pub fn Combiner.combine_into(edit self, buffers: [Buffer], edit out: [Sample]) f
     }
   }
 
-  prove identical(self, old self)
   @check_buffers(buffers)
   @combine_in_parts(buffers, edit out)
 }
@@ -211,7 +203,6 @@ pub fn Combiner.finish(take self) -> List<Sample> {
   claim never panics
   claim terminates
 
-  proof mul_monotonic(@latency, @stride, count)
   @combine(@latency, []) catch _ { never }
 }
 
@@ -222,11 +213,6 @@ fn Combiner.check_buffers(self, buffers: [Buffer]) fails BlockError {
   spec format = @calibration.format
   var ends = [0; max_converters]
   for index, buffer in buffers {
-    invariant every later in 0..index {
-      0 <= buffers[later].converter < @calibration.order.size
-        and every earlier in 0..later { are_in_order(format, buffers[earlier], buffers[later]) }
-    }
-
     invariant every earlier in 0..index {
       is_empty(format, buffers[earlier])
         or end_of(format, buffers[earlier]) <= ends[buffers[earlier].converter]
@@ -269,23 +255,18 @@ fn Combiner.combine_in_parts(edit self, buffers: [Buffer], edit out: [Sample]) {
   claim terminates
 
   var cursors: Cursors = [0; max_converters], done: Size = 0
-  proof has_not_advanced(self, buffers, out)
   while done < out.size {
-    invariant identical(@calibration, old @calibration)
-      and are_past(@calibration, buffers, cursors, @next)
-    invariant done <= out.size and done == (@next - old @next) * count
+    // The parts so far have done what a single one would.
     invariant @has_advanced(old self, buffers, out, @next - old @next)
+    invariant done <= out.size and done == (@next - old @next) * count
     decreases out.size - done
 
     spec (middle, earlier) = (self, out)
-    proof whole_rounds_are_left(out.size, count, @next - old @next)
     rounds = @weave_run(buffers, edit cursors, edit out[done..])
       else @combine_tile(buffers, edit cursors, edit out[done..])
     proof advances_twice(old self, middle, self, buffers, earlier, out, rounds)
     done += rounds * @calibration.order.size
   }
-
-  proof whole_rounds_are_left(out.size, count, @next - old @next)
 }
 
 // Weaves the start of `out`, up to where the first of the converters' buffers ends. Returns how
@@ -372,10 +353,7 @@ fn find_sample(
 
   (bits, converter) = (calibration.format.bits, calibration.order[slot].converter)
   while buffers.get(cursor) is some(buffer) {
-    invariant is_past(calibration, buffers, slot, cursor, number)
-
     index = number - buffer.first
-    proof quotient_bound(buffer.bytes.size * 8, bits, max(index, 0) + 1)
     if buffer.converter == converter and (max(index, 0) + 1) * bits <= buffer.bytes.size * 8 {
       return if index >= 0 { cursor } else { none }
     }
@@ -405,17 +383,11 @@ fn Combiner.drain_lines(edit self, edit out: [Sample]) {
   claim never panics
 
   for slot, turn in @calibration.order {
-    invariant @has_drained(old out, out, slot, 0)
-
-    proof mul_monotonic(slot + 1, count, @stride)
     prove wait_of(@calibration, slot) <= 8
     for round, sample in @lines[slot * @stride + @head..][..@latency - turn.delay] {
       invariant @has_drained(old out, out, slot, round)
 
-      spec before = out
-      proof mul_monotonic(round + 1, 8, count)
       out[round * @calibration.order.size + slot] = sample
-      proof drains_one_more(self, old out, before, out, slot, round)
     }
   }
 
@@ -431,10 +403,8 @@ fn Combiner.refill_lines(edit self) {
 
   weaver = @weaver else never
   for slot, turn in @calibration.order {
-    invariant @lines.size == (old @lines).size
     invariant every done in 0..slot { (old self).is_kept_in(@lines, done, 0) }
 
-    spec before = @lines
     edit line = @lines[slot * @stride..][..@latency - turn.delay]
     for round in 0..line.size {
       invariant every done in 0..round { line[done] == (old self).waiting(slot, done) }
@@ -443,8 +413,6 @@ fn Combiner.refill_lines(edit self) {
       line[round] = turn.correction.apply(code, @calibration.format.is_clipped(code))
       proof unfold sample_for(@calibration.format, turn.correction, code)
     }
-
-    proof leaves_other_lines(before, @lines, @stride, slot)
   }
 
   @head = 0
@@ -469,15 +437,10 @@ fn Combiner.combine_tile(
   rounds = min(@tile_rounds, out.size / count)
   if @is_weaving { @refill_lines() }
   if @head > @latency { @rewind() }
-  spec ready = self
-  prove ready.waits_like(old self)
   @fill_lines(rounds, buffers, edit cursors)
-  spec filled = @lines
-  proof mul_monotonic(rounds, out.size / count, count)
   interleave(@lines[@head..], @stride, count, edit out[..rounds * count])
   @head += rounds
   @next += rounds
-  proof tile_advances(old self, ready, self, buffers, out, rounds)
   rounds
 }
 
@@ -490,14 +453,7 @@ fn Combiner.rewind(edit self) {
   claim never panics
 
   for slot, turn in @calibration.order {
-    invariant @lines.size == (old @lines).size
-    invariant every done in 0..slot { (old self).is_kept_in(@lines, done, 0) }
-    invariant every at in slot * @stride..@lines.size { @lines[at] == (old @lines)[at] }
-
-    spec before = @lines
-    proof mul_monotonic(slot + 1, @calibration.order.size, @stride)
     @lines.copy_items(slot * @stride + @head, slot * @stride, @latency - turn.delay)
-    proof leaves_other_lines(before, @lines, @stride, slot)
   }
 
   @head = 0
@@ -519,20 +475,12 @@ inline fn Combiner.fill_lines(edit self, rounds: Size, buffers: [Buffer], edit c
   claim terminates
 
   for slot, turn in @calibration.order {
-    invariant @lines.size == (old @lines).size
     invariant every at in slot * @stride..@lines.size { @lines[at] == (old @lines)[at] }
-    invariant every later in slot..max_converters { cursors[later] == (old cursors)[later] }
-    invariant every done in 0..slot {
-      is_past(@calibration, buffers, done, cursors[done], @next + rounds)
-    }
 
     invariant every done in 0..slot { (old self).is_queued_in(@lines, buffers, done, rounds) }
 
-    spec before = @lines
-    proof mul_monotonic(slot + 1, @calibration.order.size, @stride)
     edit line = @lines[slot * @stride + @head + @latency - turn.delay..][..rounds]
     fill_line(@calibration, slot, @next, buffers, edit cursors[slot], edit line)
-    proof leaves_other_lines(before, @lines, @stride, slot)
   }
 }
 
@@ -575,15 +523,8 @@ fn fill_line(
       end = start + format.count(buffer.bytes)
       (from, to) = (max(start, 0), min(end, line.size))
       if from < to {
-        proof gap_has_holes(calibration, buffers, slot, cursor, first, filled, from)
         line[filled..from].fill(hole)
         unpack(format, turn.correction, buffer.bytes, from - start, edit line[from..to])
-        prove every round in from..to {
-          line[round] == delivered(calibration, buffers, slot, first + round)
-        } by {
-          prove line[round] == line[from..to][round - from]
-          is_delivered(calibration, buffers, slot, cursor, first + round)
-        }
 
         filled = to
       }
@@ -594,6 +535,5 @@ fn fill_line(
     cursor += 1
   }
 
-  proof gap_has_holes(calibration, buffers, slot, cursor, first, filled, line.size)
   line[filled..].fill(hole)
 }

@@ -66,7 +66,6 @@ pub fn survey(format: Format, recordings: [List<u8>], tolerances: Tolerances) ->
     window(ramps[converter], count, tolerances.skew) else fail Refusal.no_ramp(converter)
   })
 
-  prove every c in 0..count { window(ramps[c], count, tolerances.skew) == windows[c] }
   Survey { windows, corrections }
 }
 

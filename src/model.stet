@@ -3,7 +3,7 @@
 
 import ./calibration { Calibration }
 import ./packing { BitInByte, Buffer, Format }
-import ./sample { Correction, Mark, Sample, corrects_to_the_nearest_level, hole }
+import ./sample { Correction, Mark, Sample, hole }
 
 // The sample at this position of a shot's stream. The slots take turns, and each is held back by
 // its wait.
@@ -121,12 +121,6 @@ pub proof fn reads_truly(format: Format, correction: Correction, bytes: [u8], st
   spec sample = sample_for(format, correction, code)
 
   claim sample.level() is some(level) and reads_as(format, correction, code, sample.mark(), level)
-
-  half = 1 << (format.bits - 1)
-  unfold code_at_bit(format, bytes, start)
-  prove -half <= code < half
-  unfold sample_for(format, correction, code)
-  corrects_to_the_nearest_level(correction, code, code == -half or code == half - 1)
 }
 
 // No two buffers of an acceptable block have the same sample, so it doesn't matter which is found.
@@ -145,8 +139,6 @@ pub proof fn is_delivered(
 
   claim delivered(calibration, buffers, slot, number)
     == sample_at(format, turn.correction, buffers[index].bytes, number - buffers[index].first)
-
-  unfold delivered(calibration, buffers, slot, number)
 }
 
 pub proof fn is_missing(calibration: Calibration, buffers: [Buffer], slot: Int, number: Int) {
@@ -156,8 +148,6 @@ pub proof fn is_missing(calibration: Calibration, buffers: [Buffer], slot: Int, 
   }
 
   claim delivered(calibration, buffers, slot, number) == hole
-
-  unfold delivered(calibration, buffers, slot, number)
 }
 
 // A code only depends on the bytes that it lies in, so vector code may fetch anything for the rest.
@@ -170,7 +160,6 @@ pub proof fn reads_own_bytes(format: Format, bytes: [u8], start: Int, fetched: (
 
   claim code_in(format, shift, fetched.0, fetched.1, fetched.2) == code_at_bit(format, bytes, start)
 
-  unfold code_at_bit(format, bytes, start)
   own = (byte_at(bytes, at), byte_at(bytes, at + 1), byte_at(bytes, at + 2))
   ignores_other_bytes(format, shift, fetched, own)
 }
@@ -182,7 +171,6 @@ pub proof fn reads_the_same_in_part(format: Format, bytes: [u8], from: Int, to: 
   claim code_at_bit(format, bytes[from..to], start) == code_at_bit(format, bytes, 8 * from + start)
 
   (part, at) = (bytes[from..to], start / 8)
-  unfold code_at_bit(format, part, start)
   fetched = (byte_at(part, at), byte_at(part, at + 1), byte_at(part, at + 2))
   reads_own_bytes(format, bytes, 8 * from + start, fetched)
 }

@@ -40,14 +40,8 @@ pub fn firing_order(windows: [Window]) -> List<Turn> fails Refusal {
   claim terminates
 
   lags = windows.map(window => nearest_lag(windows[0], window))
-  prove every truth: Timing {
-    if truth.is_clear_from(windows) { are_settled(windows, lags) }
-  } by {
-    finds_clear_lags(windows, lags, truth)
-  }
 
   check_lags(windows, lags)
-  proof settled_lags_take_turns(windows, lags)
   order = turns_for(lags)
   prove every truth: Timing {
     if truth.fits(windows) { has_lags(order, truth.lags) }
@@ -112,7 +106,6 @@ fn turns_for(lags: [Lag]) -> List<Turn> {
     undelayed = least + count - 1 - slot
     proof each_slot_is_taken(lags, undelayed)
     converter = lags.find_where(lag => (lag - undelayed) % count == 0) else never
-    proof delay_is_whole(lags[converter] - undelayed, count)
     order.push(Turn { converter, delay: (lags[converter] - undelayed) / count })
   }
 

@@ -1,10 +1,10 @@
 // The rules of the stream, proved of a whole shot. Nothing calls these.
 
-import ./calibration { Calibration, Converter }
+import ./calibration { Calibration }
 import ./combiner { BlockError, Combiner }
 import ./model {
-  reads_as, reads_truly, code_at_bit, delivered, end_of, has_sample, is_acceptable, is_delivered,
-  is_missing, sample_at, sample_for, stream_at, wait_of,
+  reads_as, reads_truly, code_at_bit, delivered, end_of, has_sample, is_acceptable, is_missing,
+  sample_at, stream_at, wait_of,
 }
 import ./packing { Buffer }
 import ./sample { Sample, hole }
@@ -29,7 +29,6 @@ pub fn combine_in_blocks(
   }
 
   var combiner = Combiner(calibration), stream = List<Sample>()
-  proof starts_with_holes(calibration, shot)
   for index, block in blocks {
     invariant identical(combiner.calibration, calibration) and follows(combiner, shot)
     invariant combiner.next == start_of(blocks, index) and stream.size == combiner.next * count
@@ -37,9 +36,7 @@ pub fn combine_in_blocks(
 
     spec before = combiner
     part = combiner.combine(block.end - block.first, block.buffers)
-    proof unfold combiner.has_advanced(before, block.buffers, part, block.end - block.first)
     proof queues_the_shot(before, shot, block.buffers, block.end - block.first)
-    proof continues_the_stream(before, shot, block.buffers, stream, part, block.end - block.first)
     stream.append(part)
   }
 
@@ -51,10 +48,8 @@ pub fn combine_in_blocks(
     }
   } by {
     is_missing(calibration, [], slot, number)
-    is_missing(calibration, shot, slot, number)
   }
 
-  proof queues_the_shot(last, shot, [], calibration.latency())
   proof continues_the_stream(last, shot, [], stream, rest, calibration.latency())
   stream + rest
 }
@@ -80,21 +75,6 @@ pub proof fn a_stall_shifts_nothing(
   claim if every buffer in shot { not has_sample(format, buffer, turn.converter, number) } {
     sample.mark() == :hole and sample.level() is none
   }
-
-  index_splits(number + wait_of(calibration, slot), slot, calibration.order.size)
-  prove sample == delivered(calibration, shot, slot, number)
-  prove every index in 0..shot.size {
-    not has_sample(format, shot[index], turn.converter, number)
-      or sample == sample_at(format, turn.correction, shot[index].bytes, number - shot[index].first)
-  } by {
-    if has_sample(format, shot[index], turn.converter, number) {
-      is_delivered(calibration, shot, slot, index, number)
-    }
-  }
-
-  if every buffer in shot { not has_sample(format, buffer, turn.converter, number) } {
-    is_missing(calibration, shot, slot, number)
-  }
 }
 
 // Two samples are as far apart in the stream as they were in time, so no two share a place.
@@ -111,9 +91,7 @@ pub proof fn samples_are_evenly_timed(
   require slots.0 < calibration.order.size, slots.1 < calibration.order.size
 
   claim distance == rounds_apart * calibration.order.size + slots.1 - slots.0
-  claim (distance == 0) == (slots.0 == slots.1 and numbers.0 == numbers.1) by {
-    cases calibration.order.size
-  }
+  claim (distance == 0) == (slots.0 == slots.1 and numbers.0 == numbers.1)
 }
 
 // Whatever has a level is a code that arrived, in the one place that's its own. It's only marked as
@@ -134,15 +112,9 @@ pub proof fn no_sample_is_made_up(calibration: Calibration, shot: [Buffer], posi
 
   claim (sample.level() is none) == (sample.mark() == :hole)
 
-  unfold delivered(calibration, shot, slot, number)
   if shot.find_where(buffer => has_sample(format, buffer, turn.converter, number)) is some(index) {
-    code = code_at_bit(format, shot[index].bytes, (number - shot[index].first) * format.bits)
-    reads_truly(
-      format,
-      turn.correction,
-      shot[index].bytes,
-      (number - shot[index].first) * format.bits,
-    )
+    start = (number - shot[index].first) * format.bits
+    reads_truly(format, turn.correction, shot[index].bytes, start)
   }
 }
 
@@ -199,16 +171,6 @@ spec fn is_queued(combiner: Combiner, shot: [Buffer], buffers: [Buffer], rounds:
   }
 }
 
-proof fn starts_with_holes(calibration: Calibration, shot: [Buffer]) {
-  claim every slot in 0..calibration.order.size {
-    every number in -wait_of(calibration, slot)..0 {
-      delivered(calibration, shot, slot, number) == hole
-    }
-  } by {
-    is_missing(calibration, shot, slot, number)
-  }
-}
-
 proof fn queues_the_shot(combiner: Combiner, shot: [Buffer], buffers: [Buffer], rounds: Int) {
   require follows(combiner, shot),
     agree(combiner.calibration, buffers, shot, combiner.next, combiner.next + rounds)
@@ -234,15 +196,5 @@ proof fn continues_the_stream(
 
   claim every at in 0..stream.size + part.size {
     (stream + part)[at] == stream_at(calibration, shot, at)
-  } by {
-    if at >= stream.size {
-      rest = at - stream.size
-      prove rest % count == at % count and combiner.next + rest / count == at / count by {
-        cases count
-      }
-
-      quotient_bound(rest, count, rounds)
-      prove part[rest] == combiner.queued(buffers, rest % count, rest / count)
-    }
   }
 }

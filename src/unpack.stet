@@ -2,7 +2,7 @@
 
 part proofs/unpack
 
-import ./model { byte_at, code_at_bit, code_in, reads_own_bytes, sample_at, sample_for }
+import ./model { byte_at, code_in, reads_own_bytes, sample_at }
 import ./packing { BitInByte, Bits, Format }
 import ./sample { Correction, Sample }
 
@@ -77,7 +77,6 @@ pub simd fn unpack(
   while at + 16 <= bytes.size and done + 8 <= out.size {
     invariant done <= out.size
       and (done == out.size or 8 * at + first_bit == (from + done) * format.bits)
-    invariant every i in 0..done { out[i] == sample_at(format, correction, bytes, from + i) }
 
     var window = [u8(0); 16]
     for k in 0..16 { window[k] = bytes[at + k] }
@@ -97,7 +96,6 @@ pub simd fn unpack(
   while done < out.size {
     invariant done <= out.size
       and (done == out.size or 8 * at + first_bit == (from + done) * format.bits)
-    invariant every i in 0..done { out[i] == sample_at(format, correction, bytes, from + i) }
 
     halves = [bytes[at..].load_le64_padded(), bytes[min(at + 8, bytes.size)..].load_le64_padded()]
     var window = [u8(0); 16]

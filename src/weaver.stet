@@ -187,8 +187,7 @@ fn RowCorrection.new(calibration: Calibration, bias: i16, row: Row) -> RowCorrec
     for half in 0..2 {
       corrections.gains[half][0][2 * pair + half] = i16(correction.gain / 2)
       corrections.gains[half][1][2 * pair + half] = i16(correction.gain - correction.gain / 2)
-      corrections.gains[half][0][2 * pair + 1 - half] = 0
-      corrections.gains[half][1][2 * pair + 1 - half] = 0
+      for part in 0..2 { corrections.gains[half][part][2 * pair + 1 - half] = 0 }
     }
   }
 
@@ -220,26 +219,11 @@ simd fn Locations.update(
   var starts = [[u16(0); 32]; 2], max_shift: u16 = 0
   (@first_bits, @skipped_bits) = (first_bits, 0)
   for slot in 0..max_converters {
-    invariant every done in 0..8 * slot { starts[done / 32][done % 32] == first_bits[done / 8] }
-    invariant every done in 0..slot { first_bits[done] <= @skipped_bits }
-    invariant slot == 0 or any done in 0..slot { first_bits[done] == @skipped_bits }
-    invariant slot > 0 or @skipped_bits == 0
-
     for k in 0..8 { starts[slot / 4][slot % 4 * 8 + k] = u16(first_bits[slot]) }
     @skipped_bits = max(@skipped_bits, first_bits[slot])
   }
 
-  prove every row in 0..2 {
-    every k in 0..32 { starts[row][k] == first_bits[4 * row + k / 8] }
-  } by {
-    prove starts[row][k] == starts[(32 * row + k) / 32][(32 * row + k) % 32]
-  }
-
   for row in 0..2 {
-    invariant every later in row..2 {
-      every k in 0..32 { starts[later][k] == first_bits[4 * later + k / 8] }
-    }
-
     invariant every done in 0..row {
       every k in 0..32 {
         starts[done][k] == start_of(first_bits, delays, bits, done, k)
@@ -402,23 +386,12 @@ simd fn Weaver.weave_rows<span, count, rows, lanes>(
     invariant @lanes.holds_all(last) and @carries(buffers, last, done / count)
     invariant @has_written(buffers, out, done)
 
-    proof window_has_a_group(@locations.skipped_bits, bits, rounds, done / count, at)
     for slot in 0..count { sources[slot].prefetch(at + prefetch_distance) }
     group = @unpack<span, count, rows, lanes>(sources, at, none)
-    proof is_the_next_group(self, buffers, sources, rounds, group, at, 0, done / count, 8)
+    proof reads_group(self, buffers, sources, rounds, group, at, 0, done / count, 8)
     spec before = out
     @emit<count, rows, lanes>(last, group, edit out[done..done + 8 * count])
-    proof writes_the_next_rounds<count, rows, lanes>(
-      self,
-      buffers,
-      last,
-      group,
-      before,
-      out,
-      done,
-      8,
-    )
-    proof carries_a_whole_group(self, buffers, group, done / count)
+    proof writes_rounds<count, rows, lanes>(self, buffers, last, group, before, out, done, 8)
     last = copy group
     at += bits
     done += 8 * count
@@ -428,30 +401,11 @@ simd fn Weaver.weave_rows<span, count, rows, lanes>(
   proof window_has_a_group(@locations.skipped_bits, bits, rounds, done / count, at)
   if done + 8 * count <= out.size {
     group = @unpack<span, count, rows, lanes>(sources, last_window, at - last_window)
-    proof is_the_next_group(
-      self,
-      buffers,
-      sources,
-      rounds,
-      group,
-      last_window,
-      at - last_window,
-      done / count,
-      8,
-    )
+    spec inset = at - last_window
+    proof reads_group(self, buffers, sources, rounds, group, last_window, inset, done / count, 8)
     spec before = out
     @emit<count, rows, lanes>(last, group, edit out[done..done + 8 * count])
-    proof writes_the_next_rounds<count, rows, lanes>(
-      self,
-      buffers,
-      last,
-      group,
-      before,
-      out,
-      done,
-      8,
-    )
-    proof carries_a_whole_group(self, buffers, group, done / count)
+    proof writes_rounds<count, rows, lanes>(self, buffers, last, group, before, out, done, 8)
     last = copy group
     at += bits
     prove rounds - rounds % 8 == done / count + 8
@@ -460,43 +414,22 @@ simd fn Weaver.weave_rows<span, count, rows, lanes>(
   }
 
   left = rounds % 8
-  prove 8 * at == (rounds - left) * bits and at > last_window
   prove @lanes.holds_all(last) and @carries(buffers, last, rounds - left)
-  prove @has_written(buffers, out, (rounds - left) * count)
   if left > 0 {
     group = @unpack<span, count, rows, lanes>(sources, last_window, at - last_window)
-    proof is_the_next_group(
-      self,
-      buffers,
-      sources,
-      rounds,
-      group,
-      last_window,
-      at - last_window,
-      rounds - left,
-      left,
-    )
+    spec (inset, whole) = (at - last_window, rounds - left)
+    proof reads_group(self, buffers, sources, rounds, group, last_window, inset, whole, left)
     var samples = [Sample(0); 8 * count]
     @emit<count, rows, lanes>(last, group, edit samples)
-    spec before = out
+    spec (before, from) = (out, whole * count)
     copy_rounds<count>(samples, left, edit out[(rounds - left) * count..])
-    proof writes_the_next_rounds<count, rows, lanes>(
-      self,
-      buffers,
-      last,
-      group,
-      before,
-      out,
-      (rounds - left) * count,
-      left,
-    )
+    proof writes_rounds<count, rows, lanes>(self, buffers, last, group, before, out, from, left)
     spec earlier = last
     @regroup<rows, lanes>(edit last, group, left)
-    proof carries_part_of_a_group(self, buffers, earlier, group, last, rounds - left, left)
+    proof carries_part_of_a_group(self, buffers, earlier, group, last, whole, left)
   }
 
   prove @lanes.holds_all(last) and @carries(buffers, last, rounds)
-  prove @has_written(buffers, out, out.size)
   spec start = self
   for row in 0..rows {
     for k in 0..lanes { @last_group[row][k] = last[row][k] }
@@ -516,13 +449,7 @@ inline fn copy_rounds<count>(
   claim every at in 0..rounds * count { out[at] == samples[at] }
 
   for round in 0..rounds {
-    invariant every at in 0..round * count { out[at] == samples[at] }
-
-    for k in 0..count {
-      invariant every at in 0..round * count + k { out[at] == samples[at] }
-
-      out[round * count + k] = samples[round * count + k]
-    }
+    for k in 0..count { out[round * count + k] = samples[round * count + k] }
   }
 }
 
@@ -546,14 +473,6 @@ inline fn Weaver.unpack<span, count, rows, lanes>(
 
   var group = [[u16(0); lanes]; rows]
   for row in 0..rows {
-    invariant @lanes.holds_all(group)
-    invariant every done in 0..row {
-      every k in 0..lanes {
-        4 * done + k / 8 >= count
-          or @has_found(group[done][k], done, k, sources[4 * done + k / 8], at, inset else 0)
-      }
-    }
-
     var windows = [u8(0); 2 * lanes]
     for part in 0..lanes / 8 {
       invariant every k in 0..window_size * part {
@@ -645,12 +564,6 @@ inline fn Weaver.emit<count, rows, lanes>(
   }
 
   for row in 0..rows {
-    invariant every at in 0..8 * count {
-      if at % (4 * count) < 16 * row {
-        out[at] == @sample_in(at % count, @due(last, group, at % count, at / count))
-      }
-    }
-
     // Pairs that are past the end of the four rounds are never stored.
     var pairs = [u32(0); lanes / 2]
     for k in 0..lanes / 2 {
@@ -801,14 +714,6 @@ inline fn Weaver.regroup<rows, lanes>(
   }
 
   for row in 0..rows {
-    invariant every done in 0..row {
-      every k in 0..lanes {
-        last[done][k] == @newest(old last, group, rounds, done, rotated(k, rounds))
-      }
-    }
-
-    invariant every later in row..rows { last[later] == (old last)[later] }
-
     var newest = [u16(0); lanes]
     for k in 0..lanes {
       newest[k] = if @delays.indexes[row][k] < u16(rounds) { group[row][k] } else { last[row][k] }

@@ -6,9 +6,7 @@
 part proofs/plain
 
 import stagger { Buffer, Calibration, Format, Mark, Sample, Turn }
-import ../src/model {
-  byte_at, code_at_bit, code_in, delivered, has_sample, reads_truly, sample_at, stream_at,
-}
+import ../src/model { byte_at, code_at_bit, code_in, has_sample, sample_at, stream_at }
 
 pub data Reading { mark: Mark, level: i32? }
 
@@ -21,19 +19,12 @@ pub fn combine(calibration: Calibration, rounds: Size, buffers: [Buffer]) -> Lis
   longest_delay = calibration.order.map(turn => turn.delay).max() else panic("no converters")
   var stream = List<Reading>()
   for round in -longest_delay..rounds - longest_delay {
-    invariant stream.size == (round + longest_delay) * calibration.order.size
-    invariant every at in 0..stream.size {
-      is_reading_of(stream[at], stream_at(calibration, buffers, at))
-    }
-
     for slot, turn in calibration.order {
       invariant stream.size == (round + longest_delay) * calibration.order.size + slot
       invariant every at in 0..stream.size {
         is_reading_of(stream[at], stream_at(calibration, buffers, at))
       }
 
-      proof index_splits(round + longest_delay, slot, calibration.order.size)
-      proof unfold delivered(calibration, buffers, slot, round + turn.delay)
       stream.push(reading(calibration.format, turn, round + turn.delay, buffers))
     }
   }
@@ -61,7 +52,6 @@ fn reading(format: Format, turn: Turn, number: Int, buffers: [Buffer]) -> Readin
     proof quotient_bound(buffer.bytes.size * 8, format.bits, number - buffer.first + 1)
     if buffer.converter != turn.converter { continue }
     code = code_at(format, buffer.bytes, number - buffer.first) else continue
-    proof reads_truly(format, turn.correction, buffer.bytes, (number - buffer.first) * format.bits)
     half_range = 1 << (format.bits - 1)
     mark: Mark = if code == -half_range or code == half_range - 1 { :clipped } else { :good }
     scaled = code * turn.correction.gain + turn.correction.offset
@@ -81,7 +71,6 @@ fn code_at(format: Format, bytes: [u8], index: Int) -> Int? {
   var unsigned = 0
   for bit in 0..format.bits {
     invariant unsigned == low_bits(three, shift, bit)
-    invariant bit == 0 or index * format.bits + bit <= 8 * bytes.size
 
     at = index * format.bits + bit
     byte = try bytes.get(at / 8)
@@ -89,7 +78,6 @@ fn code_at(format: Format, bytes: [u8], index: Int) -> Int? {
     unsigned += Int((byte >> (at % 8)) & 1) << bit
   }
 
-  proof unfold code_at_bit(format, bytes, index * format.bits)
   proof has_all_bits(format, three, shift)
   range = 1 << format.bits
   match format.coding {

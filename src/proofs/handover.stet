@@ -43,9 +43,7 @@ proof fn cut_reads_on(
   claim start % 8 + 8 * format.bits <= 8 * window_size
   claim reads_on(calibration, buffers, slot, first, buffer.bytes[start / 8..], start % 8)
 
-  quotient_bound(buffer.bytes.size * 8, format.bits, first - buffer.first + 1)
   rest = buffer.bytes[start / 8..]
-  unfold reads_on(calibration, buffers, slot, first, rest, start % 8)
   prove every round in 0..rest.size {
     bit = start % 8 + round * format.bits
     bit + format.bits > 8 * rest.size
@@ -53,15 +51,7 @@ proof fn cut_reads_on(
         == sample_for(format, calibration.order[slot].correction, code_at_bit(format, rest, bit))
   } by {
     if start % 8 + round * format.bits + format.bits <= 8 * rest.size {
-      quotient_bound(buffer.bytes.size * 8, format.bits, first + round - buffer.first + 1)
       is_delivered(calibration, buffers, slot, index, first + round)
-      reads_the_same_in_part(
-        format,
-        buffer.bytes,
-        start / 8,
-        buffer.bytes.size,
-        start % 8 + round * format.bits,
-      )
     }
   }
 }
@@ -84,7 +74,6 @@ proof fn is_its_own_run(weaver: Weaver, buffers: [Buffer], first: Int, rounds: I
     each_converter_has_a_turn(calibration, index)
   }
 
-  prove is_acceptable(calibration, buffers)
   prove every slot in 0..weaver.count {
     reads_on(
       calibration,
@@ -96,9 +85,7 @@ proof fn is_its_own_run(weaver: Weaver, buffers: [Buffer], first: Int, rounds: I
     )
   } by {
     index = calibration.order[slot].converter
-    quotient_bound(buffers[index].bytes.size * 8, calibration.format.bits, 1)
     cut_reads_on(calibration, buffers, slot, index, first)
-    prove buffers[index].bytes[0..] == buffers[index].bytes
   }
 }
 
@@ -106,9 +93,9 @@ proof fn run_fills_a_window(size: Int, count: Int, bits: Bits, available: Int, r
   require 1 <= count <= max_converters, size % count == 0, size * bits >= 8 * window_size * count
   require rounds == min(size / count, available / bits), rounds >= min(size / count, min_run)
 
-  claim 8 * window_size <= rounds * bits <= available and 8 <= rounds by { cases count, bits }
-  claim 8 * count <= rounds * count <= size by { cases count }
-  claim rounds * count % count == 0 and rounds * count / count == rounds by { cases count }
+  claim 8 * window_size <= rounds * bits <= available and 8 <= rounds
+  claim 8 * count <= rounds * count <= size
+  claim rounds * count % count == 0 and rounds * count / count == rounds
 }
 
 proof fn run_is_delivered(
@@ -128,16 +115,7 @@ proof fn run_is_delivered(
   claim weaver.sample_due(run, slot, round)
     == delivered(weaver.calibration, buffers, slot, first + round - wait)
 
-  (bits, bytes) =
-    (weaver.calibration.format.bits, run[weaver.calibration.order[slot].converter].bytes)
-  first_bit = weaver.locations.first_bits[slot]
-  mul_monotonic(round - wait + 1, rounds, bits)
-  mul_monotonic(8, bits, round - wait)
-  prove first_bit + (round - wait) * bits + bits <= 8 * bytes.size
-  unfold reads_on(weaver.calibration, buffers, slot, first, bytes, first_bit)
-  unfold weaver.queued(run, slot, round)
-  prove delivered(weaver.calibration, buffers, slot, first + (round - wait))
-    == weaver.sample_due(run, slot, round)
+  mul_monotonic(8, weaver.calibration.format.bits, round - wait)
 }
 
 // `start` and `end` are the weaver before and after it wrote `woven`.
@@ -174,17 +152,13 @@ proof fn run_advances(
 
   claim after.has_advanced(before, buffers, out, rounds)
 
-  prove rounds >= 8 by { cases calibration.format.bits }
-  prove woven.size / count == rounds by { cases count }
-  unfold after.has_advanced(before, buffers, out, rounds)
+  prove rounds >= 8
+  prove woven.size / count == rounds
   prove every at in 0..rounds * count {
     out[at] == before.queued(buffers, at % count, at / count)
   } by {
-    quotient_bound(at, count, rounds)
     prove woven[at] == start.sample_due(run, at % count, at / count)
-    if at / count < wait_of(calibration, at % count) {
-      unfold start.queued(run, at % count, at / count)
-    } else {
+    if at / count >= wait_of(calibration, at % count) {
       run_is_delivered(start, buffers, run, before.next, rounds, at % count, at / count)
     }
   }
@@ -210,33 +184,5 @@ spec fn Combiner.has_drained(self, woven: [Sample], out: [Sample], slot: Int, ro
       } else {
         woven[at]
       }
-  }
-}
-
-proof fn drains_one_more(
-  combiner: Combiner,
-  woven: [Sample],
-  before: [Sample],
-  out: [Sample],
-  slot: Int,
-  round: Int,
-) {
-  spec count = combiner.calibration.order.size
-
-  require 0 <= slot < count,
-    0 <= round < wait_of(combiner.calibration, slot),
-    round * count + slot < before.size
-  require combiner.has_drained(woven, before, slot, round)
-  require out == before.with_item_at(
-    round * count + slot,
-    in_line(combiner.lines, combiner.stride, slot, combiner.head + round),
-  )
-
-  claim combiner.has_drained(woven, out, slot, round + 1)
-
-  prove every at in 0..out.size {
-    (at == round * count + slot) == (at % count == slot and at / count == round)
-  } by {
-    cases count
   }
 }

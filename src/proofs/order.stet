@@ -22,23 +22,6 @@ spec fn is_settled(a: Window, b: Window, lag: Int, count: Int) -> Bool {
     and lag % count != 0
 }
 
-proof fn settled_lags_take_turns(windows: [Window], lags: [Int]) {
-  require lags.size == windows.size, lags.size <= max_converters, are_settled(windows, lags)
-
-  claim take_turns(lags)
-}
-
-proof fn finds_clear_lags(windows: [Window], lags: [Int], truth: Timing) {
-  require 1 <= windows.size <= max_converters,
-    lags.size == windows.size,
-    truth.is_clear_from(windows)
-  require every c in 0..lags.size { lags[c] == nearest_lag(windows[0], windows[c]) }
-
-  claim are_settled(windows, lags)
-
-  prove every c in 0..lags.size { lags[c] == truth.lags[c] - truth.lags[0] }
-}
-
 // No two converters share a slot, and there are as many slots as converters.
 proof fn each_slot_is_taken(lags: [Int], undelayed: Int) {
   require 1 <= lags.size <= max_converters, take_turns(lags)
@@ -46,25 +29,11 @@ proof fn each_slot_is_taken(lags: [Int], undelayed: Int) {
   claim any lag in lags { (lag - undelayed) % lags.size == 0 }
 
   count = lags.size
-  prove every a in 0..count {
-    every b in 0..count {
-      a == b or slot_of(lags[a] - undelayed, count) != slot_of(lags[b] - undelayed, count)
-    }
-  } by {
-    cases count
-  }
-
   pigeonhole_in_range(lags, lag => slot_of(lag - undelayed, count), 0, count)
 }
 
 spec fn slot_of(lag: Int, count: Int) -> Int {
   if count > 0 { lag.floor_mod(count) } else { 0 }
-}
-
-proof fn delay_is_whole(ticks: Int, count: Int) {
-  require 1 <= count <= max_converters, ticks > -count, ticks % count == 0
-
-  claim 0 <= ticks / count <= ticks and ticks / count * count == ticks by { cases count }
 }
 
 proof fn never_guesses(windows: [Window], lags: [Int], order: [Turn], truth: Timing) {
@@ -73,6 +42,7 @@ proof fn never_guesses(windows: [Window], lags: [Int], order: [Turn], truth: Tim
 
   claim has_lags(order, truth.lags)
 
+  // The windows leave no room for any pair's lag to be two ticks off.
   prove every s in 0..order.size {
     every t in 0..order.size {
       excess(order, truth.lags, t) - excess(order, truth.lags, s) <= 1

@@ -52,7 +52,6 @@ proof fn lane_is_right(
 
   claim decoder.lane(window, lane) == sample_at(format, correction, bytes, first + lane)
 
-  prove first_bit + 8 * format.bits <= 128
   start = first_bit + lane * format.bits
   prove 0 <= start and start + format.bits <= 128
   (a, b, c, d) = decoder.picked(window, lane)
@@ -60,7 +59,6 @@ proof fn lane_is_right(
   prove b == window[(start / 8 + 1) % 16] and c == window[(start / 8 + 2) % 16]
   lifts_the_code(format, start % 8, (a, b, c, d), decoder.lifts[lane], decoder.flip)
   reads_own_bytes(format, bytes, 8 * at + start, (a, b, c))
-  unfold sample_for(format, correction, code_at_bit(format, bytes, 8 * at + start))
 }
 
 proof fn lifts_the_code(

@@ -121,8 +121,6 @@ proof fn corrects_like_the_formula(
 
   format = weaver.calibration.format
   correction = weaver.calibration.order[(16 * row + pair) % weaver.count].correction
-  unfold corrects_for(weaver.corrections, weaver.calibration, weaver.lanes.bias)
-  prove weaver.corrections[row].is_for(pair, correction, weaver.lanes.bias)
   marks_the_end_codes(weaver.lanes, format, lane)
   sum_never_wraps(weaver.corrections[row], pair, half, correction, weaver.lanes.bias, low, high)
   mark_replaces_low_bits(
@@ -131,7 +129,6 @@ proof fn corrects_like_the_formula(
     weaver.lanes.mark(high),
     half,
   )
-  unfold sample_for(format, correction, weaver.lanes.code_in(lane))
 }
 
 proof fn marks_the_end_codes(lanes: LaneFormat, format: Format, lane: u16) {
@@ -140,10 +137,8 @@ proof fn marks_the_end_codes(lanes: LaneFormat, format: Format, lane: u16) {
 
   require lanes.is_for(format), lanes.holds(lane)
 
-  claim code == Int(i16.wrap(lane)) - lanes.bias by { cases format.bits }
-  claim lanes.mark(lane) == (if code == -half or code == half - 1 { 1 } else { 0 }) by {
-    cases format.bits
-  }
+  claim code == Int(i16.wrap(lane)) - lanes.bias
+  claim lanes.mark(lane) == (if code == -half or code == half - 1 { 1 } else { 0 })
 }
 
 proof fn sum_never_wraps(
@@ -160,15 +155,6 @@ proof fn sum_never_wraps(
   require 0 <= pair < 16, row.is_for(pair, correction, bias), -32_768 <= signed - bias <= 32_767
 
   claim row.sum(pair, half, low, high) == correction.rounded(i32(signed - bias))
-
-  (first, second) = (row.gains[half][0][2 * pair + half], row.gains[half][1][2 * pair + half])
-  prove row.sum(pair, half, low, high)
-      == (row.offsets[pair] +% i32(signed * first)) +% i32(signed * second) by {
-    cases half
-  }
-
-  prove row.offsets[pair] + signed * first + signed * second
-    == correction.rounded(i32(signed - bias))
 }
 
 proof fn mark_replaces_low_bits(sum: i32, low: u16, high: u16, half: Half) {

@@ -1,6 +1,6 @@
 // Why each code leaves the weaver once, in its own round, however the rounds are cut into groups.
 //
-// `round` counts the rounds of one call of `weave` that are done.
+// `done` counts the rounds that one call of `weave` has finished.
 
 part of weaver
 
@@ -97,8 +97,6 @@ proof fn window_has_a_group(skipped_bits: BitInByte, bits: Bits, rounds: Int, do
     done + 8 <= rounds
   } else {
     rounds < done + 16
-  } by {
-    cases bits
   }
 }
 
@@ -113,15 +111,6 @@ proof fn carries_at_first<rows, lanes>(
   }
 
   claim weaver.carries(buffers, last, 0)
-
-  unfold weaver.carries(buffers, last, 0)
-  prove every slot in 0..weaver.count {
-    every round in 0..wait_of(weaver.calibration, slot) {
-      weaver.lanes.code_in(lane_at(last, slot, round)) == weaver.queued(buffers, slot, 0 + round)
-    }
-  } by {
-    unfold weaver.queued(buffers, slot, round)
-  }
 }
 
 proof fn carries_a_copy<rows, lanes>(
@@ -138,12 +127,9 @@ proof fn carries_a_copy<rows, lanes>(
   }
 
   claim weaver.carries(buffers, saved, done)
-
-  unfold weaver.carries(buffers, last, done)
-  unfold weaver.carries(buffers, saved, done)
 }
 
-proof fn is_the_next_group<rows, lanes>(
+proof fn reads_group<rows, lanes>(
   weaver: Weaver,
   buffers: [Buffer],
   sources: [[u8]],
@@ -167,16 +153,13 @@ proof fn is_the_next_group<rows, lanes>(
 
   claim weaver.brings(buffers, group, done, size)
 
-  unfold weaver.brings(buffers, group, done, size)
   prove every slot in 0..weaver.count {
     every round in 0..8 {
       weaver.lane_brings(buffers, lane_at(group, slot, round), slot, round, done, size)
     }
   } by {
     (row, k) = (slot / 4, slot % 4 * 8 + lane_of(round))
-    prove 4 * row + k / 8 == slot
-    prove weaver.has_found(group[row][k], row, k, sources[slot], at, inset)
-    is_the_next_code(
+    reads_code(
       weaver,
       buffers,
       sources[slot],
@@ -192,7 +175,7 @@ proof fn is_the_next_group<rows, lanes>(
   }
 }
 
-proof fn is_the_next_code(
+proof fn reads_code(
   weaver: Weaver,
   buffers: [Buffer],
   source: [u8],
@@ -220,11 +203,7 @@ proof fn is_the_next_code(
   lane_is_delayed(weaver, slot, round)
   (index, bits) = (Int(weaver.delays.indexes[slot / 4][k]), weaver.bits)
   if index < size {
-    mul_monotonic(done + index + 1, rounds, bits)
-    mul_monotonic(index + 1, 8, bits)
-    mul_nonnegative(done + index, bits)
     start = weaver.locations.first_bits[slot] + (done + index) * bits
-    prove weaver.lanes.code_in(lane) == code_at_bit(weaver.calibration.format, source, start)
     reads_the_same_in_part(
       weaver.calibration.format,
       buffers[weaver.converters[slot]].bytes,
@@ -232,7 +211,6 @@ proof fn is_the_next_code(
       end,
       start,
     )
-    unfold weaver.queued(buffers, slot, done + index + wait_of(weaver.calibration, slot))
   }
 }
 
@@ -244,13 +222,9 @@ proof fn lane_is_delayed(weaver: Weaver, slot: Slot, round: RoundInGroup) {
   claim 4 * (slot / 4) + k / 8 == slot and 0 <= wait_of(weaver.calibration, slot) <= 8
   claim weaver.delays.indexes[slot / 4][k] + wait_of(weaver.calibration, slot)
     == if round < wait_of(weaver.calibration, slot) { round + 8 } else { round }
-
-  unfold weaver.delays.is_for(weaver.calibration)
-  prove 4 * (slot / 4) + k / 8 == slot and round_in(k) == round
-  prove weaver.delays.lane_is_for(weaver.calibration, slot / 4, k)
 }
 
-proof fn writes_the_next_rounds<count, rows, lanes>(
+proof fn writes_rounds<count, rows, lanes>(
   weaver: Weaver,
   buffers: [Buffer],
   last: [[u16; lanes]; rows],
@@ -279,13 +253,7 @@ proof fn writes_the_next_rounds<count, rows, lanes>(
     out[at] == weaver.sample_due(buffers, at % count, at / count)
   } by {
     (slot, round) = ((at - start) % count, (at - start) / count)
-    prove out[start + (at - start)] == weaver.sample_in(slot, weaver.due(last, group, slot, round))
-    prove slot == at % count and start / count + round == at / count
     due_is_queued(weaver, buffers, last, group, start / count, size, slot, round)
-  }
-
-  prove every at in 0..start { out[at] == before[at] } by {
-    prove out[..start][at] == before[..start][at]
   }
 }
 
@@ -306,24 +274,7 @@ proof fn due_is_queued<rows, lanes>(
   claim weaver.lanes.code_in(weaver.due(last, group, slot, round))
     == weaver.queued(buffers, slot, done + round)
 
-  unfold weaver.carries(buffers, last, done)
-  unfold weaver.brings(buffers, group, done, size)
   prove weaver.lane_brings(buffers, lane_at(group, slot, round), slot, round, done, size)
-}
-
-proof fn carries_a_whole_group<rows, lanes>(
-  weaver: Weaver,
-  buffers: [Buffer],
-  group: [[u16; lanes]; rows],
-  done: Int,
-) {
-  require buffers.size == weaver.count, 8 * weaver.count <= rows * lanes, done >= 0
-  require weaver.brings(buffers, group, done, 8)
-
-  claim weaver.carries(buffers, group, done + 8)
-
-  unfold weaver.carries(buffers, group, done + 8)
-  unfold weaver.brings(buffers, group, done, 8)
 }
 
 // The lane that's this many rounds later, around its slot's eight.
@@ -333,9 +284,7 @@ spec fn rotated(k: Lane, rounds: RoundInGroup) -> Lane {
 
 proof fn rotations_are_right(rounds: RoundInGroup, k: Lane) {
   claim rotations[rounds][2 * k] == 2 * (rotated(k, rounds) % 8)
-      and rotations[rounds][2 * k + 1] == 2 * (rotated(k, rounds) % 8) + 1 by {
-    cases rounds, k
-  }
+    and rotations[rounds][2 * k + 1] == 2 * (rotated(k, rounds) % 8) + 1
 }
 
 spec fn Weaver.newest<rows, lanes>(
@@ -370,9 +319,6 @@ proof fn carries_part_of_a_group<rows, lanes>(
 
   claim weaver.carries(buffers, next, done + size)
 
-  unfold weaver.carries(buffers, next, done + size)
-  unfold weaver.carries(buffers, last, done)
-  unfold weaver.brings(buffers, group, done, size)
   prove every slot in 0..weaver.count {
     every round in 0..wait_of(weaver.calibration, slot) {
       weaver.lanes.code_in(lane_at(next, slot, round))

@@ -111,22 +111,18 @@ proof fn finds_its_code(
   (format, locations) = (weaver.calibration.format, weaver.locations)
   in_group = start_of(locations.first_bits, weaver.delays, weaver.bits, row, k)
   prove in_group >= 0
-  unfold locations.finds_all(weaver.delays, weaver.bits)
   prove locations.finds(row, k, in_group)
   start = 8 * inset + in_group
   if start + weaver.bits <= 8 * window_size {
     (byte, shift) = (start / 8, start % 8)
     (a, b, c) =
       (picked(windows, k, byte), picked(windows, k, byte + 1), picked(windows, k, byte + 2))
-    prove a == bytes[at + byte], b == bytes[at + (byte + 1) % 16], c == bytes[at + (byte + 2) % 16]
     reads_own_bytes(format, bytes, 8 * at + start, (a, b, c))
     if locations.spans_three_bytes {
       before = picked(windows, k, byte - 1)
       prove locations.word(row, k, windows, inset) == word_of(before, a)
       prove locations.word(row, k, windows, inset + 2) == word_of(b, c)
       scaling_shifts(before, (a, b, c), shift)
-    } else {
-      prove locations.word(row, k, windows, inset) == word_of(a, b)
     }
 
     if not locations.spans_three_bytes {
@@ -144,9 +140,7 @@ spec fn shifted(bytes: (u8, u8, u8), shift: BitInByte) -> u16 {
 
 proof fn scaling_shifts(before: u8, bytes: (u8, u8, u8), shift: BitInByte) {
   claim scaled(word_of(before, bytes.0), word_of(bytes.1, bytes.2), u16(256) >> shift)
-      == shifted(bytes, shift) by {
-    cases shift
-  }
+    == shifted(bytes, shift)
 }
 
 proof fn two_bytes_are_enough(
