@@ -89,14 +89,29 @@ A `Combiner` takes about 6 KB, and more with long delays. Calibration needs 2 by
     stet build tests/day.stet -o tmp/day && tmp/day
 
 ## What's proved, and what's tested
-Proved:
-- If the converters really take turns, and each one's measured timing is within its margin of error, then an accepted order and its delays are the true ones. Measuring the timings and their margins is only tested, and so is accepting a good ramp.
-- The formula that corrects one code gives the nearest level, never reads lower for a higher code, and keeps the mark that it was given. Most samples are corrected by vector code with its own arithmetic (src/weaver.stet), and that this agrees with the formula is only tested. So are unpacking a code and seeing that it's clipped.
-- `combine_into` never allocates, and changes nothing if it refuses a block.
+Proved of the stream, for every format, calibration and block, in the code that runs:
+- However a shot is cut into blocks, the stream is that of the plain sample-by-sample version (tests/plain.stet), as long as each block is given its share of the samples.
+- A sample that arrives comes out once, at its `position`, and two samples are as many places apart as they were ticks apart. One that doesn't arrive is a hole, and moves no other.
+- A sample with a level comes from a code that arrived. It's marked as clipped exactly when that's the lowest or the highest code. Its level is the nearest to the exact correction, so it never wraps around, and a converter's higher code never reads lower.
+- A block is refused exactly when a buffer names an unknown converter or is out of order, and then nothing changes.
+- `combine`, `combine_into` and `finish` always end, and `combine_into` never allocates.
+
+Proved of `calibrate`, which first measures a window for each converter, in which the ramp must have passed its midpoint:
+- If the converters really take turns, and each window holds the truth, then an accepted order and its delays are the true ones. So if two timings fit the windows, it refuses.
+- If measuring succeeds, and each window holds the truth, is at most 1.5 ticks wide and is centered within less than a quarter of a tick of it, then it accepts.
+- Putting the converters in order leaves each with the correction that measuring gave it.
+- The formula for a correction maps one midpoint and swing onto another, to the correction's last bit, if they're in the range of 16-bit codes and the swing is at least one.
+- It always ends.
+
+**Nothing in the package can panic**, short of running out of memory or a call that breaks one of these conditions, which are checked at run time:
+- A `Calibration` that you write names each converter once, and each number is within its type's range.
+- `out` holds whole rounds, a block has at most 2^48 samples, and a shot at most 2^56 rounds.
+- `position` is given a calibrated converter, `code_at` an index in the buffer, and `pack` codes that fit the format.
 
 Only tested:
-- The stream matches a plain sample-by-sample version (tests/plain.stet), for generated formats, delays, stalls and block sizes. The optimized builds, with and without AVX-512, are compared with it too.
-- A stall turns the lost samples into holes, and changes no other.
-- On simulated rigs, a good ramp gives the true timing and matches the converters to within a code, and a poor ramp gives the true timing or a refusal. It hasn't been tried on real hardware.
+- Measuring a ramp: that a good one is measured and gives narrow windows, that the windows hold the truth, and that a faulty one gets the right refusal.
+- That each converter's ramp is mapped onto the median one, so that the converters agree after calibration, to within rounding and noise. These and the measuring are tried on simulated rigs, and never on real hardware.
+- That the optimized builds, with and without AVX-512, match the plain version too. The proofs are about the source, and trust the compiler.
+- `Format.pack`, which buffer a `BlockError` names, and that ordinary blocks take the fast way.
 
-Checked at run time, with a panic: a `Calibration` that you write names each converter once, `out` holds whole rounds, and the indexes and sums that aren't proved are in range. The weaver's vector sums aren't checked, and rely on the limits of a `Correction`.
+To review the proofs, start with src/model.stet, which says what the stream has to be, and src/rules.stet, which states the rules of a whole shot. The claims about `calibrate` are in stagger.stet. src/proofs/ has the lemmas, and the terms that only helpers' claims use.
