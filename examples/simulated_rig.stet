@@ -42,12 +42,17 @@ fn off_by(edit rng: Rng, limit: F64) -> F64 { limit * (2.0 * rng.float() - 1.0) 
 
 // Returns each converter's packed buffer. `signal` takes a time in ticks, and is 1 at full scale.
 pub fn Rig.record(edit self, rounds: Size, signal: fn(F64) -> F64) -> List<List<u8>> {
+  @record_each(rounds, (_, time) => signal(time))
+}
+
+// Does the same with a signal for each converter, whose number comes first.
+fn Rig.record_each(edit self, rounds: Size, signal: fn(Int, F64) -> F64) -> List<List<u8>> {
   var recordings = List<List<u8>>()
-  for channel in @channels {
+  for converter, channel in @channels {
     var codes = List<i16>()
     for number in 0..rounds {
       time = F64((number - channel.delay) * @channels.size + channel.slot) + channel.skew
-      input = signal(time)
+      input = signal(converter, time)
       error = channel.zero + channel.bow * (1.0 - 2.0 * input * input) + @noise * @rng.normal()
       reading = input * F64(@format.max_code()) * channel.gain + error
       codes.push(i16(reading.round().to_int_clamped(@format.min_code(), @format.max_code())))
@@ -61,10 +66,16 @@ pub fn Rig.record(edit self, rounds: Size, signal: fn(F64) -> F64) -> List<List<
 
 // Records a ramp that takes `ticks`, with a long rest on each side.
 pub fn Rig.record_ramp(edit self, ticks: Size, from: F64 = -0.8, to: F64 = 0.8) -> List<List<u8>> {
+  @record_shapes(ticks, (_, progress) => from + (to - from) * progress.clamp(0.0, 1.0))
+}
+
+// Records a ramp that may look different to each converter. `shape` takes the converter's number,
+// and a time that's 0 where the ramp starts and 1 where it ends.
+pub fn Rig.record_shapes(edit self, ticks: Size, shape: fn(Int, F64) -> F64) -> List<List<u8>> {
   rounds = ticks / @channels.size
   rest = 200 + rounds / 4
   start = F64(rest * @channels.size) + @rng.float()
-  @record(rounds + 2 * rest, time => {
-    from + (to - from) * ((time - start) / F64(ticks)).clamp(0.0, 1.0)
+  @record_each(rounds + 2 * rest, (converter, time) => {
+    shape(converter, (time - start) / F64(ticks))
   })
 }

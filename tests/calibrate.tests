@@ -1,5 +1,6 @@
 // Calibration, tried on simulated rigs whose true order, delays and mismatches are known.
 
+import math { tau }
 import sim
 import stagger { Buffer, Calibration, Coding, Combiner, Format, Tolerances, calibrate }
 import ../examples/simulated_rig { Channel, Rig }
@@ -74,6 +75,17 @@ test "a ramp that's too slow or too noisy is refused" {
   (ticks, noise) = each((20_000, 1.0), (400, 40.0))
   var rig = Rig(twelve_bits, 4, noise, 1)
   expect calibrate(twelve_bits, rig.record_ramp(ticks)) fails :ambiguous_order(_, _)
+}
+
+test "hum on one converter doesn't pass for a delay" {
+  // The hum is about as large as the noise, and at its crest it's worth two ticks of this ramp.
+  var rig = Rig(twelve_bits, 2, 6.0, 1)
+  recordings = rig.record_shapes(800, (converter, progress) => {
+    hum = if converter == 0 { 10.0 * (tau * (progress - 0.5) / 2.0).cos() } else { 0.0 }
+    -0.8 + 1.6 * progress.clamp(0.0, 1.0) + hum / 2047.0
+  })
+
+  expect calibrate(twelve_bits, recordings) fails :ambiguous_order(0, 1)
 }
 
 test "the same recording twice is refused" {
