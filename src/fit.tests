@@ -1,5 +1,6 @@
 // The proofs about `calibrate` suppose that each window holds the truth. These tests try that.
 
+import math { tau }
 import sim
 import ../examples/simulated_rig { Rig }
 
@@ -29,6 +30,43 @@ test "the windows hold the truth, however poor the ramp" (
     allowed = instants(rig, found.windows)
     expect allowed.all(a => allowed.all(b => a.earliest <= b.latest))
   }
+}
+
+type Wander = hum | drift | settling | jump
+
+// How far it moves the zero, at a time that's 0 to 1 along a ramp of `rounds`. At any `pace` from 0
+// to 1, it shows in the rests. One that didn't would look just like another gain and timing.
+fn Wander.at(self, time: F64, rounds: Int, pace: F64) -> F64 {
+  match self {
+    :hum => (tau * (time * (0.5 + pace) + 7.0 * pace)).sin()
+    :drift => time * pace / 3.0
+    :settling => (time * pace).clamp(-1.0, 0.0)
+    :jump => if (time - 1.125) * F64(rounds) > 60.0 + 100.0 * pace { 1.0 } else { 0.0 }
+  }
+}
+
+fn expect_truth_despite(wander: Wander, count: ConverterCount, noise: F64, seed: Int) {
+  var rig = Rig(Format { bits: 12 }, count, noise, seed)
+  sizes = List.filled_by(count, _ => noise * (6.0 * rig.rng.float() - 3.0) / 2047.0)
+  paces = List.filled_by(count, _ => rig.rng.float())
+  for ticks in [30, 100, 300, 1000] {
+    recordings = rig.record_shapes(ticks, (converter, time) => {
+      shift = sizes[converter] * wander.at(time, ticks / count, paces[converter])
+      -0.8 + 1.6 * time.clamp(0.0, 1.0) + shift
+    })
+
+    found = survey(rig.format, recordings, Tolerances {}) catch :no_rest(_) { continue }
+    allowed = instants(rig, found.windows)
+    expect allowed.all(a => allowed.all(b => a.earliest <= b.latest))
+  }
+}
+
+test "the windows hold the truth when each converter's zero wanders" (wander: Wander, seed: Int) {
+  expect_truth_despite(wander, 2 + Sim.below(3), [0.6, 2.0, 10.0][Sim.below(3)], seed)
+}
+
+test "they hold it when the rests only show the crests of a slow hum" {
+  expect_truth_despite(:hum, 2, 10.0, -8)
 }
 
 test "a good ramp gives windows that are clear enough to be accepted" (
