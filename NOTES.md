@@ -21,6 +21,7 @@
 - A firing order is a circle, so a ramp can't say where a round starts. It's reported as ending on the converter whose sample 0 was taken last, and that one has no delay. Any other start would give the same stream.
 - A converter is `mismatched` if it needs a gain outside 0.5 to 1.5, or an offset of over 16,000 codes. Larger ones wouldn't fit the vector arithmetic.
 - A rest is unsteady if one sample is about 12 times the noise from the others, or its two halves differ by about 3 times the noise.
+- Hum or drift that shows in a rest widens the doubt in that converter's timing, even if every converter shares it.
 - A slope so flat that its timing is in doubt by about 10^14 ticks or more is refused as `no_ramp`.
 - A single converter needs a valid ramp too, and gets no correction.
 - Bytes at the end of a buffer that don't make a whole sample are ignored, and so is the number of an empty buffer.

@@ -12,7 +12,7 @@
 import ./calibration { Converter }
 import ./packing { Format }
 import ./refusal { Refusal }
-import ./statistics { Line, mean, median_code, median_step, variance }
+import ./statistics { Line, mean, median_code, median_step, variance, variance_of_means }
 
 // Fewer samples than this don't give a usable measure of the noise.
 const min_rest = 32
@@ -52,7 +52,7 @@ pub fn measure(format: Format, converter: Converter, bytes: [u8], nonlinearity: 
 
   time = line.crossing(midpoint)
   bow = 2.0 * nonlinearity  // The rests may stray one way, and the slope the other.
-  (early, late) = (Noise(before), Noise(after))
+  (early, late) = (Noise(before, end - start), Noise(after, end - start))
   error = noise_error(early, late, line, time) + rounding_error(early, late) + bow
   Ramp { midpoint, swing, time: F64(start) + time, doubt: error / line.slope.abs() }
 }
@@ -92,12 +92,25 @@ fn scatter(codes: [i16]) -> F64 {
 }
 
 // The noise on a rest, and how many samples it was measured from.
-type Noise { variance: F64, count: Size }
+type Noise {
+  variance: F64,
+  count: Size,
+  // The variance of what's too slow to average out along the slope, such as hum or drift.
+  // By chance, it can be a little under 0.
+  wander: F64,
+}
 
-fn Noise.new(rest: [i16]) -> Noise {
-  require rest.size >= min_rest
+fn Noise.new(rest: [i16], slope_size: Size) -> Noise {
+  require rest.size >= min_rest, slope_size >= 1
 
-  Noise { variance: variance(rest), count: rest.size }
+  // If the noise were new in every sample, averaging a run would divide its variance by its size.
+  total = variance(rest)
+  run_size = min(slope_size, rest.size / 4)
+  seen = variance_of_means(rest, run_size) - total / F64(run_size)
+
+  // What's slow enough has the length of the slope to go further in.
+  growth = 1.0 + F64(slope_size) / F64(rest.size)
+  Noise { variance: total, count: rest.size, wander: seen * growth * growth }
 }
 
 // How many codes noise may have moved the line and the midpoint apart.
@@ -107,7 +120,8 @@ fn noise_error(before: Noise, after: Noise, line: Line, time: F64) -> F64 {
   slope_noise = max(line.variance, (before.variance + after.variance) / 2.0)
   midpoint_variance =
     (before.variance / F64(before.count) + after.variance / F64(after.count)) / 4.0
-  confidence * (slope_noise * line.leverage(time) + midpoint_variance).sqrt()
+  wander = max((before.wander + after.wander) / 2.0, 0.0)
+  confidence * (slope_noise * line.leverage(time) + midpoint_variance + wander).sqrt()
 }
 
 // Rounding only averages out if noise stirs it. Without any, the rests may be half a code off one

@@ -64,6 +64,21 @@ pub fn variance(codes: [i16]) -> F64 {
   codes.sum(code => (F64(code) - center).powi(2)) / F64(codes.size - 1)
 }
 
+// How much the means of consecutive runs of `run_size` codes vary. A shorter last run is left out.
+pub fn variance_of_means(codes: [i16], run_size: Size) -> F64 {
+  require 1 <= run_size <= codes.size / 2
+
+  runs = codes.size / run_size
+  whole = codes.first_items(runs * run_size)
+  center = mean(whole)
+  var squares = 0.0
+  for run in 0..runs {
+    squares += (mean(whole[run * run_size..][..run_size]) - center).powi(2)
+  }
+
+  squares / F64(runs - 1)
+}
+
 // The least-squares line through values, against their indexes.
 pub type Line {
   count: F64,
