@@ -118,6 +118,16 @@ test "a converter that's wired backward or on another range is named" {
   expect calibrate(twelve_bits, rig.record_ramp(80)) fails :mismatched(2)
 }
 
+test "a converter that stops short of the ramp's end doesn't pass for an early one" {
+  // Its amplifier saturates, or it stalls and repeats its last code, a fifth before the end.
+  var rig = Rig(twelve_bits, 4, 1.0, 1)
+  recordings = rig.record_shapes(40, (converter, progress) => {
+    -0.8 + 1.6 * progress.clamp(0.0, if converter == 2 { 0.8 } else { 1.0 })
+  })
+
+  expect calibrate(twelve_bits, recordings) fails _
+}
+
 test "a recording whose slope is all but flat is refused, and doesn't panic" {
   // The rests are noisy, with means a millionth of a code apart. The slope between them is so
   // slight that the doubt in its timing is too large for an Int.
