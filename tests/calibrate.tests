@@ -128,6 +128,37 @@ test "a converter that stops short of the ramp's end doesn't pass for an early o
   expect calibrate(twelve_bits, recordings) fails _
 }
 
+type Fault = starts_late | stops_short | slews
+
+// How far a faulty converter sees the ramp to have got, when it loses this share of it.
+fn Fault.distort(self, progress: F64, share: F64) -> F64 {
+  match self {
+    :starts_late => progress.clamp(share, 1.0)
+    :stops_short => progress.clamp(0.0, 1.0 - share)
+    :slews => (progress * (1.0 - share)).clamp(0.0, 1.0)
+  }
+}
+
+test "a converter that can't follow a good ramp gives the truth or a refusal" (
+  fault: Fault,
+  seed: Int,
+) {
+  count = 2 + Sim.below(7)
+  var rig = Rig(Format { bits: 12 + Sim.below(5) }, count, F64(Sim.below(11)) / 10.0, seed)
+  (faulty, share) = (rig.rng.below(count), 0.3 * rig.rng.float())
+  recordings = rig.record_shapes(10 * count, (converter, progress) => {
+    -0.8 + 1.6 * fault.distort(progress, if converter == faulty { share } else { 0.0 })
+  })
+
+  calibration = calibrate(rig.format, recordings) catch _ { return }
+  expect_true_timing(rig, calibration)
+
+  // With only eight samples on the slope, noise can hide a loss of a few percent.
+  gains =
+    calibration.order.map(turn => rig.channels[turn.converter].gain * F64(turn.correction.gain))
+  expect gains.all(a => gains.all(b => a / b < 1.05))
+}
+
 test "a recording whose slope is all but flat is refused, and doesn't panic" {
   // The rests are noisy, with means a millionth of a code apart. The slope between them is so
   // slight that the doubt in its timing is too large for an Int.
