@@ -58,6 +58,7 @@ A good ramp covers about 80% of the range in about 10 rounds, or in 5 for conver
 | `no_rest` | Record more before and after the ramp, free of spikes and drift. |
 | `clipped` | Use a smaller ramp. |
 | `no_ramp`, `mismatched` | Check that converter's wiring and range. |
+| `different_ramps` | Check whether one of the two saturates, froze or lost samples. |
 | `converter_count` | Pass from one to eight recordings. |
 
 It allows for five standard errors of noise, a clock skew of 0.1 ticks, and a nonlinearity (INL) of 0.5 codes. If your hardware is worse, pass its figures as a third argument, such as `Tolerances { skew: 0.2, nonlinearity: 3.0 }`, or a slow ramp could be trusted too far. Skew is tolerated but not corrected.

@@ -66,6 +66,12 @@ pub fn survey(format: Format, recordings: [List<u8>], tolerances: Tolerances) ->
     window(ramps[converter], count, tolerances.skew) else fail Refusal.no_ramp(converter)
   })
 
+  for b in 0..count {
+    for a in 0..b {
+      if not ramps[a].is_as_long_as(ramps[b]) { fail :different_ramps(a, b) }
+    }
+  }
+
   Survey { windows, corrections }
 }
 

@@ -69,6 +69,26 @@ test "they hold it when the rests only show the crests of a slow hum" {
   expect_truth_despite(:hum, 2, 10.0, -8)
 }
 
+test "converters that saw the same ramp are never said to differ, even if it's poor or curved" (
+  format: Format,
+  count: ConverterCount,
+  seed: Int,
+) {
+  var rig = Rig(format, count, [0.0, 0.2, 0.6, 2.0, 10.0][Sim.below(5)], seed)
+  for edit channel in rig.channels { channel.bow = [-0.5, 0.0, 0.5][Sim.below(3)] }
+  curve = [0.0, 0.05, 0.5][Sim.below(3)]
+  for rounds in [5, 10, 100] {
+    recordings = rig.record_shapes(rounds * count, (_, time) => {
+      progress = time.clamp(0.0, 1.0)
+      -0.8 + 1.6 * (progress + curve * progress * (1.0 - progress))
+    })
+
+    _ = survey(format, recordings, Tolerances {}) catch refusal {
+      expect refusal is not :different_ramps(_, _)
+    }
+  }
+}
+
 test "a good ramp gives windows that are clear enough to be accepted" (
   count: ConverterCount,
   seed: Int,

@@ -27,6 +27,15 @@ pub data Ramp {
   // When the midpoint was passed, and the most that this may be off by, in samples.
   time: F64,
   doubt: F64,
+  // How many samples the swing takes at the slope's rate.
+  length: F64,
+}
+
+// Says whether two converters may have seen the same ramp. One that saturates or freezes on the way
+// sees a shorter one, whose swing and midpoint would give it the wrong gain and timing.
+pub fn Ramp.is_as_long_as(self, other: Ramp) -> Bool {
+  // An error that moves a line's crossing can change the length about five times as much.
+  (@length - other.length).abs() <= 5.0 * (@doubt + other.doubt)
 }
 
 // `nonlinearity` is how many codes the converter may stray from a straight line.
@@ -54,7 +63,8 @@ pub fn measure(format: Format, converter: Converter, bytes: [u8], nonlinearity: 
   bow = 2.0 * nonlinearity  // The rests may stray one way, and the slope the other.
   (early, late) = (Noise(before, end - start), Noise(after, end - start))
   error = noise_error(early, late, line, time) + rounding_error(early, late) + bow
-  Ramp { midpoint, swing, time: F64(start) + time, doubt: error / line.slope.abs() }
+  doubt = error / line.slope.abs()
+  Ramp { midpoint, swing, time: F64(start) + time, doubt, length: swing / line.slope }
 }
 
 // Finds where the middle three quarters of the swing start and end. Counting the samples on each

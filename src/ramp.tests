@@ -11,7 +11,7 @@ test "a clean ramp is only in doubt by rounding and nonlinearity, rising or fall
   sign = each(1, -1)
   ramp = measured(clean_ramp().map(code => code * i16(sign)))
   expect ramp.midpoint == F64(200 * sign) and ramp.swing == F64(2400 * sign)
-  expect ramp.time == 130.0 and ramp.doubt == 2.0 / 40.0
+  expect ramp.time == 130.0 and ramp.doubt == 2.0 / 40.0 and ramp.length == 60.0
 }
 
 test "a glitch on the slope widens the doubt by more than it moves the time" {

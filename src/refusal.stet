@@ -6,6 +6,7 @@ pub type Refusal =
   | clipped(Int)
   | too_steep(Int)
   | mismatched(Int)
+  | different_ramps(Int, Int)
   | ambiguous_order(Int, Int)
   | uneven_timing(Int, Int)
 
@@ -18,6 +19,7 @@ pub Refusal is Shown {
       :clipped(c) => "the ramp reaches the end of converter {c}'s range"
       :too_steep(c) => "the ramp is too steep for converter {c} to time it"
       :mismatched(c) => "converter {c}'s gain or zero is too far from the others' to correct"
+      :different_ramps(a, b) => "the ramp takes longer on one of converters {a} and {b}"
       :ambiguous_order(a, b) => "the ramp fits more than one order of converters {a} and {b}"
       :uneven_timing(a, b) => "converters {a} and {b} don't fire a whole number of ticks apart"
     }

@@ -125,7 +125,7 @@ test "a converter that stops short of the ramp's end doesn't pass for an early o
     -0.8 + 1.6 * progress.clamp(0.0, if converter == 2 { 0.8 } else { 1.0 })
   })
 
-  expect calibrate(twelve_bits, recordings) fails _
+  expect calibrate(twelve_bits, recordings) fails :different_ramps(0, 2)
 }
 
 type Fault = starts_late | stops_short | slews
