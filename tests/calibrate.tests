@@ -118,6 +118,12 @@ test "a converter that's wired backward or on another range is named" {
   expect calibrate(twelve_bits, rig.record_ramp(80)) fails :mismatched(2)
 }
 
+test "a tiny ramp isn't trusted for the whole range" {
+  // It's steep enough to time. But it climbs 41 codes, so rounding leaves each gain 2% in doubt.
+  var rig = Rig(twelve_bits, 2, 0.0, 3)
+  expect calibrate(twelve_bits, rig.record_ramp(12, -0.01, 0.01)) fails _
+}
+
 test "a converter that stops short of the ramp's end doesn't pass for an early one" {
   // Its amplifier saturates, or it stalls and repeats its last code, a fifth before the end.
   var rig = Rig(twelve_bits, 4, 1.0, 1)
