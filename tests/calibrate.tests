@@ -216,9 +216,30 @@ test "after calibration, the converters agree on a steady input in any format" (
 
   // Each rest averages 200 samples, so the corrections are good to about a fifth of a code. With
   // the noise off, rounding adds half a code, and a gain's last bit up to another half at 16 bits.
-  rig.noise = 0.0
   limit = 2.0 * (0.2 + 0.5 + F64(format.max_code()) / F64(2 * stagger.unity))
-  rounds = calibration.latency() + 24
+  expect_agreement(edit rig, calibration, limit)
+}
+
+test "whatever ramp is accepted, the converters agree over the whole range" (
+  format: Format,
+  count: Count,
+  seed: Int,
+) {
+  var rig = Rig(format, count, F64(Sim.below(11)) / 10.0, seed)
+  from = 1.8 * rig.rng.float() - 0.9
+  to = from + (1.8 * rig.rng.float() - 0.9 - from) * [1.0, 0.3, 0.03][Sim.below(3)]
+  calibration = calibrate(format, rig.record_ramp(6 * count, from, to)) catch _ { return }
+
+  // A rest's level is good to half a code, and that may grow fourfold beyond the ramp's ends. The
+  // gain's last bit counts for up to twice as much as it does from the middle of the range.
+  limit = 2.0 * (2.0 + 0.5 + F64(format.max_code()) / F64(stagger.unity))
+  expect_agreement(edit rig, calibration, limit)
+}
+
+// Turns the noise off, and checks that steady inputs read the same to within `limit` codes.
+fn expect_agreement(edit rig: Rig, calibration: Calibration, limit: F64) {
+  rig.noise = 0.0
+  (count, rounds) = (rig.channels.size, calibration.latency() + 24)
   for input in [-0.9, -0.37, 0.0, 0.11, 0.9] {
     live = rig.record(rounds, _ => input)
     var buffers = List<Buffer>(), combiner = Combiner(calibration)
