@@ -23,6 +23,7 @@
 - A rest is unsteady if one sample is about 12 times the noise from the others, or its two halves differ by about 3 times the noise.
 - Hum or drift that shows in a rest widens the doubt in that converter's timing, even if every converter shares it.
 - A slope so flat that its timing is in doubt by about 10^14 ticks or more is refused as `no_ramp`.
-- A single converter needs a valid ramp too, and gets no correction.
+- A ramp is `too_small` if the farther end of the range is more than two swings from its midpoint. An error in the rests would be over four times as large there.
+- A single converter needs a valid ramp too, though it can't be too small, and gets no correction.
 - Bytes at the end of a buffer that don't make a whole sample are ignored, and so is the number of an empty buffer.
 - A block is refused if a buffer names an unknown converter, or starts before the end of that converter's previous buffer in the block.

@@ -55,6 +55,7 @@ A good ramp covers about 80% of the range in about 10 rounds, or in 5 for conver
 | `ambiguous_order` | Use a steeper or quieter ramp. If that doesn't help, check whether the two fire together. |
 | `uneven_timing` | Check the clock phases and the tolerances. |
 | `too_steep` | Use a slower ramp. |
+| `too_small` | Use a larger ramp. It has to cover a quarter of the range if it's centered, or a third if it starts at zero. |
 | `no_rest` | Record more before and after the ramp, free of spikes and drift. |
 | `clipped` | Use a smaller ramp. |
 | `no_ramp`, `mismatched` | Check that converter's wiring and range. |

@@ -10,6 +10,9 @@ import ./statistics { median }
 
 type ConverterCount = Int where 1 <= it <= max_converters
 
+// How many times larger than at the rests a correction's error may be at an end of the range.
+const max_error_growth = 4.0
+
 // In ticks. With a quarter each, two converters' lag could round to the wrong tick.
 pub type Skew = F64 where 0.0 <= it < 0.25
 
@@ -66,6 +69,8 @@ pub fn survey(format: Format, recordings: [List<u8>], tolerances: Tolerances) ->
     window(ramps[converter], count, tolerances.skew) else fail Refusal.no_ramp(converter)
   })
 
+  if count > 1 and error_growth(format, midpoint, swing) > max_error_growth { fail :too_small }
+
   for b in 0..count {
     for a in 0..b {
       if not ramps[a].is_as_long_as(ramps[b]) { fail :different_ramps(a, b) }
@@ -73,6 +78,12 @@ pub fn survey(format: Format, recordings: [List<u8>], tolerances: Tolerances) ->
   }
 
   Survey { windows, corrections }
+}
+
+// A correction is a line through the two rests, so beyond them their errors grow with the distance.
+fn error_growth(format: Format, midpoint: F64, swing: F64) -> F64 {
+  farthest = -F64(format.min_code()) + midpoint.abs()
+  farthest / (swing.abs() / 2.0)
 }
 
 // The correction that gives a ramp this midpoint and swing, or none if it's out of range.

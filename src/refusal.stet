@@ -5,6 +5,7 @@ pub type Refusal =
   | no_rest(Int)
   | clipped(Int)
   | too_steep(Int)
+  | too_small
   | mismatched(Int)
   | different_ramps(Int, Int)
   | ambiguous_order(Int, Int)
@@ -18,6 +19,7 @@ pub Refusal is Shown {
       :no_rest(c) => "converter {c} needs a longer or steadier rest before and after the ramp"
       :clipped(c) => "the ramp reaches the end of converter {c}'s range"
       :too_steep(c) => "the ramp is too steep for converter {c} to time it"
+      :too_small => "the ramp covers too little of the range to match the gains over all of it"
       :mismatched(c) => "converter {c}'s gain or zero is too far from the others' to correct"
       :different_ramps(a, b) => "the ramp takes longer on one of converters {a} and {b}"
       :ambiguous_order(a, b) => "the ramp fits more than one order of converters {a} and {b}"

@@ -63,7 +63,7 @@ test "two orders that record the very same bytes are refused" {
   recordings = [0, 1].map(first => {
     rig.channels =
       [first, 1 - first].map(slot => Channel { slot, delay: 0, skew: 0.0, gain: 1.0, zero: -0.25 })
-    rig.record(2000, time => (time / 2.0 - 500.0).clamp(0.0, 1000.0) / 2047.0)
+    rig.record(2400, time => (time / 2.0 - 1200.0).clamp(-600.0, 600.0) / 2047.0)
   })
 
   expect recordings[0] == recordings[1]
@@ -121,7 +121,21 @@ test "a converter that's wired backward or on another range is named" {
 test "a tiny ramp isn't trusted for the whole range" {
   // It's steep enough to time. But it climbs 41 codes, so rounding leaves each gain 2% in doubt.
   var rig = Rig(twelve_bits, 2, 0.0, 3)
-  expect calibrate(twelve_bits, rig.record_ramp(12, -0.01, 0.01)) fails _
+  expect calibrate(twelve_bits, rig.record_ramp(12, -0.01, 0.01)) fails :too_small
+}
+
+test "a ramp has to cover a quarter of the range in the middle, and more toward an end" {
+  sign = each(1.0, -1.0)
+  var rig = Rig(twelve_bits, 4, 1.0, 1)
+  expect calibrate(twelve_bits, rig.record_ramp(40, -0.27 * sign, 0.27 * sign)) succeeds
+  expect calibrate(twelve_bits, rig.record_ramp(40, -0.23 * sign, 0.23 * sign)) fails :too_small
+  expect calibrate(twelve_bits, rig.record_ramp(40, 0.0, 0.72 * sign)) succeeds
+  expect calibrate(twelve_bits, rig.record_ramp(40, 0.0, 0.62 * sign)) fails :too_small
+}
+
+test "one converter has no gain to match, so a small ramp will do" {
+  var rig = Rig(twelve_bits, 1, 1.0, 1)
+  expect calibrate(twelve_bits, rig.record_ramp(10, 0.0, 0.1)) succeeds
 }
 
 test "a converter that stops short of the ramp's end doesn't pass for an early one" {
