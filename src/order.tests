@@ -37,6 +37,12 @@ test "two converters that each fit the first must also fit each other" {
   expect firing_order(around([0, 850, 2150], 100)) fails :uneven_timing(1, 2)
 }
 
+test "a vague converter doesn't get two others blamed for their clocks" {
+  // The converters fire at 0, 1000 and 2000, and each window holds that.
+  windows = around([500], 600) + around([1050, 1950], 100)
+  expect firing_order(windows) fails :ambiguous_order(0, _)
+}
+
 test "any rig is found from times that are good to a quarter of a tick" (seed: Int) {
   var rng = random.new(seed)
   count = rng.between(1, 8)
