@@ -67,6 +67,12 @@ pub fn calibrate(
     }
   }
 
+  claim if survey returns found {
+    every truth: Timing {
+      if truth.fits(found.windows) { never fails :uneven_timing(_, _) }
+    }
+  }
+
   // Each converter keeps its own correction.
   claim if succeeds {
     survey returns found

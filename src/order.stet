@@ -35,6 +35,11 @@ pub fn firing_order(windows: [Window]) -> List<Turn> fails Refusal {
     if truth.is_clear_from(windows) { succeeds }
   }
 
+  // The clocks are only blamed if no evenly timed rig fits.
+  claim every truth: Timing {
+    if truth.fits(windows) { never fails :uneven_timing(_, _) }
+  }
+
   claim if succeeds { result.size == windows.size and is_firing_order(result) }
   claim never panics
   claim terminates
