@@ -71,6 +71,10 @@ fn check_lags(windows: [Window], lags: [Lag]) fails Refusal {
   require lags.size == windows.size
 
   claim succeeds == are_settled(windows, lags)
+  claim every truth: Timing {
+    if truth.fits(windows) { never fails :uneven_timing(_, _) }
+  }
+
   claim never panics
 
   for b in 0..lags.size {
@@ -83,7 +87,12 @@ fn check_lags(windows: [Window], lags: [Lag]) fails Refusal {
         fail :ambiguous_order(a, b)
       }
 
-      if not allows(windows[a], windows[b], lag) { fail :uneven_timing(a, b) }
+      if not allows(windows[a], windows[b], nearest_lag(windows[a], windows[b])) {
+        fail :uneven_timing(a, b)
+      }
+
+      // These two fit each other, but converter 0 is too vague for their lags to be taken from it.
+      if not allows(windows[a], windows[b], lag) { fail :ambiguous_order(0, b) }
 
       // They seem to fire on the same tick of a round, so either could be first.
       if lag % lags.size == 0 { fail :ambiguous_order(a, b) }
