@@ -56,6 +56,14 @@ pub proof fn corrects_to_the_nearest_level(correction: Correction, code: i16, is
   claim sample.level() is some(level) and -1024 < Int(level) * 2048 - exact <= 1024
 }
 
+// Callers scale by these two constants, so they have to mean what they say.
+pub proof fn keeps_the_scale(code: i16, is_clipped: Bool) {
+  claim Correction { gain: unity, offset: unity }.apply(code, is_clipped).level() is some(level)
+    and level == (Int(code) + 1) * levels_per_code
+  claim Correction {}.apply(code, is_clipped).level() is some(level)
+    and level == Int(code) * levels_per_code
+}
+
 // A correction that wrapped around would send a control loop the wrong way.
 pub proof fn higher_code_never_reads_lower(
   correction: Correction,
