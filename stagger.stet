@@ -73,6 +73,9 @@ pub fn calibrate(
     }
   }
 
+  // Only the differences of delays can be measured, and none is longer than it has to be.
+  claim if succeeds { result.order[result.order.size - 1].delay == 0 }
+
   // Each converter keeps its own correction.
   claim if succeeds {
     survey returns found

@@ -41,6 +41,7 @@ pub fn firing_order(windows: [Window]) -> List<Turn> fails Refusal {
   }
 
   claim if succeeds { result.size == windows.size and is_firing_order(result) }
+  claim if succeeds { result[result.size - 1].delay == 0 }
   claim never panics
   claim terminates
 
@@ -104,7 +105,7 @@ fn turns_for(lags: [Lag]) -> List<Turn> {
   require 1 <= lags.size <= max_converters
   proved require take_turns(lags)
 
-  claim has_lags(result, lags) and is_firing_order(result)
+  claim has_lags(result, lags) and is_firing_order(result) and result[lags.size - 1].delay == 0
   claim never panics
 
   count = lags.size
