@@ -95,7 +95,7 @@ Proved of the stream, for every format, calibration and block, in the code that 
 - However a shot is cut into blocks, the stream is that of the plain sample-by-sample version (tests/plain.stet), as long as each block is given its share of the samples.
 - A sample that arrives comes out once, at its `position`, and two samples are as many places apart as they were ticks apart. One that doesn't arrive is a hole, and moves no other.
 - A sample with a level comes from a code that arrived. It's marked as clipped exactly when that's the lowest or the highest code. Its level is the nearest to the exact correction, so it never wraps around, and a converter's higher code never reads lower.
-- A block is refused exactly when a buffer names an unknown converter or is out of order, and then nothing changes.
+- A block is refused exactly when a buffer names an unknown converter or is out of order. The error names a buffer with that fault, and nothing changes.
 - `combine`, `combine_into` and `finish` always end, and `combine_into` never allocates.
 
 Proved of `calibrate`, which first measures a window for each converter, in which the ramp must have passed its midpoint:
@@ -114,6 +114,6 @@ Only tested:
 - Measuring a ramp: that a good one is measured and gives narrow windows, that the windows hold the truth, and that a faulty one gets the right refusal.
 - That each converter's ramp is mapped onto the median one, so that the converters agree after calibration, to within rounding and noise. These and the measuring are tried on simulated rigs, and never on real hardware.
 - That the optimized builds, with and without AVX-512, match the plain version too. The proofs are about the source, and trust the compiler.
-- `Format.pack`, which buffer a `BlockError` names, and that ordinary blocks take the fast way.
+- `Format.pack`, and that ordinary blocks take the fast way.
 
 To review the proofs, start with src/model.stet, which says what the stream has to be, and src/rules.stet, which states the rules of a whole shot. The claims about `calibrate` are in stagger.stet. src/proofs/ has the lemmas, and the terms that only helpers' claims use.

@@ -11,7 +11,8 @@ part proofs/combiner, proofs/handover
 import ./calibration { Calibration, each_converter_has_a_turn, max_converters }
 import ./interleave { interleave }
 import ./model {
-  code_at_bit, delivered, end_of, has_sample, is_acceptable, is_delivered, sample_for, wait_of,
+  are_in_order, code_at_bit, delivered, end_of, has_sample, is_acceptable, is_delivered, sample_for,
+  wait_of,
 }
 import ./packing { BitInByte, Bits, Buffer, Format }
 import ./sample { Sample, hole }
@@ -39,6 +40,17 @@ pub BlockError is Shown {
     match self {
       :unknown_converter(index) => "buffer {index} is from a converter that wasn't calibrated"
       :out_of_order(index) => "buffer {index} starts before the end of its converter's previous one"
+    }
+  }
+}
+
+// Says whether the buffer that it names really has that fault.
+pub spec fn BlockError.is_true_of(self, calibration: Calibration, buffers: [Buffer]) -> Bool {
+  match self {
+    :unknown_converter(index) =>
+      0 <= index < buffers.size and not (0 <= buffers[index].converter < calibration.order.size)
+    :out_of_order(index) => 0 <= index < buffers.size and any earlier in 0..index {
+      not are_in_order(calibration.format, buffers[earlier], buffers[index])
     }
   }
 }
@@ -143,6 +155,7 @@ pub fn Combiner.combine(edit self, rounds: Size, buffers: [Buffer]) -> List<Samp
   require rounds * @calibration.order.size <= Size.max_items(), @next + rounds <= max_rounds
 
   claim succeeds == is_acceptable(old @calibration, buffers)
+  claim if fails error { error.is_true_of(old @calibration, buffers) }
   claim if succeeds {
     result.size == rounds * @calibration.order.size
       and @has_advanced(old self, buffers, result, rounds)
@@ -166,6 +179,7 @@ pub fn Combiner.combine_into(edit self, buffers: [Buffer], edit out: [Sample]) f
   require @next + out.size / @calibration.order.size <= max_rounds
 
   claim succeeds == is_acceptable(old @calibration, buffers)
+  claim if fails error { error.is_true_of(old @calibration, buffers) }
   claim if succeeds {
     @has_advanced(old self, buffers, out, out.size / old @calibration.order.size)
   }
@@ -208,6 +222,7 @@ pub fn Combiner.finish(take self) -> List<Sample> {
 
 fn Combiner.check_buffers(self, buffers: [Buffer]) fails BlockError {
   claim succeeds == is_acceptable(@calibration, buffers)
+  claim if fails error { error.is_true_of(@calibration, buffers) }
   claim never panics
 
   spec format = @calibration.format
