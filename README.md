@@ -41,18 +41,20 @@ fn main() {
 }
 ```
 
-A *tick* is the time between two samples of the combined stream, and in a *round* each converter fires once. Codes have 8 to 16 bits, packed back to back with the low bit first. They're in two's complement, unless the format says `coding: :offset_binary`.
+A *tick* is the time between two samples of the combined stream, and in a *round* each converter fires once. Codes have 8 to 16 bits, packed back to back with the low bit first, and each buffer starts with a whole code. They're in two's complement, unless the format says `coding: :offset_binary`.
 
 ## Calibrating
-Record a signal that **rests, ramps up or down, and rests again**, with no samples missing. The rests are essential: on a bare ramp, firing late looks exactly like having a higher zero.
+Record a signal that **rests, ramps up or down, and rests again**. The rests are essential: on a bare ramp, firing late looks exactly like having a higher zero.
 
-A good ramp covers about 80% of the range in about 10 rounds, or in 5 for converters of 8 or 9 bits. Each rest needs about 35 rounds plus an eighth of the ramp's length, and longer rests give finer corrections.
+**No sample may be missing.** A recording has no sample numbers, so `calibrate` can take a lost sample for a shorter delay. Check the driver's numbers, and record again if a converter stalled.
+
+A good ramp is straight, and covers about 80% of the range in about 10 rounds, or in 5 for converters of 8 or 9 bits. Each rest needs about 35 rounds plus an eighth of the ramp's length, and longer rests give finer corrections. Eight 8-bit converters are at the limit of the method: about 2% of good ramps are refused with 0.3 codes of noise, 30% with 0.6, and nearly all with 1.
 
 `calibrate` returns plain data, which you can store or write by hand: each converter's delay and correction, in firing order. Or it fails with a `Refusal`, which names the converters at fault.
 
 | Refusal | What to do |
 |-|-|
-| `ambiguous_order` | Use a steeper or quieter ramp. If that doesn't help, check whether the two fire together. |
+| `ambiguous_order` | Use a steeper, straighter or quieter ramp. If that doesn't help, check whether the two fire together. |
 | `uneven_timing` | Check the clock phases and the tolerances. |
 | `too_steep` | Use a slower ramp. |
 | `too_small` | Use a larger ramp. It has to cover a quarter of the range if it's centered, or a third if it starts at zero. |
@@ -62,7 +64,7 @@ A good ramp covers about 80% of the range in about 10 rounds, or in 5 for conver
 | `different_ramps` | Check whether one of the two saturates, froze or lost samples. |
 | `converter_count` | Pass from one to eight recordings. |
 
-It allows for five standard errors of noise, a clock skew of 0.1 ticks, and a nonlinearity (INL) of 0.5 codes. If your hardware is worse, pass its figures as a third argument, such as `Tolerances { skew: 0.2, nonlinearity: 3.0 }`, or a slow ramp could be trusted too far. Skew is tolerated but not corrected.
+It allows for five standard errors of noise, for hum and drift that show in the rests, and for a clock skew of 0.1 ticks and a nonlinearity (INL) of 0.5 codes. If your hardware is worse, pass its figures as a third argument, such as `Tolerances { skew: 0.2, nonlinearity: 3.0 }`, or a slow ramp could be trusted too far. A converter whose zero shifts during the ramp, and is steady in both rests, can also get a slow ramp's timing wrong. Skew is tolerated but not corrected.
 
 ## Combining
 `combine(rounds, buffers)` always returns one sample for each converter in each round. A buffer's `first` is the number of its first sample, counted in firings since the trigger, so a converter that stalls comes back in the right place. In a block, a converter may have one buffer, several in order, or none. Samples outside the block aren't used or kept, so pass a long buffer again with each block that it reaches.
@@ -99,7 +101,8 @@ Proved of the stream, for every format, calibration and block, in the code that 
 - `combine`, `combine_into` and `finish` always end, and `combine_into` never allocates.
 
 Proved of `calibrate`, which first measures a window for each converter, in which the ramp must have passed its midpoint:
-- If the converters really take turns, and each window holds the truth, then an accepted order and its delays are the true ones. So if two timings fit the windows, it refuses.
+- If the converters really take turns, and each window holds the truth, then an accepted order and the differences of its delays are the true ones. So if two timings fit the windows, it refuses. The last converter in the order has no delay.
+- It only says `uneven_timing` if no rig that takes turns fits the windows.
 - If measuring succeeds, and each window holds the truth, is at most 1.5 ticks wide and is centered within less than a quarter of a tick of it, then it accepts.
 - Putting the converters in order leaves each with the correction that measuring gave it.
 - The formula for a correction maps one midpoint and swing onto another, to the correction's last bit, if they're in the range of 16-bit codes and the swing is at least one.
@@ -111,8 +114,8 @@ Proved of `calibrate`, which first measures a window for each converter, in whic
 - `position` is given a calibrated converter, `code_at` an index in the buffer, and `pack` codes that fit the format.
 
 Only tested:
-- Measuring a ramp: that a good one is measured and gives narrow windows, that the windows hold the truth, and that a faulty one gets the right refusal.
-- That each converter's ramp is mapped onto the median one, so that the converters agree after calibration, to within rounding and noise. These and the measuring are tried on simulated rigs, and never on real hardware.
+- Measuring a ramp: that a good one is measured and gives narrow windows, that the windows hold the truth despite noise, hum and drift, and that a faulty or tiny one gets the right refusal.
+- That each converter's ramp is mapped onto the median one, so that the converters agree after calibration, to within rounding and noise. The smallest ramp that's accepted can leave them about 4 codes apart at the ends of the range. These and the measuring are tried on simulated rigs, and never on real hardware.
 - That the optimized builds, with and without AVX-512, match the plain version too. The proofs are about the source, and trust the compiler.
 - `Format.pack`, and that ordinary blocks take the fast way.
 

@@ -118,7 +118,7 @@ fn Noise.new(rest: [i16], slope_size: Size) -> Noise {
   run_size = min(slope_size, rest.size / 4)
   seen = variance_of_means(rest, run_size) - total / F64(run_size)
 
-  // What's slow enough has the length of the slope to go further in.
+  // A short rest only shows part of a slow change, which goes on along the slope.
   growth = 1.0 + F64(slope_size) / F64(rest.size)
   Noise { variance: total, count: rest.size, wander: seen * growth * growth }
 }

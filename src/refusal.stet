@@ -21,7 +21,7 @@ pub Refusal is Shown {
       :too_steep(c) => "the ramp is too steep for converter {c} to time it"
       :too_small => "the ramp covers too little of the range to match the gains over all of it"
       :mismatched(c) => "converter {c}'s gain or zero is too far from the others' to correct"
-      :different_ramps(a, b) => "the ramp takes longer on one of converters {a} and {b}"
+      :different_ramps(a, b) => "converters {a} and {b} disagree on how long the ramp took"
       :ambiguous_order(a, b) => "the ramp fits more than one order of converters {a} and {b}"
       :uneven_timing(a, b) => "converters {a} and {b} don't fire a whole number of ticks apart"
     }
