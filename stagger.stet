@@ -7,6 +7,7 @@ must not panic
 
 import ./src/calibration
 import ./src/combiner
+import ./src/delivery
 import ./src/fit
 import ./src/order { Timing, firing_order, has_lags }
 import ./src/packing
@@ -21,7 +22,7 @@ pub type Buffer = packing.Buffer
 
 // Combining it, and the stream that comes out.
 pub type Combiner = combiner.Combiner
-pub type BlockError = combiner.BlockError
+pub type BlockError = delivery.BlockError
 pub type Sample = sample.Sample
 pub type Mark = sample.Mark
 pub const hole: Sample = sample.hole

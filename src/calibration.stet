@@ -9,6 +9,7 @@ import ./sample { Correction }
 pub const max_converters = 8
 
 pub type Converter = Int where 0 <= it < max_converters
+pub type ConverterCount = Int where 1 <= it <= max_converters
 
 pub data Turn {
   converter: Converter,

@@ -9,10 +9,10 @@
 part proofs/combiner, proofs/handover
 
 import ./calibration { Calibration, each_converter_has_a_turn, max_converters }
+import ./delivery { BlockError, check_buffers }
 import ./interleave { interleave }
 import ./model {
-  are_in_order, code_at_bit, delivered, end_of, has_sample, is_acceptable, is_delivered, sample_for,
-  wait_of,
+  code_at_bit, delivered, end_of, has_sample, is_acceptable, is_delivered, sample_for, wait_of,
 }
 import ./packing { BitInByte, Bits, Buffer, Format }
 import ./sample { Sample, hole }
@@ -31,29 +31,6 @@ const min_run = 48
 // A sample's number is a Size, so a shot can't be longer. At a billion rounds a second, that's two
 // years.
 const max_rounds = Size.largest()
-
-// Each case holds the index of the buffer that's at fault.
-pub type BlockError = unknown_converter(Int) | out_of_order(Int)
-
-pub BlockError is Shown {
-  fn text(self) -> Text {
-    match self {
-      :unknown_converter(index) => "buffer {index} is from a converter that wasn't calibrated"
-      :out_of_order(index) => "buffer {index} starts before the end of its converter's previous one"
-    }
-  }
-}
-
-// Says whether the buffer that it names really has that fault.
-pub spec fn BlockError.is_true_of(self, calibration: Calibration, buffers: [Buffer]) -> Bool {
-  match self {
-    :unknown_converter(index) =>
-      0 <= index < buffers.size and not (0 <= buffers[index].converter < calibration.order.size)
-    :out_of_order(index) => 0 <= index < buffers.size and any earlier in 0..index {
-      not are_in_order(calibration.format, buffers[earlier], buffers[index])
-    }
-  }
-}
 
 pub type Combiner {
   internal readonly calibration: Calibration,
@@ -155,7 +132,10 @@ pub fn Combiner.combine(edit self, rounds: Size, buffers: [Buffer]) -> List<Samp
   require rounds * @calibration.order.size <= Size.max_items(), @next + rounds <= max_rounds
 
   claim succeeds == is_acceptable(old @calibration, buffers)
-  claim if fails error { error.is_true_of(old @calibration, buffers) }
+  claim if fails error {
+    error.is_true_of(old @calibration.format, old @calibration.order.size, buffers)
+  }
+
   claim if succeeds {
     result.size == rounds * @calibration.order.size
       and @has_advanced(old self, buffers, result, rounds)
@@ -179,7 +159,10 @@ pub fn Combiner.combine_into(edit self, buffers: [Buffer], edit out: [Sample]) f
   require @next + out.size / @calibration.order.size <= max_rounds
 
   claim succeeds == is_acceptable(old @calibration, buffers)
-  claim if fails error { error.is_true_of(old @calibration, buffers) }
+  claim if fails error {
+    error.is_true_of(old @calibration.format, old @calibration.order.size, buffers)
+  }
+
   claim if succeeds {
     @has_advanced(old self, buffers, out, out.size / old @calibration.order.size)
   }
@@ -202,7 +185,7 @@ pub fn Combiner.combine_into(edit self, buffers: [Buffer], edit out: [Sample]) f
     }
   }
 
-  @check_buffers(buffers)
+  check_buffers(@calibration.format, @calibration.order.size, buffers)
   @combine_in_parts(buffers, edit out)
 }
 
@@ -218,39 +201,6 @@ pub fn Combiner.finish(take self) -> List<Sample> {
   claim terminates
 
   @combine(@latency, []) catch _ { never }
-}
-
-fn Combiner.check_buffers(self, buffers: [Buffer]) fails BlockError {
-  claim succeeds == is_acceptable(@calibration, buffers)
-  claim if fails error { error.is_true_of(@calibration, buffers) }
-  claim never panics
-
-  spec format = @calibration.format
-  var ends = [0; max_converters]
-  for index, buffer in buffers {
-    invariant every earlier in 0..index {
-      is_empty(format, buffers[earlier])
-        or end_of(format, buffers[earlier]) <= ends[buffers[earlier].converter]
-    }
-
-    invariant every converter in 0..max_converters {
-      ends[converter] == 0 or any earlier in 0..index {
-        buffers[earlier].converter == converter
-          and not is_empty(format, buffers[earlier])
-          and end_of(format, buffers[earlier]) == ends[converter]
-      }
-    }
-
-    if not (0 <= buffer.converter < @calibration.order.size) { fail :unknown_converter(index) }
-    count = @calibration.format.count(buffer.bytes)
-
-    // A stalled converter may hand over an empty buffer with a stale number, which does no harm.
-    if count == 0 { continue }
-
-    // Two buffers could otherwise disagree about one sample.
-    if buffer.first < ends[buffer.converter] { fail :out_of_order(index) }
-    ends[buffer.converter] = buffer.first + count
-  }
 }
 
 // For each slot, how many of the block's buffers it has finished with.

@@ -1,14 +1,12 @@
 // Compares the converters' measurements of a ramp, to find their timings and their corrections.
 
-import ./calibration { max_converters }
+import ./calibration { ConverterCount, max_converters }
 import ./order { Time, Window, tick }
 import ./packing { Format }
 import ./ramp { Ramp, measure }
 import ./refusal { Refusal }
 import ./sample { Correction, Gain, Offset, unity }
 import ./statistics { median }
-
-type ConverterCount = Int where 1 <= it <= max_converters
 
 // How many times larger than at the rests a correction's error may be at an end of the range.
 const max_error_growth = 4.0

@@ -40,12 +40,15 @@ pub spec fn end_of(format: Format, buffer: Buffer) -> Int {
   buffer.first + buffer.bytes.size * 8 / format.bits
 }
 
-// Says whether each buffer is from a known converter, and starts after that one's earlier buffers.
 pub spec fn is_acceptable(calibration: Calibration, buffers: [Buffer]) -> Bool {
+  is_well_formed(calibration.format, calibration.order.size, buffers)
+}
+
+// Says whether each buffer is from a known converter, and starts after that one's earlier buffers.
+pub spec fn is_well_formed(format: Format, converters: Int, buffers: [Buffer]) -> Bool {
   every later in 0..buffers.size {
-    0 <= buffers[later].converter < calibration.order.size and every earlier in 0..later {
-      are_in_order(calibration.format, buffers[earlier], buffers[later])
-    }
+    0 <= buffers[later].converter < converters
+      and every earlier in 0..later { are_in_order(format, buffers[earlier], buffers[later]) }
   }
 }
 

@@ -1,7 +1,8 @@
 // The rules of the stream, proved of a whole shot. Nothing calls these.
 
 import ./calibration { Calibration }
-import ./combiner { BlockError, Combiner }
+import ./combiner { Combiner }
+import ./delivery { BlockError }
 import ./model {
   reads_as, reads_truly, code_at_bit, delivered, end_of, has_sample, is_acceptable, is_missing,
   sample_at, stream_at, wait_of,

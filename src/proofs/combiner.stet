@@ -50,8 +50,6 @@ spec fn has_any(calibration: Calibration, buffer: Buffer, slot: Int) -> Bool {
   has_sample(calibration.format, buffer, calibration.order[slot].converter, buffer.first)
 }
 
-spec fn is_empty(format: Format, buffer: Buffer) -> Bool { end_of(format, buffer) == buffer.first }
-
 // What each part of a block starts from.
 spec fn Combiner.is_ready(self, buffers: [Buffer], cursors: Cursors, out: [Sample]) -> Bool {
   is_acceptable(@calibration, buffers)
