@@ -20,7 +20,12 @@ fn record_ramp(first_tick: Int, zero: Int) -> List<u8> {
 }
 
 fn main() {
-  calibration = stagger.calibrate(format, [record_ramp(1, 7), record_ramp(0, -7)])
+  ramps = [record_ramp(1, 7), record_ramp(0, -7)]
+  calibration = stagger.calibrate(format, converters: 2, buffers: [
+    Buffer { converter: 0, first: 0, bytes: ramps[0] },
+    Buffer { converter: 1, first: 0, bytes: ramps[1] },
+  ])
+
   var combiner = Combiner(calibration)
 
   // A block of three rounds, in which converter 0 stalls after two samples.
@@ -46,14 +51,19 @@ A *tick* is the time between two samples of the combined stream, and in a *round
 ## Calibrating
 Record a signal that **rests, ramps up or down, and rests again**. The rests are essential: on a bare ramp, firing late looks exactly like having a higher zero.
 
-**No sample may be missing.** A recording has no sample numbers, so `calibrate` can take a lost sample for a shorter delay. Check the driver's numbers, and record again if a converter stalled.
+`calibrate(format, converters, buffers)` takes the number of converters in the rig, and the same numbered buffers as a live block. A converter may have any number of buffers, in order, mixed in any way with the others'.
+
+**No sample may be missing**, since a lost one looks like a shorter delay. Each converter's samples have to run from number 0 to its last one, or calibration is refused. Converters may end at different numbers. **A loss can only be seen if the driver's numbers show it**, so take each buffer's `first` from the driver, and not from a count of what arrived.
 
 A good ramp is straight, and covers about 80% of the range in about 10 rounds, or in 5 for converters of 8 or 9 bits. Each rest needs about 35 rounds plus an eighth of the ramp's length, and longer rests give finer corrections. Eight 8-bit converters are at the limit of the method: about 2% of good ramps are refused with 0.3 codes of noise, 30% with 0.6, and nearly all with 1.
 
-`calibrate` returns plain data, which you can store or write by hand: each converter's delay and correction, in firing order. Or it fails with a `Refusal`, which names the converters at fault.
+`calibrate` returns plain data, which you can store or write by hand: each converter's delay and correction, in firing order. Or it fails with a `Refusal`, which names the converters or the buffer at fault. The first three rows come before any other reason, in this order.
 
 | Refusal | What to do |
 |-|-|
+| `converter_count` | Calibrate from one to eight converters. |
+| `unknown_converter`, `out_of_order` | Check the buffer with that index. It names a converter that the rig doesn't have, or starts before the end of its converter's previous one. |
+| `missing_sample` | Record again. It gives the lowest-numbered converter with a gap, and the first number that it's missing, which is 0 if it delivered nothing. |
 | `ambiguous_order` | Use a steeper, straighter or quieter ramp. If that doesn't help, check whether the two fire together. |
 | `uneven_timing` | Check the clock phases and the tolerances. |
 | `too_steep` | Use a slower ramp. |
@@ -61,10 +71,9 @@ A good ramp is straight, and covers about 80% of the range in about 10 rounds, o
 | `no_rest` | Record more before and after the ramp, free of spikes and drift. |
 | `clipped` | Use a smaller ramp. |
 | `no_ramp`, `mismatched` | Check that converter's wiring and range. |
-| `different_ramps` | Check whether one of the two saturates, froze or lost samples. |
-| `converter_count` | Pass from one to eight recordings. |
+| `different_ramps` | Check whether one of the two saturates or froze. |
 
-It allows for five standard errors of noise, for hum and drift that show in the rests, and for a clock skew of 0.1 ticks and a nonlinearity (INL) of 0.5 codes. If your hardware is worse, pass its figures as a third argument, such as `Tolerances { skew: 0.2, nonlinearity: 3.0 }`, or a slow ramp could be trusted too far. A converter whose zero shifts during the ramp, and is steady in both rests, can also get a slow ramp's timing wrong. Skew is tolerated but not corrected.
+It allows for five standard errors of noise, for hum and drift that show in the rests, and for a clock skew of 0.1 ticks and a nonlinearity (INL) of 0.5 codes. If your hardware is worse, pass its figures as a fourth argument, such as `Tolerances { skew: 0.2, nonlinearity: 3.0 }`, or a slow ramp could be trusted too far. A converter whose zero shifts during the ramp, and is steady in both rests, can also get a slow ramp's timing wrong. Skew is tolerated but not corrected.
 
 ## Combining
 `combine(rounds, buffers)` always returns one sample for each converter in each round. A buffer's `first` is the number of its first sample, counted in firings since the trigger, so a converter that stalls comes back in the right place. In a block, a converter may have one buffer, several in order, or none. Samples outside the block aren't used or kept, so pass a long buffer again with each block that it reaches.

@@ -45,14 +45,15 @@ pub type Refusal = refusal.Refusal
 
 // Works out a rig's firing order, delays and corrections.
 //
-// `recordings[c]` has converter c's packed samples, from number 0 and with none missing. The signal
-// has to rest at one level, ramp, and then rest at another.
+// The buffers are like a live block's, but each converter's samples have to run from number 0 with
+// none missing. The signal has to rest at one level, ramp, and then rest at another.
 pub fn calibrate(
   format: Format,
-  recordings: [List<u8>],
+  converters: Int,
+  buffers: [Buffer],
   tolerances: Tolerances = Tolerances {},
 ) -> Calibration fails Refusal {
-  spec survey = fit.survey(format, recordings, tolerances)
+  spec survey = fit.survey(format, converters, buffers, tolerances)
 
   // However the rig is really timed, if that fits what was measured then it's the answer, or
   // there's a refusal. So two timings that both fit can't be told apart by a guess.
@@ -81,14 +82,14 @@ pub fn calibrate(
   claim if succeeds {
     survey returns found
       and result.format == format
-      and result.order.size == recordings.size
+      and result.order.size == converters
       and every turn in result.order { turn.correction == found.corrections[turn.converter] }
   }
 
   claim never panics
   claim terminates
 
-  found = fit.survey(format, recordings, tolerances)
+  found = fit.survey(format, converters, buffers, tolerances)
   timed = firing_order(found.windows)
   turns = timed.map(turn => Turn { ..turn, correction: found.corrections[turn.converter] })
   Calibration { format, order: turns }

@@ -2,7 +2,7 @@
 
 import math { tau }
 import stagger { Buffer, Calibration, Combiner, Format, Sample, levels_per_code, unity }
-import ./simulated_rig { Rig }
+import ./simulated_rig { Rig, as_buffers }
 
 const format = Format { bits: 12 }
 const converters = 4
@@ -13,12 +13,12 @@ fn main() {
   var rig = Rig(format, converters, noise: 1.0, seed: 3)
 
   Console.print("A ramp that takes 20,000 ticks:")
-  _ = stagger.calibrate(format, rig.record_ramp(20_000)) catch refusal {
+  _ = stagger.calibrate(format, converters, as_buffers(rig.record_ramp(20_000))) catch refusal {
     Console.print("  refused: {refusal}")
   }
 
   Console.print("\nA ramp that takes 80 ticks:")
-  calibration = stagger.calibrate(format, rig.record_ramp(80))
+  calibration = stagger.calibrate(format, converters, as_buffers(rig.record_ramp(80)))
   print_calibration(calibration)
 
   // A growing oscillation, which ends up too large for the converters.

@@ -1,7 +1,7 @@
 // Converters that stand in for hardware, in the demo and the tests.
 
 import random { Rng }
-import stagger { Format }
+import stagger { Buffer, Format }
 
 pub data Channel {
   slot: Size,
@@ -78,4 +78,11 @@ pub fn Rig.record_shapes(edit self, ticks: Size, shape: fn(Int, F64) -> F64) -> 
   @record_each(rounds + 2 * rest, (converter, time) => {
     shape(converter, (time - start) / F64(ticks))
   })
+}
+
+// Delivers each converter's recording whole, in one buffer.
+pub fn as_buffers(recordings: [List<u8>]) -> List<Buffer> {
+  var buffers = List<Buffer>()
+  for converter, bytes in recordings { buffers.push(Buffer { converter, first: 0, bytes }) }
+  buffers
 }

@@ -2,8 +2,9 @@
 
 import ./calibration { ConverterCount, max_converters }
 import ./order { Time, Window, tick }
-import ./packing { Format }
+import ./packing { Buffer, Format }
 import ./ramp { Ramp, measure }
+import ./recording { check_recordings, recorded_codes }
 import ./refusal { Refusal }
 import ./sample { Correction, Gain, Offset, unity }
 import ./statistics { median }
@@ -28,30 +29,32 @@ pub data Tolerances {
 // What the recordings show of each converter, by its number.
 pub data Survey { windows: List<Window>, corrections: List<Correction> }
 
-pub fn survey(format: Format, recordings: [List<u8>], tolerances: Tolerances) -> Survey
+pub fn survey(format: Format, count: Int, buffers: [Buffer], tolerances: Tolerances) -> Survey
     fails Refusal {
   claim if succeeds {
-    1 <= recordings.size <= max_converters
-      and result.windows.size == recordings.size
-      and result.corrections.size == recordings.size
+    1 <= count <= max_converters
+      and result.windows.size == count
+      and result.corrections.size == count
   }
 
   // Each converter's window comes from its own recording.
   claim if succeeds {
-    every c in 0..recordings.size {
-      measure(format, c, recordings[c], tolerances.nonlinearity) returns ramp
-        and window(ramp, recordings.size, tolerances.skew) == result.windows[c]
+    every c in 0..count {
+      measure(format, c, recorded_codes(format, buffers, c), tolerances.nonlinearity) returns ramp
+        and window(ramp, count, tolerances.skew) == result.windows[c]
     }
   }
 
-  count = recordings.size
   if not (1 <= count <= max_converters) { fail :converter_count }
+  check_recordings(format, count, buffers)
+
+  // Only one converter's codes are unpacked at a time.
   ramps = List.filled_by(count, converter => {
-    measure(format, converter, recordings[converter], tolerances.nonlinearity)
+    measure(format, converter, recorded_codes(format, buffers, converter), tolerances.nonlinearity)
   })
 
   prove every c in 0..count {
-    measure(format, c, recordings[c], tolerances.nonlinearity) returns ramp
+    measure(format, c, recorded_codes(format, buffers, c), tolerances.nonlinearity) returns ramp
       and identical(ramp, ramps[c])
   }
 
@@ -66,6 +69,8 @@ pub fn survey(format: Format, recordings: [List<u8>], tolerances: Tolerances) ->
   windows = List.filled_by(count, converter => {
     window(ramps[converter], count, tolerances.skew) else fail Refusal.no_ramp(converter)
   })
+
+  prove every c in 0..count { window(ramps[c], count, tolerances.skew) == windows[c] }
 
   if count > 1 and error_growth(format, midpoint, swing) > max_error_growth { fail :too_small }
 

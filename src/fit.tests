@@ -2,7 +2,11 @@
 
 import math { tau }
 import sim
-import ../examples/simulated_rig { Rig }
+import ../examples/simulated_rig { Rig, as_buffers }
+
+fn surveyed(format: Format, recordings: [List<u8>]) -> Survey {
+  survey(format, recordings.size, as_buffers(recordings), Tolerances {})
+}
 
 // The instants that a converter's window allows, given how it's really timed.
 fn instants(rig: Rig, windows: [Window]) -> List<Window> {
@@ -26,7 +30,7 @@ test "the windows hold the truth, however poor the ramp" (
   }
 
   for ticks in [30, 100, 300, 1000, 3000] {
-    found = survey(format, rig.record_ramp(ticks, -0.3, 0.4), Tolerances {}) catch _ { continue }
+    found = surveyed(format, rig.record_ramp(ticks, -0.3, 0.4)) catch _ { continue }
     allowed = instants(rig, found.windows)
     expect allowed.all(a => allowed.all(b => a.earliest <= b.latest))
   }
@@ -55,7 +59,7 @@ fn expect_truth_despite(wander: Wander, count: ConverterCount, noise: F64, seed:
       -0.8 + 1.6 * time.clamp(0.0, 1.0) + shift
     })
 
-    found = survey(rig.format, recordings, Tolerances {}) catch :no_rest(_) { continue }
+    found = surveyed(rig.format, recordings) catch :no_rest(_) { continue }
     allowed = instants(rig, found.windows)
     expect allowed.all(a => allowed.all(b => a.earliest <= b.latest))
   }
@@ -83,9 +87,7 @@ test "converters that saw the same ramp are never said to differ, even if it's p
       -0.8 + 1.6 * (progress + curve * progress * (1.0 - progress))
     })
 
-    _ = survey(format, recordings, Tolerances {}) catch refusal {
-      expect refusal is not :different_ramps(_, _)
-    }
+    _ = surveyed(format, recordings) catch refusal { expect refusal is not :different_ramps(_, _) }
   }
 }
 
@@ -95,7 +97,7 @@ test "a good ramp gives windows that are clear enough to be accepted" (
 ) {
   format = Format { bits: 12 + Sim.below(5) }
   var rig = Rig(format, count, F64(Sim.below(11)) / 10.0, seed)
-  found = survey(format, rig.record_ramp(10 * count), Tolerances {})
+  found = surveyed(format, rig.record_ramp(10 * count))
   allowed = instants(rig, found.windows)
   middles = allowed.map(window => (window.earliest + window.latest) / 2)
   expect allowed.all(window => window.latest - window.earliest <= 3 * tick / 2)

@@ -39,9 +39,8 @@ pub fn Ramp.is_as_long_as(self, other: Ramp) -> Bool {
 }
 
 // `nonlinearity` is how many codes the converter may stray from a straight line.
-pub fn measure(format: Format, converter: Converter, bytes: [u8], nonlinearity: F64) -> Ramp
+pub fn measure(format: Format, converter: Converter, codes: [i16], nonlinearity: F64) -> Ramp
     fails Refusal {
-  codes = List.filled_by(format.count(bytes), index => format.code_at(bytes, index))
   if codes.any(code => format.is_clipped(code)) { fail :clipped(converter) }
   (start, end) = find_slope(converter, codes)
 

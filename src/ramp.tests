@@ -5,7 +5,7 @@ fn clean_ramp(step: Int = 40) -> List<i16> {
   List.filled_by(300, index => i16((-1000 + (index - 100) * step).clamp(-1000, 1400)))
 }
 
-fn measured(codes: [i16]) -> Ramp { measure(twelve_bits, 3, twelve_bits.pack(codes), 0.5) }
+fn measured(codes: [i16]) -> Ramp { measure(twelve_bits, 3, codes, 0.5) }
 
 test "a clean ramp is only in doubt by rounding and nonlinearity, rising or falling" {
   sign = each(1, -1)

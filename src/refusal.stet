@@ -1,6 +1,12 @@
-// Why a calibration was refused. The cases hold the numbers of the converters at fault.
+// Why a calibration was refused.
 pub type Refusal =
   | converter_count
+  // These hold the index of the buffer at fault.
+  | unknown_converter(Int)
+  | out_of_order(Int)
+  // This holds a converter, and the first sample number that it's missing.
+  | missing_sample(Int, Int)
+  // The rest hold the numbers of the converters at fault.
   | no_ramp(Int)
   | no_rest(Int)
   | clipped(Int)
@@ -14,7 +20,10 @@ pub type Refusal =
 pub Refusal is Shown {
   fn text(self) -> Text {
     match self {
-      :converter_count => "calibration takes from one to eight recordings"
+      :converter_count => "calibration takes from one to eight converters"
+      :unknown_converter(index) => "buffer {index} is from an unknown converter"
+      :out_of_order(index) => "buffer {index} starts before the end of its converter's previous one"
+      :missing_sample(c, number) => "converter {c} is missing sample number {number}"
       :no_ramp(c) => "converter {c} didn't record a ramp from one level to another"
       :no_rest(c) => "converter {c} needs a longer or steadier rest before and after the ramp"
       :clipped(c) => "the ramp reaches the end of converter {c}'s range"

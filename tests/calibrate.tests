@@ -2,12 +2,21 @@
 
 import math { tau }
 import sim
-import stagger { Buffer, Calibration, Coding, Combiner, Format, Tolerances, calibrate }
-import ../examples/simulated_rig { Channel, Rig }
+import stagger { Calibration, Coding, Combiner, Format, Tolerances }
+import ../examples/simulated_rig { Channel, Rig, as_buffers }
 
 type Count = Int where 1 <= it <= 8
 
 const twelve_bits = Format { bits: 12 }
+
+// Nothing is lost or cut up here. delivery.tests tries that.
+fn calibrate(
+  format: Format,
+  recordings: [List<u8>],
+  tolerances: Tolerances = Tolerances {},
+) -> Calibration {
+  stagger.calibrate(format, recordings.size, as_buffers(recordings), tolerances)
+}
 
 fn expect_true_timing(rig: Rig, calibration: Calibration) {
   for converter, channel in rig.channels {
@@ -205,10 +214,8 @@ test "after calibration, a live signal comes out smooth and on time" (count: Cou
   rig.noise = 0.0
   rounds = 800 / count
   live = rig.record(rounds, time => -0.8 + 0.002 * time)
-  var buffers = List<Buffer>()
-  for converter, bytes in live { buffers.push(Buffer { converter, first: 0, bytes }) }
   var combiner = Combiner(calibration)
-  stream = combiner.combine(rounds, buffers)
+  stream = combiner.combine(rounds, as_buffers(live))
 
   gain = median(rig.channels.map(channel => channel.gain))
   zero = median(rig.channels.map(channel => channel.zero))
@@ -256,8 +263,8 @@ fn expect_agreement(edit rig: Rig, calibration: Calibration, limit: F64) {
   (count, rounds) = (rig.channels.size, calibration.latency() + 24)
   for input in [-0.9, -0.37, 0.0, 0.11, 0.9] {
     live = rig.record(rounds, _ => input)
-    var buffers = List<Buffer>(), combiner = Combiner(calibration)
-    for converter, bytes in live { buffers.push(Buffer { converter, first: 0, bytes }) }
+    buffers = as_buffers(live)
+    var combiner = Combiner(calibration)
     round = combiner.combine(rounds, buffers).last_items(count).filter_map(sample => sample.level())
     expect round.size == count
     expect round.all(a => round.all(b => F64(a - b) / 16.0 <= limit))

@@ -3,7 +3,7 @@
 
 import math { tau }
 import stagger { Buffer, Calibration, Combiner, Format, Sample }
-import ../examples/simulated_rig { Rig }
+import ../examples/simulated_rig { Rig, as_buffers }
 
 const shots = 600
 const shot_rounds = 1_000_000
@@ -87,7 +87,10 @@ fn main() {
   recordings = [Recording(Format { bits: 12 }, 8), Recording(Format { bits: 14 }, 4)]
 
   dawn = Clock.monotonic()
-  calibrations = recordings.map(recording => stagger.calibrate(recording.format, recording.ramp))
+  calibrations = recordings.map(recording => {
+    stagger.calibrate(recording.format, recording.ramp.size, as_buffers(recording.ramp))
+  })
+
   Log.line("calibrating both rigs: {(Clock.monotonic() - dawn).micros()} us")
 
   var digest: u64 = 0, times = [0s; 3]

@@ -2,7 +2,7 @@
 
 import random { Rng }
 import sim
-import stagger { Calibration, Format, calibrate }
+import stagger { Buffer, Calibration, Format, calibrate }
 import ../examples/simulated_rig { Rig }
 
 type Count = Int where 1 <= it <= 8
@@ -24,15 +24,20 @@ fn run(converter: Int, first: Size, last: Size) -> Run {
 }
 
 fn calibrated(converters: Int, runs: [Run], format: Format = twelve_bits) -> Calibration {
-  recordings = List.filled_by(converters, converter => {
-    format.pack(runs.filter(each_run => each_run.converter == converter).flat_map(own => own.codes))
-  })
+  packed = runs.map(own => format.pack(own.codes))
+  var buffers = List<Buffer>()
+  for index, bytes in packed {
+    buffers.push(Buffer { converter: runs[index].converter, first: runs[index].first, bytes })
+  }
 
-  calibrate(format, recordings)
+  calibrate(format, converters, buffers)
 }
 
 test "a sample that's lost before the ramp doesn't pass for a shorter delay" {
-  expect calibrated(2, [run(0, 0, 19), run(0, 21, 199), run(1, 0, 199)]) fails
+  expect calibrated(2, [run(0, 0, 19), run(0, 21, 199), run(1, 0, 199)]) fails :missing_sample(
+    0,
+    20,
+  )
 }
 
 // Cuts the recordings at any samples, and mixes the converters' runs, each one's still in order.
@@ -82,5 +87,7 @@ test "whichever samples are lost, on any rig, calibration is refused" (
     if not runs.is_empty() { runs.remove(rig.rng.below(runs.size)) }
   }
 
-  if first_missing(count, runs) is not none { expect calibrated(count, runs, format) fails }
+  if first_missing(count, runs) is some((converter, number)) {
+    expect calibrated(count, runs, format) fails :missing_sample(converter, number)
+  }
 }
