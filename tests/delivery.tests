@@ -2,8 +2,8 @@
 
 import random { Rng }
 import sim
-import stagger { Buffer, Calibration, Format, calibrate }
-import ../examples/simulated_rig { Rig }
+import stagger { Buffer, Calibration, Correction, Format, Refusal, Turn, calibrate, unity }
+import ../examples/simulated_rig { Rig, as_buffers }
 
 type Count = Int where 1 <= it <= 8
 
@@ -33,11 +33,97 @@ fn calibrated(converters: Int, runs: [Run], format: Format = twelve_bits) -> Cal
   calibrate(format, converters, buffers)
 }
 
+fn whole(converter: Int) -> Run { run(converter, 0, 199) }
+
+fn empty(converter: Int, first: Size) -> Run { Run { converter, first, codes: [] } }
+
+const truth = Calibration {
+  format: twelve_bits,
+  order: [
+    Turn { converter: 1, correction: Correction { offset: 7 * unity } },
+    Turn { converter: 0, correction: Correction { offset: -7 * unity } },
+  ],
+}
+
+test "a complete recording gives the true calibration, whole or in mixed buffers" {
+  expect calibrated(2, [whole(0), whole(1)]) == truth
+  mixed = [
+    run(1, 0, 100),
+    run(0, 0, 20),
+    empty(0, 5000),
+    run(0, 21, 99),
+    run(1, 101, 199),
+    run(0, 100, 199),
+  ]
+  expect calibrated(2, mixed) == truth
+}
+
 test "a sample that's lost before the ramp doesn't pass for a shorter delay" {
-  expect calibrated(2, [run(0, 0, 19), run(0, 21, 199), run(1, 0, 199)]) fails :missing_sample(
+  expect calibrated(2, [run(0, 0, 19), run(0, 21, 199), whole(1)]) fails :missing_sample(0, 20)
+}
+
+test "a late start is a gap, and the lowest-numbered converter with one is named" {
+  expect calibrated(2, [whole(0), run(1, 3, 199)]) fails :missing_sample(1, 0)
+  expect calibrated(2, [run(1, 3, 199), run(0, 0, 149), run(0, 151, 199)]) fails :missing_sample(
     0,
-    20,
+    150,
   )
+}
+
+test "a converter may end early, but not come back after a gap, however long" {
+  expect calibrated(2, [run(0, 0, 179), whole(1)]) == truth
+  far = Run { converter: 0, first: each(1 << 55, 1 << 56), codes: [1507] }
+  expect calibrated(2, [run(0, 0, 179), whole(1), far]) fails :missing_sample(0, 180)
+}
+
+test "a converter that delivered nothing is missing number 0" {
+  expect calibrated(3, [whole(0), whole(1)]) fails :missing_sample(2, 0)
+  expect calibrated(2, [whole(0), empty(1, each(0, 7))]) fails :missing_sample(1, 0)
+  expect calibrated(2, []) fails :missing_sample(0, 0)
+}
+
+test "a wrong number of converters comes before any other refusal" {
+  converters = each(9, 0, -1, Int.max_value())
+  expect calibrated(converters, [whole(0), whole(1)]) fails :converter_count
+  expect calibrated(converters, [run(0, 1, 5), whole(0), whole(-1)]) fails :converter_count
+}
+
+test "a bad buffer is named, and comes before a gap" {
+  start: List<Run> = [run(0, 0, 19), run(0, 21, 199), run(1, 0, 100)]
+  expect calibrated(2, start + [run(1, 100, 199)]) fails :out_of_order(3)
+  expect calibrated(2, start + [run(each(2, 8, -1), 100, 199)]) fails :unknown_converter(3)
+  expect calibrated(2, start + [empty(2, 0)]) fails :unknown_converter(3)
+
+  // It would fill the gap, if it weren't late.
+  expect calibrated(2, start + [run(0, 20, 20)]) fails :out_of_order(3)
+}
+
+test "a gap comes before a fault in the ramp, even on a higher converter" {
+  var clipped = whole(0)
+  clipped.codes[5] = 2047
+  expect calibrated(2, [clipped, whole(1)]) fails :clipped(0)
+  expect calibrated(2, [clipped, run(1, 0, 189), run(1, 191, 199)]) fails :missing_sample(1, 190)
+}
+
+test "bytes that don't make a whole sample are ignored" {
+  // These would read as a spike.
+  start = twelve_bits.pack(run(0, 0, 19).codes) + [0xff]
+  (rest, other) = (twelve_bits.pack(run(0, 20, 199).codes), twelve_bits.pack(whole(1).codes))
+  buffers = [
+    Buffer { converter: 0, first: 0, bytes: start },
+    Buffer { converter: 0, first: each(0, 20, 5000), bytes: [0xff] },
+    Buffer { converter: 0, first: 20, bytes: rest },
+    Buffer { converter: 1, first: 0, bytes: other },
+  ]
+
+  expect calibrate(twelve_bits, 2, buffers) == truth
+}
+
+test "a refusal's text gives its numbers" {
+  expect "{Refusal.missing_sample(1, 190)}" == "converter 1 is missing sample number 190"
+  expect "{Refusal.unknown_converter(3)}" == "buffer 3 is from an unknown converter"
+  expect "{Refusal.out_of_order(3)}"
+    == "buffer 3 starts before the end of its converter's previous one"
 }
 
 // Cuts the recordings at any samples, and mixes the converters' runs, each one's still in order.
@@ -89,5 +175,27 @@ test "whichever samples are lost, on any rig, calibration is refused" (
 
   if first_missing(count, runs) is some((converter, number)) {
     expect calibrated(count, runs, format) fails :missing_sample(converter, number)
+  }
+}
+
+type Answer = accepted(Calibration) | refused(Refusal)
+
+test "however a complete recording is cut, it gets the same calibration or refusal" (
+  format: Format,
+  count: Count,
+  seed: Int,
+) {
+  var rig = Rig(format, count, [0.0, 0.3, 2.0][Sim.below(3)], seed)
+
+  // The first is a good ramp, and the others are too steep, too slow, too small and clipped.
+  for (rounds, end) in [(6, 0.8), (1, 0.8), (300, 0.8), (6, 0.1), (6, 1.2)] {
+    recordings = rig.record_ramp(rounds * count, -end, end)
+    runs = cut_and_mixed(format, recordings, edit rig.rng)
+    uncut = Answer.accepted(calibrate(format, count, as_buffers(recordings))) catch refusal {
+      Answer.refused(refusal)
+    }
+
+    cut = Answer.accepted(calibrated(count, runs, format)) catch refusal { Answer.refused(refusal) }
+    expect cut == uncut
   }
 }
