@@ -109,7 +109,11 @@ Proved of the stream, for every format, calibration and block, in the code that 
 - A block is refused exactly when a buffer names an unknown converter or is out of order. The error names a buffer with that fault, and nothing changes.
 - `combine`, `combine_into` and `finish` always end, and `combine_into` never allocates.
 
-Proved of `calibrate`, which first measures a window for each converter, in which the ramp must have passed its midpoint:
+Proved of the buffers that `calibrate` is given:
+- A recording whose numbers show a missing sample is never accepted.
+- A wrong number of converters, a bad buffer and a gap are refused in that order, before any other reason, and those refusals are never given falsely. The buffer that's named has that fault. The sample that's named is the first one missing, on the lowest-numbered converter with a gap.
+
+Proved of the rest of `calibrate`, which measures a window for each converter, in which the ramp must have passed its midpoint:
 - If the converters really take turns, and each window holds the truth, then an accepted order and the differences of its delays are the true ones. So if two timings fit the windows, it refuses. The last converter in the order has no delay.
 - It only says `uneven_timing` if no rig that takes turns fits the windows.
 - If measuring succeeds, and each window holds the truth, is at most 1.5 ticks wide and is centered within less than a quarter of a tick of it, then it accepts.

@@ -11,6 +11,7 @@ import ./src/delivery
 import ./src/fit
 import ./src/order { Timing, firing_order, has_lags }
 import ./src/packing
+import ./src/recording { is_complete, is_due }
 import ./src/refusal
 import ./src/sample
 
@@ -54,6 +55,10 @@ pub fn calibrate(
   tolerances: Tolerances = Tolerances {},
 ) -> Calibration fails Refusal {
   spec survey = fit.survey(format, converters, buffers, tolerances)
+
+  // A recording with a missing sample is never accepted, and the refusal names one that is missing.
+  claim if succeeds { is_complete(format, converters, buffers) }
+  claim if fails error { is_due(error, format, converters, buffers) }
 
   // However the rig is really timed, if that fits what was measured then it's the answer, or
   // there's a refusal. So two timings that both fit can't be told apart by a guess.

@@ -4,7 +4,7 @@ import ./calibration { ConverterCount, max_converters }
 import ./order { Time, Window, tick }
 import ./packing { Buffer, Format }
 import ./ramp { Ramp, measure }
-import ./recording { check_recordings, recorded_codes }
+import ./recording { check_recordings, is_complete, is_due, recorded_codes }
 import ./refusal { Refusal }
 import ./sample { Correction, Gain, Offset, unity }
 import ./statistics { median }
@@ -31,8 +31,9 @@ pub data Survey { windows: List<Window>, corrections: List<Correction> }
 
 pub fn survey(format: Format, count: Int, buffers: [Buffer], tolerances: Tolerances) -> Survey
     fails Refusal {
+  claim if fails error { is_due(error, format, count, buffers) }
   claim if succeeds {
-    1 <= count <= max_converters
+    is_complete(format, count, buffers)
       and result.windows.size == count
       and result.corrections.size == count
   }

@@ -26,6 +26,8 @@ pub data Window { earliest: Time, latest: Time }
 pub fn firing_order(windows: [Window]) -> List<Turn> fails Refusal {
   require 1 <= windows.size <= max_converters
 
+  claim if fails error { error is :ambiguous_order(_, _) | :uneven_timing(_, _) }
+
   // Whatever the rig really is, if it fits the windows then the answer is that rig or a refusal.
   claim every truth: Timing {
     if succeeds and truth.fits(windows) { has_lags(result, truth.lags) }
