@@ -112,6 +112,7 @@ Proved of the stream, for every format, calibration and block, in the code that 
 Proved of the buffers that `calibrate` is given:
 - A recording whose numbers show a missing sample is never accepted.
 - A wrong number of converters, a bad buffer and a gap are refused in that order, before any other reason, and those refusals are never given falsely. The buffer that's named has that fault. The sample that's named is the first one missing, on the lowest-numbered converter with a gap.
+- Each converter is measured from just the codes that it delivered, each at its own number. However a complete recording is cut into buffers and mixed, it gets the same calibration or the same refusal.
 
 Proved of the rest of `calibrate`, which measures a window for each converter, in which the ramp must have passed its midpoint:
 - If the converters really take turns, and each window holds the truth, then an accepted order and the differences of its delays are the true ones. So if two timings fit the windows, it refuses. The last converter in the order has no delay.
@@ -132,4 +133,4 @@ Only tested:
 - That the optimized builds, with and without AVX-512, match the plain version too. The proofs are about the source, and trust the compiler.
 - `Format.pack`, and that ordinary blocks take the fast way.
 
-To review the proofs, start with src/model.stet, which says what the stream has to be, and src/rules.stet, which states the rules of a whole shot. The claims about `calibrate` are in stagger.stet. src/proofs/ has the lemmas, and the terms that only helpers' claims use.
+To review the proofs, start with src/model.stet, which says what the stream has to be, and src/rules.stet, which states the rules of a whole shot and of cutting a ramp. The other claims about `calibrate` are in stagger.stet, and src/recording.stet says what a missing sample is. src/proofs/ has the lemmas, and the terms that only helpers' claims use.

@@ -49,15 +49,58 @@ pub fn survey(format: Format, count: Int, buffers: [Buffer], tolerances: Toleran
   if not (1 <= count <= max_converters) { fail :converter_count }
   check_recordings(format, count, buffers)
 
-  // Only one converter's codes are unpacked at a time.
-  ramps = List.filled_by(count, converter => {
-    measure(format, converter, recorded_codes(format, buffers, converter), tolerances.nonlinearity)
-  })
+  compare(format, measure_each(format, count, buffers, tolerances.nonlinearity), tolerances.skew)
+}
 
-  prove every c in 0..count {
-    measure(format, c, recorded_codes(format, buffers, c), tolerances.nonlinearity) returns ramp
-      and identical(ramp, ramps[c])
+// To save memory, only one converter's codes are unpacked at a time.
+pub fn measure_each(
+  format: Format,
+  count: ConverterCount,
+  buffers: [Buffer],
+  nonlinearity: F64,
+) -> List<Ramp> fails Refusal {
+  proved require is_complete(format, count, buffers)
+
+  claim if succeeds {
+    result.size == count and every c in 0..count {
+      measure(format, c, recorded_codes(format, buffers, c), nonlinearity) returns ramp
+        and identical(ramp, result[c])
+    }
   }
+
+  // The refusal is that of the first converter that has one.
+  claim if fails error {
+    any c in 0..count {
+      measure(format, c, recorded_codes(format, buffers, c), nonlinearity) fails error
+        and every lower in 0..c {
+          measure(format, lower, recorded_codes(format, buffers, lower), nonlinearity) succeeds
+        }
+    }
+  }
+
+  var ramps = List<Ramp>()
+  for converter in 0..count {
+    invariant ramps.size == converter and every c in 0..converter {
+      measure(format, c, recorded_codes(format, buffers, c), nonlinearity) returns ramp
+        and identical(ramp, ramps[c])
+    }
+
+    ramps.push(measure(format, converter, recorded_codes(format, buffers, converter), nonlinearity))
+  }
+
+  ramps
+}
+
+fn compare(format: Format, ramps: [Ramp], skew: Skew) -> Survey fails Refusal {
+  require 1 <= ramps.size <= max_converters
+
+  claim if succeeds {
+    result.windows.size == ramps.size
+      and result.corrections.size == ramps.size
+      and every c in 0..ramps.size { window(ramps[c], ramps.size, skew) == result.windows[c] }
+  }
+
+  count = ramps.size
 
   // Nothing says what the ramp's true levels are, so the converters are matched to the median one.
   // A mean would let one bad converter change the scale of the whole stream.
@@ -68,10 +111,8 @@ pub fn survey(format: Format, count: Int, buffers: [Buffer], tolerances: Toleran
   })
 
   windows = List.filled_by(count, converter => {
-    window(ramps[converter], count, tolerances.skew) else fail Refusal.no_ramp(converter)
+    window(ramps[converter], count, skew) else fail Refusal.no_ramp(converter)
   })
-
-  prove every c in 0..count { window(ramps[c], count, tolerances.skew) == windows[c] }
 
   if count > 1 and error_growth(format, midpoint, swing) > max_error_growth { fail :too_small }
 

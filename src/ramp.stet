@@ -41,6 +41,10 @@ pub fn Ramp.is_as_long_as(self, other: Ramp) -> Bool {
 // `nonlinearity` is how many codes the converter may stray from a straight line.
 pub fn measure(format: Format, converter: Converter, codes: [i16], nonlinearity: F64) -> Ramp
     fails Refusal {
+  claim if fails error {
+    error is :clipped(_) | :no_rest(_) | :no_ramp(_) | :too_steep(_)
+  }
+
   if codes.any(code => format.is_clipped(code)) { fail :clipped(converter) }
   (start, end) = find_slope(converter, codes)
 

@@ -1,17 +1,19 @@
 // Puts a converter's recording of the ramp together, from the buffers that it came in.
 
+part proofs/recording
+
 import ./calibration { Converter, ConverterCount, max_converters }
 import ./delivery { BlockError, check_buffers }
-import ./model { end_of, has_sample, is_well_formed }
+import ./model { code_at_bit, end_of, has_sample, is_well_formed }
 import ./packing { Buffer, Format }
 import ./refusal { Refusal }
 
-pub spec fn has_arrived(format: Format, buffers: [Buffer], converter: Int, number: Int) -> Bool {
+spec fn has_arrived(format: Format, buffers: [Buffer], converter: Int, number: Int) -> Bool {
   any buffer in buffers { has_sample(format, buffer, converter, number) }
 }
 
-// A sample is missing if it didn't arrive, and it's number 0 or a later one did.
-pub spec fn is_missing(format: Format, buffers: [Buffer], converter: Int, number: Int) -> Bool {
+// A converter lacks a sample if it didn't arrive, and it's number 0 or a later one did.
+spec fn lacks(format: Format, buffers: [Buffer], converter: Int, number: Int) -> Bool {
   number >= 0
     and not has_arrived(format, buffers, converter, number)
     and (number == 0 or any buffer in buffers {
@@ -19,13 +21,12 @@ pub spec fn is_missing(format: Format, buffers: [Buffer], converter: Int, number
     })
 }
 
-pub spec fn is_whole(format: Format, buffers: [Buffer], converter: Int) -> Bool {
-  every number: Int { not is_missing(format, buffers, converter, number) }
+spec fn is_whole(format: Format, buffers: [Buffer], converter: Int) -> Bool {
+  every number: Int { not lacks(format, buffers, converter, number) }
 }
 
-// Says whether this is the first number that a converter is missing.
-spec fn is_first_missing(format: Format, buffers: [Buffer], converter: Int, number: Int) -> Bool {
-  is_missing(format, buffers, converter, number)
+spec fn lacks_first(format: Format, buffers: [Buffer], converter: Int, number: Int) -> Bool {
+  lacks(format, buffers, converter, number)
     and every earlier in 0..number { has_arrived(format, buffers, converter, earlier) }
 }
 
@@ -46,9 +47,26 @@ pub spec fn is_due(refusal: Refusal, format: Format, converters: Int, buffers: [
     :out_of_order(index) => BlockError.out_of_order(index).is_true_of(format, converters, buffers)
     :missing_sample(converter, number) => is_well_formed(format, converters, buffers)
       and 0 <= converter < converters
-      and is_first_missing(format, buffers, converter, number)
+      and lacks_first(format, buffers, converter, number)
       and every lower in 0..converter { is_whole(format, buffers, lower) }
     else => is_complete(format, converters, buffers)
+  }
+}
+
+// The code of the sample with this number, in a buffer that has it.
+spec fn code_of(format: Format, buffer: Buffer, number: Int) -> i16 {
+  code_at_bit(format, buffer.bytes, (number - buffer.first) * format.bits)
+}
+
+// Says whether each of `a`'s samples is in `b` too, with the same converter, number and code.
+pub spec fn is_within(format: Format, a: [Buffer], b: [Buffer]) -> Bool {
+  every one in a {
+    every number in one.first..end_of(format, one) {
+      any other in b {
+        has_sample(format, other, one.converter, number)
+          and code_of(format, other, number) == code_of(format, one, number)
+      }
+    }
   }
 }
 
@@ -79,7 +97,7 @@ fn first_missing(format: Format, buffers: [Buffer], converter: Converter) -> Int
   proved require is_well_formed(format, max_converters, buffers)
 
   claim if result is some(number) {
-    is_first_missing(format, buffers, converter, number)
+    lacks_first(format, buffers, converter, number)
   } else {
     is_whole(format, buffers, converter)
   }
@@ -99,33 +117,32 @@ fn first_missing(format: Format, buffers: [Buffer], converter: Converter) -> Int
 
 // Each buffer is unpacked by itself, since its last byte may end in padding.
 pub fn recorded_codes(format: Format, buffers: [Buffer], converter: Converter) -> List<i16> {
+  proved require is_well_formed(format, max_converters, buffers),
+    is_whole(format, buffers, converter)
+
+  claim is_recording(format, buffers, converter, result)
+
   var codes = List<i16>()
-  for buffer in buffers {
+  for index, buffer in buffers {
+    invariant has_reached(format, buffers, index, converter, codes.size)
+    invariant every earlier in 0..index { is_in_place(format, buffers[earlier], converter, codes) }
+
     if buffer.converter != converter { continue }
-    for index in 0..format.count(buffer.bytes) { codes.push(format.code_at(buffer.bytes, index)) }
+    spec before = codes
+    prove format.count(buffer.bytes) == 0 or buffer.first == codes.size by {
+      prove not lacks(format, buffers, converter, codes.size)
+    }
+
+    for at in 0..format.count(buffer.bytes) {
+      invariant codes.size == before.size + at
+      invariant every number in 0..before.size { codes[number] == before[number] }
+      invariant every number in before.size..codes.size {
+        codes[number] == code_of(format, buffer, number)
+      }
+
+      codes.push(format.code_at(buffer.bytes, at))
+    }
   }
 
   codes
-}
-
-// Says whether, of a converter's samples, the buffers before `index` have just those before `next`.
-spec fn has_reached(
-  format: Format,
-  buffers: [Buffer],
-  index: Int,
-  converter: Int,
-  next: Int,
-) -> Bool {
-  require 0 <= index <= buffers.size
-
-  next >= 0
-    and (every number in 0..next { has_arrived(format, buffers, converter, number) })
-    and (every earlier in 0..index {
-      not has_sample(format, buffers[earlier], converter, buffers[earlier].first)
-        or end_of(format, buffers[earlier]) <= next
-    })
-    and every later in index..buffers.size {
-      not has_sample(format, buffers[later], converter, buffers[later].first)
-        or next <= buffers[later].first
-    }
 }

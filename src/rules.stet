@@ -1,5 +1,7 @@
-// The rules of the stream, proved of a whole shot. Nothing calls these.
+// The rules of the stream, proved of a whole shot, and a rule that compares two calibrations.
+// Nothing calls these.
 
+import ../stagger { calibrate }
 import ./calibration { Calibration }
 import ./combiner { Combiner }
 import ./delivery { BlockError }
@@ -7,7 +9,9 @@ import ./model {
   reads_as, reads_truly, code_at_bit, delivered, end_of, has_sample, is_acceptable, is_missing,
   sample_at, stream_at, wait_of,
 }
-import ./packing { Buffer }
+import ./fit { Tolerances, measure_each, survey }
+import ./packing { Buffer, Format }
+import ./recording { is_complete, is_within, recorded_codes, same_codes }
 import ./sample { Sample, hole }
 
 // The buffers that a caller passes for the sample numbers from `first` to `end`.
@@ -197,5 +201,52 @@ proof fn continues_the_stream(
 
   claim every at in 0..stream.size + part.size {
     (stream + part)[at] == stream_at(calibration, shot, at)
+  }
+}
+
+// Two complete deliveries of the same samples get the same calibration, or the same refusal.
+pub proof fn cutting_a_ramp_changes_nothing(
+  format: Format,
+  converters: Int,
+  a: [Buffer],
+  b: [Buffer],
+  tolerances: Tolerances,
+) {
+  require is_complete(format, converters, a), is_complete(format, converters, b)
+  require is_within(format, a, b), is_within(format, b, a)
+
+  // A recording of more than 2^48 samples wouldn't fit in memory.
+  require every c in 0..converters {
+    recorded_codes(format, a, c) returns _ and recorded_codes(format, b, c) returns _
+  }
+
+  claim if calibrate(format, converters, a, tolerances) returns x {
+    calibrate(format, converters, b, tolerances) returns y and x == y
+  }
+
+  claim if calibrate(format, converters, a, tolerances) fails x {
+    calibrate(format, converters, b, tolerances) fails x
+  }
+
+  prove every c in 0..converters {
+    recorded_codes(format, a, c) == recorded_codes(format, b, c)
+  } by {
+    same_codes(format, a, b, c, recorded_codes(format, a, c), recorded_codes(format, b, c))
+  }
+
+  prove if measure_each(format, converters, a, tolerances.nonlinearity) returns x {
+    if measure_each(format, converters, b, tolerances.nonlinearity) returns y { identical(x, y) }
+  }
+
+  prove if measure_each(format, converters, a, tolerances.nonlinearity) fails x {
+    measure_each(format, converters, b, tolerances.nonlinearity) fails x
+  }
+
+  prove if survey(format, converters, a, tolerances) returns x {
+    if survey(format, converters, b, tolerances) returns y { identical(x, y) }
+  }
+
+  prove if survey(format, converters, a, tolerances) fails x {
+    survey(format, converters, b, tolerances) fails x
   }
 }
