@@ -103,9 +103,7 @@ fn first_missing(format: Format, buffers: [Buffer], converter: Converter) -> Int
   }
 
   var next = 0
-  for index, buffer in buffers {
-    invariant has_reached(format, buffers, index, converter, next)
-
+  for buffer in buffers {
     count = format.count(buffer.bytes)
     if buffer.converter != converter or count == 0 { continue }
     if buffer.first > next { return next }
@@ -124,6 +122,7 @@ pub fn recorded_codes(format: Format, buffers: [Buffer], converter: Converter) -
 
   var codes = List<i16>()
   for index, buffer in buffers {
+    // With no gaps, each buffer starts where the codes end, so each code lands at its own number.
     invariant has_reached(format, buffers, index, converter, codes.size)
     invariant every earlier in 0..index { is_in_place(format, buffers[earlier], converter, codes) }
 

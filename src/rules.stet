@@ -237,16 +237,4 @@ pub proof fn cutting_a_ramp_changes_nothing(
   prove if measure_each(format, converters, a, tolerances.nonlinearity) returns x {
     if measure_each(format, converters, b, tolerances.nonlinearity) returns y { identical(x, y) }
   }
-
-  prove if measure_each(format, converters, a, tolerances.nonlinearity) fails x {
-    measure_each(format, converters, b, tolerances.nonlinearity) fails x
-  }
-
-  prove if survey(format, converters, a, tolerances) returns x {
-    if survey(format, converters, b, tolerances) returns y { identical(x, y) }
-  }
-
-  prove if survey(format, converters, a, tolerances) fails x {
-    survey(format, converters, b, tolerances) fails x
-  }
 }

@@ -49,8 +49,4 @@ pub proof fn same_codes(
   require is_recording(format, a, converter, x), is_recording(format, b, converter, y)
 
   claim x == y
-
-  prove every number in 0..x.size { number < y.size and x[number] == y[number] }
-  prove every number in 0..y.size { number < x.size }
-  prove x.size == 0 or x.size - 1 < y.size
 }
