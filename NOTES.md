@@ -12,7 +12,11 @@ None.
 6. After calibration, every converter gives the same reading for the same input, to within the noise.
 7. A block that's refused changes nothing.
 8. A recording with a missing sample is never accepted, and the refusal names a sample that really is missing.
-9. However I cut a complete recording into buffers, I get the same calibration or the same refusal.
+9. However I cut a complete recording into buffers, I get the same calibration or the same refusal. That goes for a ramp and for a tone.
+10. A good sample never depends on one that's missing or clipped.
+11. A steady level comes out exactly as it does without skews.
+12. Rules 1, 2, 4 and 7 hold with skews too.
+13. A tone that leaves any skew in doubt by over 0.001 tick is refused.
 
 ## Other rules
 - The stream has the scale and zero of the median converter. It isn't calibrated in volts.
@@ -29,3 +33,6 @@ None.
 - A stall means that samples don't arrive. Repeated codes aren't one, and aren't marked.
 - A delayed buffer's first samples are real readings from just before the trigger, and are marked like any others.
 - A block is refused if a buffer names an unknown converter, or starts before the end of that converter's previous buffer in the block.
+- With skews, a good sample's level is the value at its even tick of the polynomial through nine samples, each at the time that it was really taken.
+- A skew that's written by hand is used as it is, even if the skews don't average zero or there's only one converter.
+- If two converters are equally far out, the refusal names the lower-numbered one.
