@@ -39,7 +39,9 @@ pub proof fn each_converter_has_a_turn(calibration: Calibration, converter: Int)
 }
 
 // How many rounds the stream runs behind, as it waits for the most delayed buffer.
-pub fn Calibration.latency(self) -> Size {
+pub fn Calibration.latency(self) -> Size { @longest_delay() }
+
+internal fn Calibration.longest_delay(self) -> Size {
   claim every turn in @order { turn.delay <= result }
   claim result == 0 or any turn in @order { turn.delay == result }
 

@@ -34,7 +34,7 @@ const max_rounds = Size.largest()
 
 pub type Combiner {
   internal readonly calibration: Calibration,
-  latency: Size,
+  longest_delay: Size,
   // The sample number that the next block starts at.
   pub readonly next: Size = 0,
   // A delay line for each slot, `stride` apart. They're all read at `head`, and a converter writes
@@ -47,10 +47,11 @@ pub type Combiner {
   // Whether the samples that are waiting are in the weaver, and not in the lines.
   is_weaving: Bool = false,
 }
-  claim @latency == @calibration.latency() and @lines.size == @stride * @calibration.order.size
+  claim @longest_delay == @calibration.longest_delay()
+    and @lines.size == @stride * @calibration.order.size
   claim @tile_rounds > 0
-    and 2 * @latency + @tile_rounds <= @stride
-    and @head <= @latency + @tile_rounds
+    and 2 * @longest_delay + @tile_rounds <= @stride
+    and @head <= @longest_delay + @tile_rounds
   claim if @weaver is some(weaver) {
     identical(weaver.calibration, @calibration)
   } else {
@@ -114,12 +115,12 @@ pub fn Combiner.new(take calibration: Calibration) -> Combiner {
     every round in 0..wait_of(calibration, slot) { result.waiting(slot, round) == hole }
   }
 
-  latency = calibration.latency()
+  longest_delay = calibration.longest_delay()
   weaver = Weaver.of(calibration)
   tile_rounds = if weaver is none { long_tile } else { short_tile }
-  stride = (2 * latency + tile_rounds).round_up(8)
+  stride = (2 * longest_delay + tile_rounds).round_up(8)
   lines = List.filled(stride * calibration.order.size, hole)
-  Combiner { calibration, latency, lines, stride, tile_rounds, weaver }
+  Combiner { calibration, longest_delay, lines, stride, tile_rounds, weaver }
 }
 
 // Takes the next `rounds` sample numbers from the buffers, and returns one sample for each
@@ -193,14 +194,14 @@ pub fn Combiner.combine_into(edit self, buffers: [Buffer], edit out: [Sample]) f
 pub fn Combiner.finish(take self) -> List<Sample> {
   spec count = old @calibration.order.size
 
-  require @next + @latency <= max_rounds
+  require @next + @calibration.latency() <= max_rounds
 
   claim result.size == @calibration.latency() * count
   claim every at in 0..result.size { result[at] == @queued([], at % count, at / count) }
   claim never panics
   claim terminates
 
-  @combine(@latency, []) catch _ { never }
+  @combine(@calibration.latency(), []) catch _ { never }
 }
 
 // For each slot, how many of the block's buffers it has finished with.
@@ -349,7 +350,7 @@ fn Combiner.drain_lines(edit self, edit out: [Sample]) {
 
   for slot, turn in @calibration.order {
     prove wait_of(@calibration, slot) <= 8
-    for round, sample in @lines[slot * @stride + @head..][..@latency - turn.delay] {
+    for round, sample in @lines[slot * @stride + @head..][..@longest_delay - turn.delay] {
       invariant @has_drained(old out, out, slot, round)
 
       out[round * @calibration.order.size + slot] = sample
@@ -370,7 +371,7 @@ fn Combiner.refill_lines(edit self) {
   for slot, turn in @calibration.order {
     invariant every done in 0..slot { (old self).is_kept_in(@lines, done, 0) }
 
-    edit line = @lines[slot * @stride..][..@latency - turn.delay]
+    edit line = @lines[slot * @stride..][..@longest_delay - turn.delay]
     for round in 0..line.size {
       invariant every done in 0..round { line[done] == (old self).waiting(slot, done) }
 
@@ -401,7 +402,7 @@ fn Combiner.combine_tile(
   count = @calibration.order.size
   rounds = min(@tile_rounds, out.size / count)
   if @is_weaving { @refill_lines() }
-  if @head > @latency { @rewind() }
+  if @head > @longest_delay { @rewind() }
   @fill_lines(rounds, buffers, edit cursors)
   interleave(@lines[@head..], @stride, count, edit out[..rounds * count])
   @head += rounds
@@ -409,8 +410,8 @@ fn Combiner.combine_tile(
   rounds
 }
 
-// Moves the waiting samples back to the start of their lines. That's done at most once in `latency`
-// rounds, so a long delay doesn't slow down short blocks.
+// Moves the waiting samples back to the start of their lines. That's done at most once in
+// `longest_delay` rounds, so a long delay doesn't slow down short blocks.
 fn Combiner.rewind(edit self) {
   proved require not @is_weaving
 
@@ -418,7 +419,7 @@ fn Combiner.rewind(edit self) {
   claim never panics
 
   for slot, turn in @calibration.order {
-    @lines.copy_items(slot * @stride + @head, slot * @stride, @latency - turn.delay)
+    @lines.copy_items(slot * @stride + @head, slot * @stride, @longest_delay - turn.delay)
   }
 
   @head = 0
@@ -426,7 +427,7 @@ fn Combiner.rewind(edit self) {
 
 // Adds the next `rounds` samples to each line, behind those that are waiting.
 inline fn Combiner.fill_lines(edit self, rounds: Size, buffers: [Buffer], edit cursors: Cursors) {
-  proved require not @is_weaving, @head <= @latency, rounds <= @tile_rounds
+  proved require not @is_weaving, @head <= @longest_delay, rounds <= @tile_rounds
   proved require is_acceptable(@calibration, buffers),
     are_past(@calibration, buffers, cursors, @next)
 
@@ -444,7 +445,7 @@ inline fn Combiner.fill_lines(edit self, rounds: Size, buffers: [Buffer], edit c
 
     invariant every done in 0..slot { (old self).is_queued_in(@lines, buffers, done, rounds) }
 
-    edit line = @lines[slot * @stride + @head + @latency - turn.delay..][..rounds]
+    edit line = @lines[slot * @stride + @head + @longest_delay - turn.delay..][..rounds]
     fill_line(@calibration, slot, @next, buffers, edit cursors[slot], edit line)
   }
 }

@@ -102,7 +102,7 @@ pub spec fn sample_at(format: Format, correction: Correction, bytes: [u8], index
 pub spec fn wait_of(calibration: Calibration, slot: Int) -> Int {
   require 0 <= slot < calibration.order.size
 
-  calibration.latency() - calibration.order[slot].delay
+  calibration.longest_delay() - calibration.order[slot].delay
 }
 
 // Says whether a code is marked as good just if it's inside the range, and has its nearest level.

@@ -93,8 +93,8 @@ pub fn Weaver.of(calibration: Calibration) -> Weaver? {
   claim if result is some(weaver) { identical(weaver.calibration, calibration) }
 
   Calibration { format, order } = calibration
-  latency = calibration.latency()
-  if order.size == 1 or order.any(turn => latency - turn.delay > max_wait) { return none }
+  longest_delay = calibration.longest_delay()
+  if order.size == 1 or order.any(turn => longest_delay - turn.delay > max_wait) { return none }
 
   var converters: [Converter; max_converters] = [0; max_converters], locations = Locations {}
   for slot, turn in order { converters[slot] = turn.converter }
@@ -138,12 +138,12 @@ fn Delays.new(calibration: Calibration) -> Delays {
 
   claim result.is_for(calibration)
 
-  latency = calibration.latency()
+  longest_delay = calibration.longest_delay()
   var delays = Delays {}
   for lane in 0..8 * calibration.order.size {
     invariant every done in 0..lane { delays.lane_is_for(calibration, done / 32, done % 32) }
 
-    wait = latency - calibration.order[lane / 8].delay
+    wait = longest_delay - calibration.order[lane / 8].delay
     delays.indexes[lane / 32][lane % 32] = u16((round_in(lane % 32) - wait).floor_mod(8))
     delays.waits[lane / 32][lane % 32] = if round_in(lane % 32) < wait { 0xffff } else { 0 }
   }

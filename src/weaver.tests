@@ -20,7 +20,7 @@ fn expect_plain_result(calibration: Calibration, lengths: [Int], edit rng: Rng) 
   Calibration { format, order } = calibration
   var weaver = Weaver.of(calibration) else panic("the delays are short")
   var queues = List.filled_by(order.size, slot => {
-    wait = calibration.latency() - order[slot].delay
+    wait = calibration.longest_delay() - order[slot].delay
     List.filled_by(wait, round => weaver.waiting_code(slot, round))
   })
 
