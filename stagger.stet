@@ -37,6 +37,8 @@ pub type Correction = sample.Correction
 pub type Gain = sample.Gain
 pub type Offset = sample.Offset
 pub const unity = sample.unity
+pub type ClockSkew = calibration.ClockSkew
+pub type Ticks = calibration.Ticks
 
 // What it allows for, and why it may be refused.
 pub type Tolerances = fit.Tolerances
@@ -83,6 +85,11 @@ pub fn calibrate(
   // Only the differences of delays can be measured, and none is longer than it has to be.
   claim if succeeds { result.order[result.order.size - 1].delay == 0 }
 
+  // A ramp isn't fine enough to measure skews.
+  claim if succeeds {
+    every turn in result.order { turn.skew == 0 }
+  }
+
   // Each converter keeps its own correction.
   claim if succeeds {
     survey returns found
@@ -96,6 +103,9 @@ pub fn calibrate(
 
   found = fit.survey(format, converters, buffers, tolerances)
   timed = firing_order(found.windows)
-  turns = timed.map(turn => Turn { ..turn, correction: found.corrections[turn.converter] })
+  turns = timed.map(turn => {
+    Turn { ..turn, correction: found.corrections[turn.converter], skew: 0 }
+  })
+
   Calibration { format, order: turns }
 }

@@ -11,11 +11,16 @@ pub const max_converters = 8
 pub type Converter = Int where 0 <= it < max_converters
 pub type ConverterCount = Int where 1 <= it <= max_converters
 
+// How many ticks after its even one a converter fires, which is negative if it's early.
+pub type ClockSkew = Ticks where -0.25 < it < 0.25
+pub type Ticks = Decimal(6)
+
 pub data Turn {
   converter: Converter,
   // How many samples its buffer lags by. Its sample number `n` was taken in round `n - delay`.
   delay: Size = 0,
   correction: Correction = Correction {},
+  skew: ClockSkew = 0,
 }
 
 // The turns are in firing order.
