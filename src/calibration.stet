@@ -8,6 +8,9 @@ import ./sample { Correction }
 
 pub const max_converters = 8
 
+// To take out skews, a sample is worked out from itself and this many on each side.
+pub const reach = 4
+
 pub type Converter = Int where 0 <= it < max_converters
 pub type ConverterCount = Int where 1 <= it <= max_converters
 
@@ -45,6 +48,13 @@ pub proof fn each_converter_has_a_turn(calibration: Calibration, converter: Int)
 
 // How many rounds the stream runs behind, as it waits for the most delayed buffer.
 pub fn Calibration.latency(self) -> Size { @longest_delay() }
+
+internal fn Calibration.has_skews(self) -> Bool { @order.any(turn => turn.skew != 0) }
+
+// How many rounds a sample waits for its later neighbors.
+internal fn Calibration.look_ahead(self) -> Size {
+  if @has_skews() { reach.ceil_div(@order.size) } else { 0 }
+}
 
 internal fn Calibration.longest_delay(self) -> Size {
   claim every turn in @order { turn.delay <= result }

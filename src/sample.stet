@@ -6,7 +6,7 @@ pub const levels_per_code = 16
 // A correction's gain and offset have 15 fractional bits, so this stands for 1.
 pub const unity = 1 << 15
 
-pub type Mark = good | clipped | hole
+pub type Mark = good | clipped | hole | untimed
 
 // The level is in the high 21 bits and the mark in the low ones, so one shuffle moves both.
 pub type Sample = distinct i32
@@ -15,18 +15,42 @@ const level_shift = 11
 internal const level_mask = -(1 << level_shift)
 internal const clipped_bit = 1
 const hole_bit = 2
+const untimed_bit = 4
 
 pub const hole = Sample(hole_bit)
 
 pub fn Sample.mark(self) -> Mark {
   if (i32(self) & hole_bit) != 0 { return :hole }
-  if (i32(self) & clipped_bit) != 0 { :clipped } else { :good }
+  if (i32(self) & clipped_bit) != 0 { return :clipped }
+  if (i32(self) & untimed_bit) != 0 { :untimed } else { :good }
 }
 
 // The corrected reading in sixteenths of a code, or none for a hole.
 pub fn Sample.level(self) -> i32? {
   if @mark() is :hole { none } else { i32(self) >> level_shift }
 }
+
+// Taking out a skew gives no level that's further from zero than this.
+internal const max_level = 65_535 * levels_per_code
+
+internal inline fn good_sample(level: i32) -> Sample {
+  require -max_level <= level <= max_level
+
+  Sample(level * (1 << level_shift))
+}
+
+// The other marks outrank this one, so a hole or a clipped sample is returned as it is.
+internal inline fn Sample.untimed(self) -> Sample {
+  if @is_reading() { Sample(i32(self) | untimed_bit) } else { self }
+}
+
+// Its level, which an F32 holds exactly. That's NaN if it's missing or clipped, so that whatever is
+// worked out from it is NaN too.
+internal inline fn Sample.trusted_level(self) -> F32 {
+  if @is_reading() { F32(i32(self) >> level_shift) } else { F32.nan() }
+}
+
+inline fn Sample.is_reading(self) -> Bool { (i32(self) & (hole_bit | clipped_bit)) == 0 }
 
 // Within these limits, the correction of a 16-bit code fits in a 32-bit vector lane.
 pub type Gain = i32 where unity / 2 <= it <= unity * 3 / 2

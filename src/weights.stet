@@ -3,57 +3,38 @@
 // One polynomial passes through the sample and its neighbors, each at the time that it was really
 // taken. The weights give that polynomial's value at the even tick (Lagrange interpolation).
 
-import ./calibration { Calibration }
+import ./calibration { Calibration, reach }
 
-// A sample is worked out from itself and this many on each side. They're numbered from the
-// earliest, so its own number is `reach`.
-pub const reach = 4
+// The samples that go into one level. They're numbered from the earliest, so its own is `reach`.
 pub const taps = 2 * reach + 1
 
 pub type Tap = Int where 0 <= it < taps
 
-// Rounding a weight to this many fractional bits moves no level by a hundredth of a code.
-pub const weight_bits = 27
-
-pub type Weight = i32 where -(8 << weight_bits) <= it <= 8 << weight_bits
-
 // Each neighbor's weight applies to its difference from the sample, so the sample's own is 0.
-pub fn weights_for(calibration: Calibration, slot: Size) -> [Weight; taps] {
+pub fn weights_for(calibration: Calibration, slot: Size) -> [F32; taps] {
   claim never panics
   claim terminates
 
-  order = calibration.order
-  var skews: [Lateness; taps] = [0.0; taps], weights: [Weight; taps] = [0; taps]
+  // When each sample was taken, in ticks from the even one.
+  var times = [0.0; taps], weights = [F32(0.0); taps]
   for tap in 0..taps {
-    skews[tap] = F64(order[(slot + tap - reach).floor_mod(order.size)].skew)
+    turn = calibration.order[(slot + tap - reach).floor_mod(calibration.order.size)]
+    times[tap] = F64(tap - reach) + F64(turn.skew)
   }
 
   for tap in 0..taps {
-    if tap == reach { continue }
-    weights[tap] = i32((share(skews, tap) * F64(1 << weight_bits)).round().to_int() else never)
+    if tap != reach { weights[tap] = F32(share(times, tap)) }
   }
 
   weights
 }
 
-type Lateness = F64 where -0.25 <= it <= 0.25
-
-// At the even tick, the value of the polynomial that's 1 at this neighbor, and 0 at every other
-// tap.
-fn share(skews: [Lateness; taps], neighbor: Tap) -> F64 {
-  require neighbor != reach
-
-  claim -8.0 <= result <= 8.0
-
+// The value at time 0 of the polynomial that's 1 at this neighbor, and 0 at every other tap.
+fn share(times: [F64; taps], neighbor: Tap) -> F64 {
   var product = 1.0
-  for tap in 0..taps {
-    if tap != neighbor {
-      product *= time(skews, tap) / (time(skews, tap) - time(skews, neighbor))
-    }
+  for tap, time in times {
+    if tap != neighbor { product *= time / (time - times[neighbor]) }
   }
 
   product
 }
-
-// When a tap's sample was taken, in ticks from the even one.
-fn time(skews: [Lateness; taps], tap: Tap) -> F64 { F64(tap - reach) + skews[tap] }

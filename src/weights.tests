@@ -9,7 +9,7 @@ fn with_skews(skews: [ClockSkew]) -> Calibration {
 }
 
 test "a sample that's on time needs nothing from its neighbors" (other: ClockSkew) {
-  expect weights_for(with_skews([0, other]), 0) == [0; taps]
+  expect weights_for(with_skews([0, other]), 0) == [F32(0.0); taps]
 }
 
 test "the weights give any polynomial of up to the eighth degree at its even tick" (
@@ -24,9 +24,7 @@ test "the weights give any polynomial of up to the eighth degree at its even tic
       })
 
       var level = values[4]
-      for tap, weight in weights {
-        level += F64(weight) / F64(1 << weight_bits) * (values[tap] - values[4])
-      }
+      for tap, weight in weights { level += F64(weight) * (values[tap] - values[4]) }
 
       expect level.abs() < 4e-8
     }
