@@ -46,8 +46,9 @@ pub proof fn each_converter_has_a_turn(calibration: Calibration, converter: Int)
   pigeonhole_in_range(calibration.order, turn => turn.converter, 0, calibration.order.size)
 }
 
-// How many rounds the stream runs behind, as it waits for the most delayed buffer.
-pub fn Calibration.latency(self) -> Size { @longest_delay() }
+// How many rounds the stream runs behind, as it waits for the most delayed buffer, and then for the
+// neighbors that take out any skews.
+pub fn Calibration.latency(self) -> Int { @longest_delay() + @look_ahead() }
 
 internal fn Calibration.has_skews(self) -> Bool { @order.any(turn => turn.skew != 0) }
 

@@ -4,7 +4,8 @@
 // how much a converter has delivered, which is why a stall can't shift anything.
 //
 // While every converter delivers, a Weaver does the work in one pass. Whatever it can't take, such
-// as a stall, goes through a delay line for each converter.
+// as a stall, goes through a delay line for each converter. If there are skews, a Retimer then
+// takes them out of whatever those two have made.
 
 part proofs/combiner, proofs/handover
 
@@ -15,6 +16,7 @@ import ./model {
   code_at_bit, delivered, end_of, has_sample, is_acceptable, is_delivered, sample_for, wait_of,
 }
 import ./packing { BitInByte, Bits, Buffer, Format }
+import ./retimer { Retimer }
 import ./sample { Sample, hole }
 import ./unpack { unpack }
 import ./vectors { window_size }
@@ -46,6 +48,7 @@ pub type Combiner {
   weaver: Weaver?,
   // Whether the samples that are waiting are in the weaver, and not in the lines.
   is_weaving: Bool = false,
+  retimer: Box<Retimer>?,
 }
   claim @longest_delay == @calibration.longest_delay()
     and @lines.size == @stride * @calibration.order.size
@@ -120,7 +123,8 @@ pub fn Combiner.new(take calibration: Calibration) -> Combiner {
   tile_rounds = if weaver is none { long_tile } else { short_tile }
   stride = (2 * longest_delay + tile_rounds).round_up(8)
   lines = List.filled(stride * calibration.order.size, hole)
-  Combiner { calibration, longest_delay, lines, stride, tile_rounds, weaver }
+  retimer = if calibration.has_skews() { Box.of(Retimer(calibration)) } else { none }
+  Combiner { calibration, longest_delay, lines, stride, tile_rounds, weaver, retimer }
 }
 
 // Takes the next `rounds` sample numbers from the buffers, and returns one sample for each
@@ -174,6 +178,41 @@ pub fn Combiner.combine_into(edit self, buffers: [Buffer], edit out: [Sample]) f
   claim never panics
   claim terminates
 
+  @align(buffers, edit out)
+  if edit @retimer is some(retimer) { retimer.retime(edit out) }
+}
+
+// Returns the samples that are still waiting for later ones, at the end of a shot.
+pub fn Combiner.finish(take self) -> List<Sample> {
+  spec count = old @calibration.order.size
+
+  require @next + @calibration.latency() <= max_rounds
+
+  claim result.size == @calibration.latency() * count
+  claim every at in 0..result.size { result[at] == @queued([], at % count, at / count) }
+  claim never panics
+  claim terminates
+
+  @combine(@calibration.latency(), []) catch _ { never }
+}
+
+// Fills `out` with the corrected samples in firing order, as if there were no skews.
+inline fn Combiner.align(edit self, buffers: [Buffer], edit out: [Sample]) fails BlockError {
+  require out.size % @calibration.order.size == 0
+  require @next + out.size / @calibration.order.size <= max_rounds
+
+  claim succeeds == is_acceptable(old @calibration, buffers)
+  claim if fails error {
+    error.is_true_of(old @calibration.format, old @calibration.order.size, buffers)
+  }
+
+  claim if succeeds {
+    @has_advanced(old self, buffers, out, out.size / old @calibration.order.size)
+  }
+
+  claim if fails { identical(self, old self) and out == old out }
+  claim identical(@calibration, old @calibration)
+
   // The weaver only accepts one buffer from each converter, and such a block is never refused.
   if @is_weaving and edit @weaver is some(weaver) and weaver.locations.skipped_bits == 0 {
     spec start = weaver
@@ -188,20 +227,6 @@ pub fn Combiner.combine_into(edit self, buffers: [Buffer], edit out: [Sample]) f
 
   check_buffers(@calibration.format, @calibration.order.size, buffers)
   @combine_in_parts(buffers, edit out)
-}
-
-// Returns the samples that are still waiting for more delayed ones, at the end of a shot.
-pub fn Combiner.finish(take self) -> List<Sample> {
-  spec count = old @calibration.order.size
-
-  require @next + @calibration.latency() <= max_rounds
-
-  claim result.size == @calibration.latency() * count
-  claim every at in 0..result.size { result[at] == @queued([], at % count, at / count) }
-  claim never panics
-  claim terminates
-
-  @combine(@calibration.latency(), []) catch _ { never }
 }
 
 // For each slot, how many of the block's buffers it has finished with.
