@@ -10,4 +10,4 @@ stet build tests/benchmark.stet --no-avx512 -o tmp/benchmark-avx2
 tmp/benchmark-avx2
 
 # The benchmark has no stalls, so these try the handovers on the processor's real shuffles.
-stet test --optimized tests/stream.tests src/weaver.tests src/combiner.tests
+stet test --optimized tests/stream.tests src/weaver.tests src/combiner.tests src/retimer.tests

@@ -2,7 +2,7 @@
 // code a lane at a time, so this is what tries the processor's real shuffles.
 
 import random
-import stagger { Buffer, Calibration, Coding, Combiner, Correction, Format, Sample, Turn }
+import stagger { Buffer, Calibration, Coding, Combiner, Correction, Format, Sample, Ticks, Turn }
 import ./plain { Reading }
 
 // With delays this far apart, everything goes through the delay lines.
@@ -25,6 +25,15 @@ fn Shot.new(format: Format, count: Size, rounds: Size, extra_delay: Size = 0) ->
   rng.shuffle(edit order)
   packed = List.filled_by(count, _ => rng.bytes((rounds * format.bits).ceil_div(8)))
   Shot { calibration: Calibration { format, order }, rounds, packed }
+}
+
+fn Shot.with_skews(take self) -> Shot {
+  var shot = self, rng = random.new(shot.rounds)
+  for slot in 0..shot.packed.size {
+    shot.calibration.order[slot].skew = Ticks.units(rng.between(-249_999, 249_999))
+  }
+
+  shot
 }
 
 // Gives each converter a buffer that holds just one block, as a driver would.
@@ -87,7 +96,8 @@ fn main() -> u8 {
       for coding in Coding.all {
         for extra_delay in [0, long_delay] {
           shot = Shot(Format { bits, coding }, count, 1500, extra_delay)
-          if not [1, 8, 16, 19, 61, 100, 1500].all(block => shot.matches_plain(block)) {
+          blocks = [1, 8, 16, 19, 61, 100, 1500]
+          if not [shot, shot.with_skews()].all(it => blocks.all(block => it.matches_plain(block))) {
             Log.line("{count} converters of {bits} bits differ from the plain version")
             return 1
           }
@@ -104,6 +114,8 @@ fn main() -> u8 {
 
   full = Shot(Format { bits: 12 }, 8, 1 << 18)
   for block in [4096, 64, 61, 16, 8, 1] { full.time_blocks(block) }
+  skewed = full.with_skews()
+  for block in [4096, 16] { skewed.time_blocks(block, " with skews") }
   full.time("the plain version", () => {
     stream = plain.combine(full.calibration, full.rounds, full.buffers(0, full.rounds))
     if stream[stream.size - 1].mark is :hole { panic("the shot was complete") }

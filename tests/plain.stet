@@ -1,5 +1,5 @@
 // The plain, sample-by-sample version of the combiner. It takes a whole shot at once, reads it a
-// bit at a time, and calls none of the package's functions.
+// bit at a time, and calls none of the package's functions but the one that gives the weights.
 //
 // Its claims tie it to the model that the package is proved against, so each checks the other.
 
@@ -7,10 +7,52 @@ part proofs/plain
 
 import stagger { Buffer, Calibration, Format, Mark, Sample, Turn }
 import ../src/model { byte_at, code_at_bit, code_in, has_sample, sample_at, stream_at }
+import ../src/weights { weights_for }
 
 pub data Reading { mark: Mark, level: i32? }
 
+const missing = Reading { mark: :hole, level: none }
+
 pub fn combine(calibration: Calibration, rounds: Size, buffers: [Buffer]) -> List<Reading> {
+  claim result.size == rounds * calibration.order.size
+  claim every at in 0..result.size {
+    is_reading_of(result[at], stream_at(calibration, buffers, at))
+  }
+
+  stream = aligned(calibration, rounds, buffers)
+  if calibration.order.all(turn => turn.skew == 0) { return stream }
+
+  count = calibration.order.size
+  var lag = count
+  while lag < 4 { lag += count }
+  List.filled_by(stream.size, at => {
+    nine = List.filled_by(9, tap => stream.get(at - lag - 4 + tap) else missing)
+    retimed(weights_for(calibration, at % count), nine)
+  })
+}
+
+// The middle one of nine readings, at its even tick.
+fn retimed(weights: [F32; 9], nine: [Reading]) -> Reading {
+  require nine.size == 9
+
+  own = nine[4]
+  if own.mark is :hole | :clipped { return own }
+  untimed = Reading { mark: :untimed, level: own.level }
+  if nine.any(it => it.mark is :hole | :clipped) { return untimed }
+
+  levels = nine.map(it => F32(it.level else panic("only a hole has no level")))
+  var change = F32(0.0)
+  for tap in [0, 1, 2, 3, 5, 6, 7, 8] {
+    change = weights[tap].mul_add(levels[tap] - levels[4], change)
+  }
+
+  level =
+    (levels[4] + change.round_half_even()).to_int(-65_535 * 16, 65_535 * 16) else return untimed
+  Reading { mark: :good, level: i32(level) }
+}
+
+// The stream as it is without skews.
+fn aligned(calibration: Calibration, rounds: Size, buffers: [Buffer]) -> List<Reading> {
   claim result.size == rounds * calibration.order.size
   claim every at in 0..result.size {
     is_reading_of(result[at], stream_at(calibration, buffers, at))
@@ -58,7 +100,7 @@ fn reading(format: Format, turn: Turn, number: Int, buffers: [Buffer]) -> Readin
     return Reading { mark, level: i32((scaled * 16 + 16_384).floor_div(32_768)) }
   }
 
-  Reading { mark: :hole, level: none }
+  missing
 }
 
 fn code_at(format: Format, bytes: [u8], index: Int) -> Int? {

@@ -1,7 +1,7 @@
 // The rules of the combined stream, tried on generated rigs and shots.
 
 import random { Rng }
-import stagger { Buffer, Calibration, Combiner, Correction, Format, Sample, Turn, unity }
+import stagger { Buffer, Calibration, ClockSkew, Combiner, Correction, Format, Sample, Turn, unity }
 import ./plain { Reading }
 
 type Count = Int where 1 <= it <= 8
@@ -160,4 +160,54 @@ test "a stall makes holes of the lost samples, and changes no other" (
   }
 
   expect readings(shot.combine_in_any_blocks(edit rng)) == expected
+}
+
+fn Shot.with_skews(take self, skews: [ClockSkew; 8]) -> Shot {
+  var shot = self
+  for slot in 0..shot.calibration.order.size { shot.calibration.order[slot].skew = skews[slot] }
+  shot
+}
+
+test "with skews, the stream matches the plain version however it's cut" (
+  format: Format,
+  count: Count,
+  skews: [ClockSkew; 8],
+  is_steady: Bool,
+  seed: Int,
+) {
+  var rng = random.new(seed)
+  even = if is_steady {
+    any_steady_shot(format, count, edit rng)
+  } else {
+    any_shot(format, count, edit rng)
+  }
+
+  shot = even.with_skews(skews)
+  rounds = shot.rounds + shot.calibration.latency()
+  expected = plain.combine(shot.calibration, rounds, shot.buffers())
+  expect readings(shot.combine_in_any_blocks(edit rng)) == expected
+  expect readings(shot.combine_live(() => rng.below(40))) == expected
+}
+
+test "with skews, a stall makes holes, and changes no sample that's still good" (
+  format: Format,
+  count: Count,
+  skews: [ClockSkew; 8],
+  seed: Int,
+) {
+  var rng = random.new(seed)
+  var shot = any_steady_shot(format, count, edit rng).with_skews(skews)
+  before = shot.combine_in_any_blocks(edit rng)
+  lost = shot.deliveries.remove(rng.below(shot.deliveries.size))
+  after = shot.combine_in_any_blocks(edit rng)
+  for number in lost.first..lost.first + format.count(lost.bytes) {
+    expect after[shot.calibration.position(lost.converter, number)] == stagger.hole
+  }
+
+  first = shot.calibration.position(lost.converter, lost.first)
+  last = first + (format.count(lost.bytes) - 1) * count
+  expect after.size == before.size
+  for at, sample in after {
+    if sample.mark() is :good or at < first - 4 or at > last + 4 { expect sample == before[at] }
+  }
 }
