@@ -1,5 +1,6 @@
 // Takes the converters' skews out of a stream that's already corrected and in order.
 
+import cpu/simd512
 import ./calibration { Calibration, reach }
 import ./sample { Sample, good_sample, hole, max_level }
 import ./weights { taps, weights_for }
@@ -59,6 +60,7 @@ simd fn retime_tile(
 ) {
   require out.size <= max_tile
 
+  simd512.enable()
   var levels = [F32(0.0); max_tile + 2 * reach]
   for at in 0..out.size + 2 * reach { levels[at] = samples[at].trusted_level() }
   for at in 0..out.size {

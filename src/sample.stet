@@ -41,7 +41,7 @@ internal inline fn good_sample(level: i32) -> Sample {
 
 // The other marks outrank this one, so a hole or a clipped sample is returned as it is.
 internal inline fn Sample.untimed(self) -> Sample {
-  if @is_reading() { Sample(i32(self) | untimed_bit) } else { self }
+  Sample(i32(self) | if @is_reading() { untimed_bit } else { 0 })
 }
 
 // Its level, which an F32 holds exactly. That's NaN if it's missing or clipped, so that whatever is
