@@ -18,7 +18,7 @@ import ./statistics { Line, mean, median_code, median_step, variance, variance_o
 const min_rest = 32
 
 // How many standard errors of noise to allow for. Chance exceeds it less than once in a million.
-const confidence = 5.0
+pub const confidence = 5.0
 
 pub data Ramp {
   // In codes. The swing is negative if the ramp falls.

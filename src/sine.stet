@@ -4,6 +4,14 @@
 // for a skew. Only the frequency is shared. Here that's a `step`, in radians for each of the
 // converter's own samples.
 
+part doubt
+
+import math { pi, tau }
+import ./fit { Tolerances }
+import ./ramp { confidence }
+import ./spectrum { power_spectrum, size_bits_for }
+import ./statistics { median }
+
 // Time counts from the recording's center. The sines then have nothing in common with the cosines
 // or with a constant, so each can be fitted by itself.
 data Point { time: F64, code: F64, cosine: F64, sine: F64 }
