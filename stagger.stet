@@ -11,9 +11,10 @@ import ./src/delivery
 import ./src/fit
 import ./src/order { Timing, firing_order, has_lags }
 import ./src/packing
-import ./src/recording { is_complete, is_due }
+import ./src/recording { check_recordings, is_complete, is_due }
 import ./src/refusal
 import ./src/sample
+import ./src/tone
 
 // What the converters deliver.
 pub type Format = packing.Format
@@ -108,4 +109,14 @@ pub fn calibrate(
   })
 
   Calibration { format, order: turns }
+}
+
+// Returns the calibration with each converter's skew, in place of any that it had.
+//
+// The buffers are like a ramp's, with no sample missing. The signal has to be one steady sine tone,
+// from 0.02 to 0.4 of the combined rate.
+pub fn measure_skews(calibration: Calibration, buffers: [Buffer]) -> Calibration fails Refusal {
+  (format, count) = (calibration.format, calibration.order.size)
+  check_recordings(format, count, buffers)
+  tone.with_measured_skews(calibration, recording.all_recorded_codes(format, count, buffers))
 }

@@ -1,7 +1,8 @@
 // Converters that stand in for hardware, in the demo and the tests.
 
+import math { tau }
 import random { Rng }
-import stagger { Buffer, Format }
+import stagger { Buffer, Calibration, Correction, Format, Turn, unity }
 
 pub data Channel {
   slot: Size,
@@ -79,6 +80,26 @@ pub fn Rig.record_shapes(edit self, ticks: Size, shape: fn(Int, F64) -> F64) -> 
     shape(converter, (time - start) / F64(ticks))
   })
 }
+
+// Records a sine. Its frequency is a share of the combined rate, and its amplitude is in codes.
+pub fn Rig.record_tone(edit self, rounds: Size, frequency: F64, amplitude: F64) -> List<List<u8>> {
+  (height, phase) = (amplitude / F64(@format.max_code()), tau * @rng.float())
+  @record(rounds, time => height * (tau * frequency * time + phase).sin())
+}
+
+// The order, delays and corrections that a perfect ramp would give.
+pub fn Rig.true_calibration(self) -> Calibration {
+  var order = List.filled(@channels.size, Turn { converter: 0 })
+  for converter, channel in @channels {
+    gain = F64(unity) / channel.gain
+    correction = Correction { gain: nearest(gain), offset: nearest(-channel.zero * gain) }
+    order[channel.slot] = Turn { converter, delay: channel.delay, correction }
+  }
+
+  Calibration { format: @format, order }
+}
+
+fn nearest(value: F64) -> i32 { i32(value.round().to_int() else panic("it isn't a number")) }
 
 // Delivers each converter's recording whole, in one buffer.
 pub fn as_buffers(recordings: [List<u8>]) -> List<Buffer> {

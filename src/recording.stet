@@ -145,3 +145,14 @@ pub fn recorded_codes(format: Format, buffers: [Buffer], converter: Converter) -
 
   codes
 }
+
+// Each converter's codes, by its number.
+pub fn all_recorded_codes(
+  format: Format,
+  converters: ConverterCount,
+  buffers: [Buffer],
+) -> List<List<i16>> {
+  proved require is_complete(format, converters, buffers)
+
+  List.filled_by(converters, converter => recorded_codes(format, buffers, converter))
+}

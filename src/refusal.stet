@@ -16,6 +16,9 @@ pub type Refusal =
   | different_ramps(Int, Int)
   | ambiguous_order(Int, Int)
   | uneven_timing(Int, Int)
+  // Only a tone gets these.
+  | poor_tone
+  | too_skewed(Int)
 
 pub Refusal is Shown {
   fn text(self) -> Text {
@@ -26,13 +29,15 @@ pub Refusal is Shown {
       :missing_sample(c, number) => "converter {c} is missing sample number {number}"
       :no_ramp(c) => "converter {c} didn't record a ramp from one level to another"
       :no_rest(c) => "converter {c} needs a longer or steadier rest before and after the ramp"
-      :clipped(c) => "the ramp reaches the end of converter {c}'s range"
+      :clipped(c) => "the signal reaches the end of converter {c}'s range"
       :too_steep(c) => "the ramp is too steep for converter {c} to time it"
       :too_small => "the ramp covers too little of the range to match the gains over all of it"
       :mismatched(c) => "converter {c}'s gain or zero is too far from the others' to correct"
       :different_ramps(a, b) => "converters {a} and {b} disagree on how long the ramp took"
       :ambiguous_order(a, b) => "the ramp fits more than one order of converters {a} and {b}"
       :uneven_timing(a, b) => "converters {a} and {b} don't fire a whole number of ticks apart"
+      :poor_tone => "the recording isn't one steady tone, or leaves a skew in doubt"
+      :too_skewed(c) => "converter {c} fires a quarter of a tick or more from its even place"
     }
   }
 }

@@ -1,0 +1,187 @@
+// Compares the converters' phases on a tone, to find their skews.
+
+import math { tau }
+import ./calibration { Calibration, ClockSkew, Ticks, Turn }
+import ./frequency { find_step }
+import ./ramp { confidence }
+import ./refusal { Refusal }
+import ./sample { Correction, unity }
+import ./sine { Fit, Response, wrapped }
+
+// In ticks.
+const max_doubt = 0.001
+
+// Fewer samples than this don't give a usable measure of the noise.
+const min_samples = 32
+
+// A tone's amplitude is at least this many times its doubt. The best fit to noise has about one.
+const min_clarity = 10.0
+
+// After their corrections, the converters have to agree on the tone to this share of its amplitude.
+const max_disagreement = 0.02
+
+// In codes. The smallest ramp that's accepted can leave their middles this much further apart.
+const max_zero_error = 4.0
+
+// `recordings` has each converter's codes, by its number.
+pub fn with_measured_skews(calibration: Calibration, recordings: [List<i16>]) -> Calibration
+    fails Refusal {
+  require recordings.size == calibration.order.size
+
+  Calibration { format, order } = calibration
+  for converter, codes in recordings {
+    if codes.any(code => format.is_clipped(code)) { fail :clipped(converter) }
+  }
+
+  skews = measure(calibration, recordings) else fail :poor_tone
+  Calibration { format, order: with_skews(order, skews) }
+}
+
+// Refuses the skews if any is too large for a turn.
+fn with_skews(order: [Turn], skews: [Ticks]) -> List<Turn> fails Refusal {
+  require skews.size == order.size
+
+  List.filled_by(order.size, slot => {
+    skew = ClockSkew.of(skews[slot]) else fail Refusal.too_skewed(furthest_out(order, skews))
+    Turn { ..order[slot], skew }
+  })
+}
+
+// The converter with the largest skew, or the lowest-numbered of those.
+fn furthest_out(order: [Turn], skews: [Ticks]) -> Int {
+  require 1 <= skews.size == order.size
+
+  var worst: Size = 0
+  for slot in 1..order.size {
+    (size, largest) = (skews[slot].abs(), skews[worst].abs())
+    if size > largest or (size == largest and order[slot].converter < order[worst].converter) {
+      worst = slot
+    }
+  }
+
+  order[worst].converter
+}
+
+// What one converter shows of the tone.
+data Sighting {
+  // In codes, after its correction.
+  amplitude: F64,
+  middle: F64,
+  // In radians, in the first round that the most delayed converter recorded.
+  phase: F64,
+  // The most that the phase may be off by, if the step is right.
+  doubt: F64,
+  noise: F64,
+  response: Response,
+}
+
+// Each slot's skew, or none if the recordings aren't of one steady tone, or leave one in doubt.
+fn measure(calibration: Calibration, recordings: [List<i16>]) -> List<Ticks>? {
+  require recordings.size == calibration.order.size
+
+  if recordings.any(codes => codes.size < min_samples) { return none }
+  step = try find_step(recordings)
+  var sightings = List<Sighting>()
+  for turn in calibration.order {
+    wait = F64(calibration.longest_delay() - turn.delay)
+    sightings.push(try sight(recordings[turn.converter], step, turn.correction, wait))
+  }
+
+  if not agree(sightings) { return none }
+  tone = try best_tone(sightings, step)
+  if not skew_doubts(sightings).all(doubt => doubt <= max_doubt * tone.abs()) { return none }
+  centered(lateness(sightings, tone))
+}
+
+// `wait` is how many rounds after the most delayed converter's this one's sample 0 was taken.
+fn sight(codes: [i16], step: F64, correction: Correction, wait: F64) -> Sighting? {
+  fit = Fit(codes, step)
+  noise = fit.noise()
+  doubt = fit.doubt(noise) / fit.amplitude()
+  if not (doubt * min_clarity <= 1.0) or fit.has_other_tone() { return none }
+
+  response = fit.response()
+  Sighting {
+    amplitude: fit.amplitude() * F64(correction.gain) / F64(unity),
+    middle: (fit.middle() * F64(correction.gain) + F64(correction.offset)) / F64(unity),
+    phase: fit.phase() - step * wait,
+    doubt,
+    noise,
+    response: Response { ..response, lever: response.lever - wait },
+  }
+}
+
+// A second tone with the first one's alias leaves no residual, and nor does one that each converter
+// sees as a constant. They only show as different amplitudes or middles.
+fn agree(sightings: [Sighting]) -> Bool {
+  amplitude = average(sightings, it => it.amplitude)
+  middle = average(sightings, it => it.middle)
+  limit = max_disagreement * amplitude
+  sightings.all(it => {
+    (it.amplitude - amplitude).abs() <= limit
+      and (it.middle - middle).abs() <= limit + max_zero_error
+  })
+}
+
+// Of the tones up to half the rate that have this alias, the one whose phases lie closest to the
+// even ticks. It's in radians a tick, and negative if the alias runs backward.
+fn best_tone(sightings: [Sighting], step: F64) -> F64? {
+  count = F64(sightings.size)
+  tones = List.filled_by(sightings.size, cycles => wrapped((step + tau * F64(cycles)) / count))
+  tones.max_by(tone => {
+    (cosine, sine) = resultant(sightings, tone)
+    cosine.hypot(sine)
+  })
+}
+
+// Takes each slot's even tick out of its phase, and adds up what's left as unit vectors.
+fn resultant(sightings: [Sighting], tone: F64) -> (F64, F64) {
+  leads = leads_of(sightings, tone)
+  (leads.sum(lead => lead.cos()), leads.sum(lead => lead.sin()))
+}
+
+fn leads_of(sightings: [Sighting], tone: F64) -> List<F64> {
+  List.filled_by(sightings.size, slot => sightings[slot].phase - tone * F64(slot))
+}
+
+// How many ticks late each slot fires, from an instant that's somewhere among them.
+fn lateness(sightings: [Sighting], tone: F64) -> List<F64> {
+  (cosine, sine) = resultant(sightings, tone)
+  leads_of(sightings, tone).map(lead => wrapped(lead - sine.atan2(cosine)) / tone)
+}
+
+// The most that each phase's difference from their average may be off by, in radians.
+fn skew_doubts(sightings: [Sighting]) -> List<F64> {
+  count = F64(sightings.size)
+  stiffness = sightings.sum(it => it.response.stiffness)
+  step_doubt = confidence * sightings.sum(it => it.noise * it.response.stiffness).sqrt() / stiffness
+  lever = average(sightings, it => it.response.lever)
+  squares = sightings.sum(it => it.doubt.powi(2))
+  sightings.map(it => {
+    // Its own error is partly in the average, and the others' errors are there too.
+    others = squares - it.doubt.powi(2)
+    own = ((count - 1.0) * it.doubt).powi(2)
+    ((own + others).sqrt() / count).hypot((it.response.lever - lever) * step_doubt)
+  })
+}
+
+// Takes out the average, and rounds. The last one takes up the rounding, so that they add up to
+// zero.
+fn centered(times: [F64]) -> List<Ticks>? {
+  middle = average(times, time => time)
+  var skews = List<Ticks>(), total: Ticks = 0
+  for slot, time in times {
+    skew = if slot == times.size - 1 {
+      -total
+    } else {
+      try Ticks.from_float(time - middle, :half_even)
+    }
+
+    skews.push(skew)
+    total += skew
+  }
+
+  skews
+}
+
+inline fn average<T>(items: [T], value: fn(T) -> F64) -> F64 { items.sum(value) / F64(items.size) }
