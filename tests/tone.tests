@@ -2,8 +2,10 @@
 
 import math { tau }
 import random
-import stagger { Buffer, Calibration, Combiner, Format, Turn, levels_per_code }
+import stagger { Buffer, Calibration, Coding, Format, Turn }
 import ../examples/simulated_rig { Channel, Rig, as_buffers }
+
+type Count = Int where 1 <= it <= 8
 
 const twelve_bits = Format { bits: 12 }
 
@@ -127,4 +129,131 @@ test "a skew of a quarter of a tick or more is refused, if the tone is good" {
 test "the converter that's furthest out is named, though an earlier one is out too" {
   var rig = large_rig([0.0, 0.3, 0.0, 0.0, 0.0, -0.35, 0.0, 0.05])
   expect rig.measured_on(1000, 0.1037, 1800.0) fails :too_skewed(4)
+}
+
+fn any_rig(format: Format, count: Count, noise: F64, seed: Int) -> Rig {
+  var rig = Rig(format, count, noise, seed)
+
+  // Once their average is out, these reach almost a quarter of a tick.
+  for edit channel in rig.channels {
+    channel.skew = if rig.rng.chance(0.5) { 0.124 } else { -0.124 }
+  }
+
+  rig
+}
+
+test "a good tone is accepted at any frequency, on any rig" (
+  count: Count,
+  coding: Coding,
+  seed: Int,
+) {
+  var rig = any_rig(Format { bits: 12 + seed.floor_mod(5), coding }, count, 0.5, seed)
+  frequency = 0.02 + 0.38 * rig.rng.float()
+
+  // README.md says to keep clear of these, where a converter sees four places on the sine or fewer.
+  cycles = frequency * F64(count)
+  if [3.0, 4.0].any(places => (cycles - (cycles * places).round() / places).abs() < 0.002) {
+    return
+  }
+
+  calibration = rig.measured_on(1000, frequency, 0.88 * F64(rig.format.max_code()))
+  rig.expect_true_skews(calibration)
+}
+
+test "so it is at the ends of the range, with the largest skews" {
+  var rig = large_rig([0.24, -0.24, -0.24, 0.24, 0.24, -0.24, 0.24, -0.24])
+  calibration = rig.measured_on(1000, each(0.02, 0.1, 0.2, 0.1252, 0.2498, 0.4), 1800.0)
+  rig.expect_true_skews(calibration)
+}
+
+test "a poor tone gives the truth or a refusal" (format: Format, count: Count, seed: Int) {
+  var rig = any_rig(format, count, [0.0, 0.2, 0.5, 5.0][seed.floor_mod(4)], seed)
+  for edit channel in rig.channels {
+    channel.bow = [-0.5, 0.0, 0.5][rig.rng.below(3)]
+    channel.delay = rig.rng.below([5, 300, 100_000][(seed / 4).floor_mod(3)])
+  }
+
+  // It's at or near a frequency at which each converter sees just a few places on the sine.
+  steps = count * rig.rng.between(1, 12)
+  fraction = F64(rig.rng.between(1, max(steps * 2 / 5, 1))) / F64(steps)
+  slip = [0.0, 1e-6, 1e-4, 1e-2][rig.rng.below(4)] * rig.rng.normal()
+  frequency = (fraction + slip).clamp(0.02, 0.4)
+  amplitude = [0.02, 0.3, 0.9][rig.rng.below(3)] * F64(format.max_code())
+  rounds = [1, 32, 100, 700][rig.rng.below(4)]
+  calibration = rig.measured_on(rounds, frequency, amplitude) catch refusal {
+    expect refusal is :poor_tone | :clipped(_)
+    return
+  }
+
+  rig.expect_true_skews(calibration)
+}
+
+test "converters may end at different numbers, or be delayed past each other's recordings" {
+  var rig = large_rig()
+  rig.channels[4].delay = each(3, 1200)
+  var recordings = rig.usual_tone()
+  for converter in 0..4 { recordings[converter].truncate(300 + 150 * converter) }
+  rig.expect_true_skews(rig.measured(recordings))
+}
+
+test "a delay that's too long for the frequency to bridge leaves the skews in doubt" {
+  var rig = large_rig()
+  recordings = rig.usual_tone()
+  var calibration = rig.true_calibration()
+  calibration.order[2].delay = each(1_000_000, 1 << 56)
+  expect stagger.measure_skews(calibration, as_buffers(recordings)) fails :poor_tone
+}
+
+test "an error in a converter's gain or zero doesn't pass for a skew" {
+  var rig = large_rig()
+  calibration = rig.true_calibration()
+  (rig.channels[2].gain, rig.channels[5].zero) = (1.015, 30.0)
+  recordings = rig.record_tone(1000, 0.02, 1800.0)
+  large_rig().expect_true_skews(stagger.measure_skews(calibration, as_buffers(recordings)))
+}
+
+test "a faint tone is accepted if it's long enough" {
+  var rig = large_rig()
+  calibration = rig.measured_on(20_000, 0.3037, 20.0)
+  rig.expect_true_skews(calibration)
+}
+
+type Flaw = noise | flat | swells | glides | jumps | stops | square | hum | second_tone
+
+fn flawed(flaw: Flaw, time: F64, length: F64) -> F64 {
+  (tone, progress) = (1800.0 * sine(0.1037, time), time / length)
+  match flaw {
+    :noise => 0.0
+    :flat => 700.0
+    :swells => tone * (0.8 + 0.2 * progress)
+    :glides => 1800.0 * sine(0.1037 + 0.2 * progress / length, time)
+    :jumps => if progress < 0.5 { tone } else { 1800.0 * sine(0.1037, time + 0.2) }
+    :stops => if progress < 0.8 { tone } else { 0.0 }
+    :square => 1800.0 * tone.sign()
+    :hum => tone + 60.0 * sine(3.0, progress)
+    :second_tone => tone + 60.0 * sine(0.1571, time)
+  }
+}
+
+test "whatever isn't one steady tone is refused, even where no skew could be in doubt" {
+  (flaw, count, rounds) = (each(Flaw.all), each(1, 2, 8), each(100, 3000))
+  var rig = Rig(twelve_bits, count, if flaw is :flat { 0.0 } else { 0.5 }, 1)
+  expect rig.measured_by(rounds, time => flawed(flaw, time, F64(rounds * count))) fails :poor_tone
+}
+
+test "a second tone is refused where the converters see it as the first, or as a constant" {
+  var rig = large_rig()
+  other = each(0.125 + 0.1037, 0.25 - 0.1037, 0.125, 0.25)
+  expect rig.measured_by(
+    1000,
+    time => 1800.0 * sine(0.1037, time) + 100.0 * sine(other, time + 1.0),
+  ) fails :poor_tone
+}
+
+test "a single converter's skew is zero, whatever it was" {
+  var rig = Rig(Format { bits: each(8, 12) }, 1, 0.5, 1)
+  var calibration = rig.true_calibration()
+  calibration.order[0].skew = 0.2
+  recordings = rig.record_tone(200, each(0.02, 0.4), 100.0)
+  expect stagger.measure_skews(calibration, as_buffers(recordings)) == rig.true_calibration()
 }
