@@ -2,7 +2,7 @@
 
 import math { tau }
 import random
-import stagger { Buffer, Calibration, Coding, Format, Turn }
+import stagger { Buffer, Calibration, ClockSkew, Coding, Combiner, Format, Turn, levels_per_code }
 import ../examples/simulated_rig { Channel, Rig, as_buffers }
 
 type Count = Int where 1 <= it <= 8
@@ -256,4 +256,67 @@ test "a single converter's skew is zero, whatever it was" {
   calibration.order[0].skew = 0.2
   recordings = rig.record_tone(200, each(0.02, 0.4), 100.0)
   expect stagger.measure_skews(calibration, as_buffers(recordings)) == rig.true_calibration()
+}
+
+// Compares a shot's good samples with the tone itself, at their even ticks.
+fn Rig.effective_bits(edit self, calibration: Calibration, frequency: F64) -> F64 {
+  shot = @record(1000, time => 1800.0 / 2047.0 * sine(frequency, time + 0.3))
+  var combiner = Combiner(calibration), errors = List<F64>()
+  stream = combiner.combine(1000, as_buffers(shot))
+  for tick, sample in (stream + combiner.finish())[calibration.latency() * 8..] {
+    if sample.mark() is :good and sample.level() is some(level) {
+      errors.push(F64(level) / F64(levels_per_code) - 1800.0 * sine(frequency, F64(tick) + 0.3))
+    }
+  }
+
+  expect errors.size > 7900
+  (1800.0 / (3.0 * errors.sum(error => error * error) / F64(errors.size)).sqrt()).log2()
+}
+
+test "measured skews win back the effective bits" {
+  var rig = large_rig()
+  calibration = rig.measured_on(1000, 0.1037, 1800.0)
+  (frequency, least, without) = each((0.01, 10.5, 7.5), (0.1, 10.5, 4.2), (0.2, 9.5, 3.2))
+  expect rig.effective_bits(calibration, frequency) >= least
+  expect (rig.effective_bits(rig.true_calibration(), frequency) - without).abs() < 0.1
+}
+
+test "README.md's effective bits hold, whichever converters are 0.1 tick early or late" {
+  set_time_limit(120s)
+  var rig = large_rig(), calibration = rig.true_calibration()
+  pattern = each(0..256)
+  for edit channel in rig.channels {
+    skew: ClockSkew = if ((pattern >> channel.slot) & 1) == 1 { 0.1 } else { -0.1 }
+    channel.skew = F64(skew)
+    calibration.order[channel.slot].skew = skew
+  }
+
+  for (frequency, least) in [
+    (0.1, 10.7),
+    (0.15, 10.7),
+    (0.2, 9.7),
+    (0.25, 7.3),
+    (0.3, 5.4),
+    (0.4, 2.8),
+  ] {
+    expect rig.effective_bits(calibration, frequency) >= least
+  }
+}
+
+test "a ramp and then a tone calibrate a rig that's mismatched in every way" (
+  count: Count,
+  seed: Int,
+) {
+  var rig = Rig(twelve_bits, count, 0.5, seed)
+  for edit channel in rig.channels { channel.skew *= 5.0 }
+  ramped = stagger.calibrate(twelve_bits, count, as_buffers(rig.record_ramp(10 * count)))
+  expect ramped.order.all(turn => turn.skew == 0)
+  tone = rig.usual_tone()
+  calibration = stagger.measure_skews(ramped, as_buffers(tone))
+  average = rig.channels.sum(channel => channel.skew) / F64(count)
+  for channel in rig.channels {
+    turn = calibration.order[channel.slot]
+    expect (F64(turn.skew) - (channel.skew - average)).abs() <= 0.001
+    expect Turn { ..turn, skew: 0 } == ramped.order[channel.slot]
+  }
 }
