@@ -1,18 +1,71 @@
 // What the stream has to be, a sample at a time. The fast code's claims are stated in these terms,
 // and none of this is compiled.
 
-import ./calibration { Calibration }
+import ./calibration { Calibration, reach }
 import ./packing { BitInByte, Buffer, Format }
-import ./sample { Correction, Mark, Sample, hole }
+import ./sample { Correction, Mark, Sample, good_sample, hole, max_level }
+import ./weights { taps, weights_for }
 
-// The sample at this position of a shot's stream. The slots take turns, and each is held back by
-// its wait.
+// The sample at this position of a shot's stream.
 pub spec fn stream_at(calibration: Calibration, shot: [Buffer], position: Int) -> Sample {
   require position >= 0
 
+  if not calibration.has_skews() { return aligned_at(calibration, shot, position) }
+  retimed(weights_of(calibration, position), nine_around(calibration, shot, position))
+}
+
+// The same as it would be without skews. The slots take turns, and each is held back by its wait.
+pub spec fn aligned_at(calibration: Calibration, shot: [Buffer], position: Int) -> Sample {
+  if position < 0 { return hole }
   (round, slot) = (position / calibration.order.size, position % calibration.order.size)
   delivered(calibration, shot, slot, round - wait_of(calibration, slot))
 }
+
+// How many places later skews make each sample come out.
+pub spec fn lag_of(calibration: Calibration) -> Int {
+  calibration.look_ahead() * calibration.order.size
+}
+
+// The sample that comes out at this position and its neighbors, as they'd be without skews.
+pub spec fn nine_around(calibration: Calibration, shot: [Buffer], position: Int) -> [Sample] {
+  first = position - lag_of(calibration) - reach
+  range_list(0, taps).map(tap => aligned_at(calibration, shot, first + tap))
+}
+
+// The weights for the slot at this position. That they're the right ones is only tested.
+pub spec fn weights_of(calibration: Calibration, position: Int) -> [F32; taps] {
+  opaque
+
+  weights_for(calibration, position.floor_mod(calibration.order.size))
+}
+
+// What the middle one of nine samples becomes.
+pub spec fn retimed(weights: [F32; taps], nine: [Sample]) -> Sample {
+  opaque
+
+  require nine.size == taps
+
+  own = nine[reach]
+  if any sample in nine { sample.mark() is :hole | :clipped } { return own.untimed() }
+  change = change_of(weights, nine).round_half_even().to_int() else return own.untimed()
+  level = level_of(own) + change
+  if -max_level <= level <= max_level { good_sample(i32(level)) } else { own.untimed() }
+}
+
+// The weighted sum of the neighbors' differences from the middle one.
+pub spec fn change_of(weights: [F32; taps], nine: [Sample]) -> F32 {
+  require nine.size == taps
+
+  var change = F32(0.0)
+  for tap in 0..taps {
+    difference = F32(level_of(nine[tap])) - F32(level_of(nine[reach]))
+    if tap != reach { change = weights[tap].mul_add(difference, change) }
+  }
+
+  change
+}
+
+spec fn level_of(sample: Sample) -> i32 { sample.level() else 0 }
 
 // What a slot's sample with this number comes out as. It's a hole if no buffer has it.
 pub spec fn delivered(
@@ -184,4 +237,10 @@ proof fn ignores_other_bytes(format: Format, shift: BitInByte, a: (u8, u8, u8), 
     shift + format.bits <= 16 or a.2 == b.2
 
   claim code_in(format, shift, a.0, a.1, a.2) == code_in(format, shift, b.0, b.1, b.2) by bits
+}
+
+pub proof fn weights_repeat(calibration: Calibration, start: Int, offset: Int) {
+  require start >= 0, offset >= 0, start % calibration.order.size == 0
+
+  claim identical(weights_of(calibration, start + offset), weights_of(calibration, offset))
 }

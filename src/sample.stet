@@ -44,13 +44,11 @@ internal inline fn Sample.untimed(self) -> Sample {
   Sample(i32(self) | if @is_reading() { untimed_bit } else { 0 })
 }
 
-// Its level, which an F32 holds exactly. That's NaN if it's missing or clipped, so that whatever is
-// worked out from it is NaN too.
-internal inline fn Sample.trusted_level(self) -> F32 {
-  if @is_reading() { F32(i32(self) >> level_shift) } else { F32.nan() }
-}
+// Says whether it's neither missing nor clipped.
+internal inline fn Sample.is_reading(self) -> Bool { (i32(self) & (hole_bit | clipped_bit)) == 0 }
 
-inline fn Sample.is_reading(self) -> Bool { (i32(self) & (hole_bit | clipped_bit)) == 0 }
+// What `level` gives, for vector code that tests the mark afterward.
+internal inline fn Sample.level_bits(self) -> i32 { i32(self) >> level_shift }
 
 // Within these limits, the correction of a 16-bit code fits in a 32-bit vector lane.
 pub type Gain = i32 where unity / 2 <= it <= unity * 3 / 2
