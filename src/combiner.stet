@@ -9,11 +9,12 @@
 
 part proofs/combiner, proofs/handover
 
-import ./calibration { Calibration, each_converter_has_a_turn, max_converters }
+import ./calibration { Calibration, each_converter_has_a_turn, max_converters, reach }
 import ./delivery { BlockError, check_buffers }
 import ./interleave { interleave }
 import ./model {
-  code_at_bit, delivered, end_of, has_sample, is_acceptable, is_delivered, sample_for, wait_of,
+  code_at_bit, delivered, end_of, has_sample, is_acceptable, is_delivered, lag_of, retimed,
+  sample_for, wait_of, weights_of,
 }
 import ./packing { BitInByte, Bits, Buffer, Format }
 import ./retimer { Retimer }
@@ -21,6 +22,7 @@ import ./sample { Sample, hole }
 import ./unpack { unpack }
 import ./vectors { window_size }
 import ./weaver { Weaver, fit_their_windows }
+import ./weights { taps }
 
 // The delay lines take this many rounds at a time, which stay in the first-level cache. If there's
 // a weaver, they take fewer, so that it gets the work back soon after a stall.
@@ -60,6 +62,11 @@ pub type Combiner {
   } else {
     not @is_weaving
   }
+  claim if @retimer is some(retimer) {
+    @calibration.has_skews() and identical(retimer.calibration, @calibration)
+  } else {
+    not @calibration.has_skews()
+  }
 
 // One of the samples that a slot is holding back, wherever they're kept.
 pub spec fn Combiner.waiting(self, slot: Int, round: Int) -> Sample {
@@ -85,9 +92,56 @@ pub spec fn Combiner.queued(self, buffers: [Buffer], slot: Int, round: Int) -> S
   }
 }
 
+// The samples that have left the queues, and are kept to take out the skews.
+pub spec fn Combiner.held(self) -> [Sample] {
+  claim result.size == if @calibration.has_skews() { lag_of(@calibration) + reach } else { 0 }
+
+  if @retimer is some(retimer) { retimer.held() } else { [] }
+}
+
+// Those samples, and then the fronts of the queues in firing order.
+pub spec fn Combiner.lined_up(self, buffers: [Buffer], index: Int) -> Sample {
+  require index >= 0
+
+  (at, count) = (index - @held().size, @calibration.order.size)
+  if at < 0 { @held()[index] } else { @queued(buffers, at % count, at / count) }
+}
+
+// The sample that comes out at this place in the next block.
+pub spec fn Combiner.due(self, buffers: [Buffer], at: Int) -> Sample {
+  opaque
+
+  require at >= 0
+
+  if not @calibration.has_skews() { return @lined_up(buffers, at) }
+  retimed(
+    weights_of(@calibration, at),
+    range_list(0, taps).map(tap => @lined_up(buffers, at + tap)),
+  )
+}
+
+// Says whether `out` is the samples that were due, and those that follow are now held or waiting.
+pub spec fn Combiner.has_combined(
+  self,
+  before: Combiner,
+  buffers: [Buffer],
+  out: [Sample],
+) -> Bool {
+  rounds = out.size / before.calibration.order.size
+  identical(@calibration, before.calibration)
+    and @next == before.next + rounds
+    and (every at in 0..out.size { out[at] == before.due(buffers, at) })
+    and (every at, sample in @held() { sample == before.lined_up(buffers, out.size + at) })
+    and every slot in 0..@calibration.order.size {
+      every round in 0..wait_of(@calibration, slot) {
+        @waiting(slot, round) == before.queued(buffers, slot, rounds + round)
+      }
+    }
+}
+
 // Says whether `out` starts with this many rounds from the fronts of the queues, in firing order,
 // and the samples that follow those are now waiting.
-pub spec fn Combiner.has_advanced(
+spec fn Combiner.has_advanced(
   self,
   before: Combiner,
   buffers: [Buffer],
@@ -118,6 +172,8 @@ pub fn Combiner.new(take calibration: Calibration) -> Combiner {
     every round in 0..wait_of(calibration, slot) { result.waiting(slot, round) == hole }
   }
 
+  claim every sample in result.held() { sample == hole }
+
   longest_delay = calibration.longest_delay()
   weaver = Weaver.of(calibration)
   tile_rounds = if weaver is none { long_tile } else { short_tile }
@@ -142,8 +198,7 @@ pub fn Combiner.combine(edit self, rounds: Size, buffers: [Buffer]) -> List<Samp
   }
 
   claim if succeeds {
-    result.size == rounds * @calibration.order.size
-      and @has_advanced(old self, buffers, result, rounds)
+    result.size == rounds * @calibration.order.size and @has_combined(old self, buffers, result)
   } else {
     identical(self, old self)
   }
@@ -168,10 +223,7 @@ pub fn Combiner.combine_into(edit self, buffers: [Buffer], edit out: [Sample]) f
     error.is_true_of(old @calibration.format, old @calibration.order.size, buffers)
   }
 
-  claim if succeeds {
-    @has_advanced(old self, buffers, out, out.size / old @calibration.order.size)
-  }
-
+  claim if succeeds { @has_combined(old self, buffers, out) }
   claim if fails { identical(self, old self) and out == old out }
   claim identical(@calibration, old @calibration)
   claim never allocates
@@ -179,17 +231,17 @@ pub fn Combiner.combine_into(edit self, buffers: [Buffer], edit out: [Sample]) f
   claim terminates
 
   @align(buffers, edit out)
+  spec (middle, aligned) = (self, out)
   if edit @retimer is some(retimer) { retimer.retime(edit out) }
+  proof combines(old self, middle, self, buffers, aligned, out)
 }
 
 // Returns the samples that are still waiting for later ones, at the end of a shot.
 pub fn Combiner.finish(take self) -> List<Sample> {
-  spec count = old @calibration.order.size
-
   require @next + @calibration.latency() <= max_rounds
 
-  claim result.size == @calibration.latency() * count
-  claim every at in 0..result.size { result[at] == @queued([], at % count, at / count) }
+  claim result.size == @calibration.latency() * @calibration.order.size
+  claim every at in 0..result.size { result[at] == @due([], at) }
   claim never panics
   claim terminates
 
@@ -211,7 +263,9 @@ inline fn Combiner.align(edit self, buffers: [Buffer], edit out: [Sample]) fails
   }
 
   claim if fails { identical(self, old self) and out == old out }
-  claim identical(@calibration, old @calibration)
+  claim identical(@calibration, old @calibration) and identical(@retimer, old @retimer)
+  claim never panics
+  claim terminates
 
   // The weaver only accepts one buffer from each converter, and such a block is never refused.
   if @is_weaving and edit @weaver is some(weaver) and weaver.locations.skipped_bits == 0 {

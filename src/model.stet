@@ -36,6 +36,8 @@ pub spec fn nine_around(calibration: Calibration, shot: [Buffer], position: Int)
 pub spec fn weights_of(calibration: Calibration, position: Int) -> [F32; taps] {
   opaque
 
+  claim every weight in result { -8.0 <= weight <= 8.0 }
+
   weights_for(calibration, position.floor_mod(calibration.order.size))
 }
 
@@ -56,13 +58,25 @@ pub spec fn retimed(weights: [F32; taps], nine: [Sample]) -> Sample {
 pub spec fn change_of(weights: [F32; taps], nine: [Sample]) -> F32 {
   require nine.size == taps
 
+  claim if is_steady(weights, nine) { result == 0.0 }
+
   var change = F32(0.0)
   for tap in 0..taps {
+    invariant if is_steady(weights, nine) { change == 0.0 }
+
     difference = F32(level_of(nine[tap])) - F32(level_of(nine[reach]))
     if tap != reach { change = weights[tap].mul_add(difference, change) }
   }
 
   change
+}
+
+spec fn is_steady(weights: [F32; taps], nine: [Sample]) -> Bool {
+  require nine.size == taps
+
+  every tap in 0..taps {
+    -8.0 <= weights[tap] <= 8.0 and level_of(nine[tap]) == level_of(nine[reach])
+  }
 }
 
 spec fn level_of(sample: Sample) -> i32 { sample.level() else 0 }

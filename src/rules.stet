@@ -1,18 +1,22 @@
 // The rules of the stream, proved of a whole shot, and a rule that compares two calibrations.
 // Nothing calls these.
 
+part proofs/rules
+
 import ../stagger { calibrate }
-import ./calibration { Calibration }
+import ./calibration { Calibration, reach }
 import ./combiner { Combiner }
 import ./delivery { BlockError }
 import ./model {
   reads_as, reads_truly, code_at_bit, delivered, end_of, has_sample, is_acceptable, is_missing,
-  sample_at, stream_at, wait_of,
+  sample_at, stream_at, wait_of, aligned_at, change_of, lag_of, nine_around, retimed, weights_of,
+  weights_repeat,
 }
 import ./fit { Tolerances, measure_each, survey }
 import ./packing { Buffer, Format }
 import ./recording { is_complete, is_within, recorded_codes, same_codes }
-import ./sample { Sample, hole }
+import ./sample { Sample, hole, max_level }
+import ./weights { taps }
 
 // The buffers that a caller passes for the sample numbers from `first` to `end`.
 pub data Block { first: Size, end: Size, buffers: [Buffer] }
@@ -42,6 +46,8 @@ pub fn combine_in_blocks(
     spec before = combiner
     part = combiner.combine(block.end - block.first, block.buffers)
     proof queues_the_shot(before, shot, block.buffers, block.end - block.first)
+    proof continues_the_stream(before, shot, block.buffers, stream, part, block.end - block.first)
+    proof still_follows(before, combiner, shot, block.buffers, part, block.end - block.first)
     stream.append(part)
   }
 
@@ -67,10 +73,12 @@ pub proof fn a_stall_shifts_nothing(
   number: Size,
 ) {
   spec (format, turn) = (calibration.format, calibration.order[slot])
-  spec sample = stream_at(calibration, shot, calibration.position(turn.converter, number))
+  spec position = calibration.position(turn.converter, number)
+  spec sample = aligned_at(calibration, shot, position - lag_of(calibration))
 
   require slot < calibration.order.size, is_acceptable(calibration, shot)
 
+  claim comes_out_as(calibration, sample, stream_at(calibration, shot, position))
   claim every buffer in shot {
     if has_sample(format, buffer, turn.converter, number) {
       sample == sample_at(format, turn.correction, buffer.bytes, number - buffer.first)
@@ -78,8 +86,89 @@ pub proof fn a_stall_shifts_nothing(
   }
 
   claim if every buffer in shot { not has_sample(format, buffer, turn.converter, number) } {
-    sample.mark() == :hole and sample.level() is none
+    stream_at(calibration, shot, position) == hole and hole.level() is none
   }
+
+  count = calibration.order.size
+  prove position - lag_of(calibration) == (number + wait_of(calibration, slot)) * count + slot
+  prove sample == delivered(calibration, shot, slot, number)
+  skews_only_move_good_levels(calibration, shot, position)
+}
+
+// Says whether it's the same sample, but for what skews may do to a good one. That stays good, with
+// a level within 65,535 codes of zero, or else it keeps its level and is untimed.
+pub spec fn comes_out_as(calibration: Calibration, own: Sample, sample: Sample) -> Bool {
+  if not calibration.has_skews() or own.mark() is not :good { return sample == own }
+  match sample.mark() {
+    :good => sample.level() is some(level) and -65_535 * 16 <= level <= 65_535 * 16
+    :untimed => sample.level() == own.level()
+    :clipped | :hole => false
+  }
+}
+
+pub proof fn skews_only_move_good_levels(calibration: Calibration, shot: [Buffer], position: Int) {
+  spec own = aligned_at(calibration, shot, position - lag_of(calibration))
+
+  require position >= 0
+
+  claim comes_out_as(calibration, own, stream_at(calibration, shot, position))
+
+  nine = nine_around(calibration, shot, position)
+  is_never_untimed(calibration, shot, position - lag_of(calibration))
+  prove nine[reach] == own
+  unfold retimed(weights_of(calibration, position), nine)
+}
+
+// With skews, a sample is only good if it and the four on each side arrived and weren't clipped.
+// Its level comes from just those nine, so nothing else in the shot can change it.
+pub proof fn a_good_sample_needs_just_nine_good_ones(
+  calibration: Calibration,
+  shot: [Buffer],
+  other_shot: [Buffer],
+  position: Size,
+) {
+  spec own = position - lag_of(calibration)
+  spec sample = stream_at(calibration, shot, position)
+
+  require calibration.has_skews()
+
+  claim if sample.mark() is :good {
+    every at in own - 4..own + 5 { aligned_at(calibration, shot, at).mark() is :good }
+  }
+
+  claim if every at in own - 4..own + 5 {
+    aligned_at(calibration, other_shot, at) == aligned_at(calibration, shot, at)
+  } {
+    stream_at(calibration, other_shot, position) == sample
+  } by {
+    prove nine_around(calibration, other_shot, position) == nine_around(calibration, shot, position)
+  }
+
+  nine = nine_around(calibration, shot, position)
+  if sample.mark() is :good { is_good_among_good(weights_of(calibration, position), nine) }
+  prove every at in own - 4..own + 5 {
+    nine[at - own + 4] == aligned_at(calibration, shot, at)
+      and nine[at - own + 4].mark() is not :untimed
+  } by {
+    is_never_untimed(calibration, shot, at)
+  }
+}
+
+// Nine good samples with one level give a good one with exactly that level.
+pub proof fn a_steady_level_is_exact(calibration: Calibration, shot: [Buffer], position: Size) {
+  spec own = position - lag_of(calibration)
+  spec level = aligned_at(calibration, shot, own).level()
+  spec sample = stream_at(calibration, shot, position)
+
+  require every at in own - 4..own + 5 {
+    aligned_at(calibration, shot, at).mark() is :good
+      and aligned_at(calibration, shot, at).level() == level
+  }
+
+  claim sample.mark() is :good and sample.level() == level
+
+  is_never_untimed(calibration, shot, own)
+  keeps_a_steady_level(weights_of(calibration, position), nine_around(calibration, shot, position))
 }
 
 // Two samples are as far apart in the stream as they were in time, so no two share a place.
@@ -99,13 +188,16 @@ pub proof fn samples_are_evenly_timed(
   claim (distance == 0) == (slots.0 == slots.1 and numbers.0 == numbers.1)
 }
 
-// Whatever has a level is a code that arrived, in the one place that's its own. It's only marked as
-// good if it's inside the converter's range, and its level is the nearest to the exact correction.
-pub proof fn no_sample_is_made_up(calibration: Calibration, shot: [Buffer], position: Size) {
+// Before skews are taken out, whatever has a level is a code that arrived, in the one place that's
+// its own. It's only marked as good if it's inside the converter's range, and its level is the
+// nearest to the exact correction. `skews_only_move_good_levels` takes it from there.
+pub proof fn no_sample_is_made_up(calibration: Calibration, shot: [Buffer], position: Int) {
   spec (format, slot) = (calibration.format, position % calibration.order.size)
   spec turn = calibration.order[slot]
   spec number = position / calibration.order.size - wait_of(calibration, slot)
-  spec sample = stream_at(calibration, shot, position)
+  spec sample = aligned_at(calibration, shot, position)
+
+  require position >= 0
 
   claim if sample.level() is some(level) {
     any buffer in shot {
@@ -155,15 +247,17 @@ spec fn agree(calibration: Calibration, a: [Buffer], b: [Buffer], first: Int, en
   }
 }
 
-// Says whether the samples that are waiting are the shot's latest.
+// Says whether the samples that are held or waiting are the shot's latest.
 spec fn follows(combiner: Combiner, shot: [Buffer]) -> Bool {
   calibration = combiner.calibration
-  every slot in 0..calibration.order.size {
-    every round in 0..wait_of(calibration, slot) {
-      number = combiner.next + round - wait_of(calibration, slot)
-      combiner.waiting(slot, round) == delivered(calibration, shot, slot, number)
+  first = combiner.next * calibration.order.size - combiner.held().size
+  (every at, sample in combiner.held() { sample == aligned_at(calibration, shot, first + at) })
+    and every slot in 0..calibration.order.size {
+      every round in 0..wait_of(calibration, slot) {
+        number = combiner.next + round - wait_of(calibration, slot)
+        combiner.waiting(slot, round) == delivered(calibration, shot, slot, number)
+      }
     }
-  }
 }
 
 spec fn is_queued(combiner: Combiner, shot: [Buffer], buffers: [Buffer], rounds: Int) -> Bool {
@@ -193,14 +287,19 @@ proof fn continues_the_stream(
 ) {
   spec (calibration, count) = (combiner.calibration, combiner.calibration.order.size)
 
-  require is_queued(combiner, shot, buffers, rounds),
+  require follows(combiner, shot),
+    is_queued(combiner, shot, buffers, rounds),
     stream.size == combiner.next * count,
     part.size == rounds * count
   require every at in 0..stream.size { stream[at] == stream_at(calibration, shot, at) }
-  require every at in 0..part.size { part[at] == combiner.queued(buffers, at % count, at / count) }
+  require every at in 0..part.size { part[at] == combiner.due(buffers, at) }
 
   claim every at in 0..stream.size + part.size {
     (stream + part)[at] == stream_at(calibration, shot, at)
+  }
+
+  prove every at in 0..part.size { part[at] == stream_at(calibration, shot, stream.size + at) } by {
+    is_due_in_the_stream(combiner, shot, buffers, rounds, at)
   }
 }
 

@@ -36,11 +36,16 @@ internal const max_level = 65_535 * levels_per_code
 internal inline fn good_sample(level: i32) -> Sample {
   require -max_level <= level <= max_level
 
+  claim result.mark() is :good and result.level() == level
+
   Sample(level * (1 << level_shift))
 }
 
 // The other marks outrank this one, so a hole or a clipped sample is returned as it is.
 internal inline fn Sample.untimed(self) -> Sample {
+  claim if @mark() is :hole | :clipped { result == self } else { result.mark() is :untimed }
+  claim result.level() == @level()
+
   Sample(i32(self) | if @is_reading() { untimed_bit } else { 0 })
 }
 

@@ -12,29 +12,41 @@ pub type Tap = Int where 0 <= it < taps
 
 // Each neighbor's weight applies to its difference from the sample, so the sample's own is 0.
 pub fn weights_for(calibration: Calibration, slot: Size) -> [F32; taps] {
+  claim every weight in result { -8.0 <= weight <= 8.0 }
   claim never panics
   claim terminates
 
-  // When each sample was taken, in ticks from the even one.
-  var times = [0.0; taps], weights = [F32(0.0); taps]
+  order = calibration.order
+  var skews: [Lateness; taps] = [0.0; taps], weights = [F32(0.0); taps]
   for tap in 0..taps {
-    turn = calibration.order[(slot + tap - reach).floor_mod(calibration.order.size)]
-    times[tap] = F64(tap - reach) + F64(turn.skew)
+    skews[tap] = F64(order[(slot + tap - reach).floor_mod(order.size)].skew)
   }
 
   for tap in 0..taps {
-    if tap != reach { weights[tap] = F32(share(times, tap)) }
+    if tap != reach { weights[tap] = F32(share(skews, tap)) }
   }
 
   weights
 }
 
-// The value at time 0 of the polynomial that's 1 at this neighbor, and 0 at every other tap.
-fn share(times: [F64; taps], neighbor: Tap) -> F64 {
+type Lateness = F64 where -0.25 <= it <= 0.25
+
+// At the even tick, the value of the polynomial that's 1 at this neighbor, and 0 at every other
+// tap.
+fn share(skews: [Lateness; taps], neighbor: Tap) -> F64 {
+  require neighbor != reach
+
+  claim -7.5 <= result <= 7.5
+
   var product = 1.0
-  for tap, time in times {
-    if tap != neighbor { product *= time / (time - times[neighbor]) }
+  for tap in 0..taps {
+    if tap != neighbor {
+      product *= time(skews, tap) / (time(skews, tap) - time(skews, neighbor))
+    }
   }
 
   product
 }
+
+// When a tap's sample was taken, in ticks from the even one.
+fn time(skews: [Lateness; taps], tap: Tap) -> F64 { F64(tap - reach) + skews[tap] }

@@ -6,7 +6,10 @@
 part proofs/plain
 
 import stagger { Buffer, Calibration, Format, Mark, Sample, Turn }
-import ../src/model { byte_at, code_at_bit, code_in, has_sample, sample_at, stream_at }
+import ../src/model {
+  aligned_at, lag_of, nine_around, weights_of, byte_at, code_at_bit, code_in, has_sample, sample_at,
+  stream_at,
+}
 import ../src/weights { weights_for }
 
 pub data Reading { mark: Mark, level: i32? }
@@ -23,39 +26,55 @@ pub fn combine(calibration: Calibration, rounds: Size, buffers: [Buffer]) -> Lis
   if calibration.order.all(turn => turn.skew == 0) { return stream }
 
   count = calibration.order.size
-  var lag = count
-  while lag < 4 { lag += count }
-  List.filled_by(stream.size, at => {
+  lag = (count + 3) / count * count
+  var moved = List<Reading>()
+  for at in 0..stream.size {
+    invariant moved.size == at and every done in 0..at {
+      is_reading_of(moved[done], stream_at(calibration, buffers, done))
+    }
+
+    spec samples = nine_around(calibration, buffers, at)
+    prove lag == lag_of(calibration) and lag >= 4
     nine = List.filled_by(9, tap => stream.get(at - lag - 4 + tap) else missing)
-    retimed(weights_for(calibration, at % count), nine)
-  })
+    weights = weights_for(calibration, at % count)
+    prove identical(weights, weights_of(calibration, at))
+    prove every tap in 0..9 { is_reading_of(nine[tap], samples[tap]) }
+    moved.push(retimed(weights, nine, proof_only(samples)))
+  }
+
+  moved
 }
 
 // The middle one of nine readings, at its even tick.
-fn retimed(weights: [F32; 9], nine: [Reading]) -> Reading {
+fn retimed(weights: [F32; 9], nine: [Reading], samples: ProofOnly<[Sample]>) -> Reading {
   require nine.size == 9
+  proved require samples.size == 9, every tap in 0..9 { is_reading_of(nine[tap], samples[tap]) }
+
+  claim is_reading_of(result, model.retimed(weights, samples))
 
   own = nine[4]
   if own.mark is :hole | :clipped { return own }
   untimed = Reading { mark: :untimed, level: own.level }
   if nine.any(it => it.mark is :hole | :clipped) { return untimed }
 
-  levels = nine.map(it => F32(it.level else panic("only a hole has no level")))
   var change = F32(0.0)
-  for tap in [0, 1, 2, 3, 5, 6, 7, 8] {
-    change = weights[tap].mul_add(levels[tap] - levels[4], change)
+  for tap in 0..9 {
+    difference = F32(level_of(nine[tap])) - F32(level_of(own))
+    if tap != 4 { change = weights[tap].mul_add(difference, change) }
   }
 
-  level =
-    (levels[4] + change.round_half_even()).to_int(-65_535 * 16, 65_535 * 16) else return untimed
-  Reading { mark: :good, level: i32(level) }
+  prove identical(change, model.change_of(weights, samples))
+  level = Int(level_of(own)) + (change.round_half_even().to_int() else return untimed)
+  if level.abs() > 65_535 * 16 { untimed } else { Reading { mark: :good, level: i32(level) } }
 }
+
+fn level_of(reading: Reading) -> i32 { reading.level else panic("only a hole has no level") }
 
 // The stream as it is without skews.
 fn aligned(calibration: Calibration, rounds: Size, buffers: [Buffer]) -> List<Reading> {
   claim result.size == rounds * calibration.order.size
   claim every at in 0..result.size {
-    is_reading_of(result[at], stream_at(calibration, buffers, at))
+    is_reading_of(result[at], aligned_at(calibration, buffers, at))
   }
 
   longest_delay = calibration.order.map(turn => turn.delay).max() else panic("no converters")
@@ -64,7 +83,7 @@ fn aligned(calibration: Calibration, rounds: Size, buffers: [Buffer]) -> List<Re
     for slot, turn in calibration.order {
       invariant stream.size == (round + longest_delay) * calibration.order.size + slot
       invariant every at in 0..stream.size {
-        is_reading_of(stream[at], stream_at(calibration, buffers, at))
+        is_reading_of(stream[at], aligned_at(calibration, buffers, at))
       }
 
       stream.push(reading(calibration.format, turn, round + turn.delay, buffers))

@@ -122,3 +122,39 @@ proof fn advances_twice(
 
   unfold last.has_advanced(middle, buffers, out[done * count..], rounds)
 }
+
+// `middle` is the combiner once it had made `aligned`, which any retimer then turned into `out`.
+proof fn combines(
+  before: Combiner,
+  middle: Combiner,
+  after: Combiner,
+  buffers: [Buffer],
+  aligned: [Sample],
+  out: [Sample],
+) {
+  spec (calibration, count) = (before.calibration, before.calibration.order.size)
+  spec all = before.held() + aligned
+
+  require out.size == aligned.size, out.size % count == 0
+  require middle.has_advanced(before, buffers, aligned, out.size / count)
+  require after.waits_like(middle)
+  require after.held() == all[out.size..]
+  require every at in 0..out.size {
+    out[at]
+      == if calibration.has_skews() {
+        retimed(weights_of(calibration, at), all[at..at + taps])
+      } else {
+        aligned[at]
+      }
+  }
+
+  claim after.has_combined(before, buffers, out)
+
+  unfold middle.has_advanced(before, buffers, aligned, out.size / count)
+  prove every at in 0..all.size { all[at] == before.lined_up(buffers, at) }
+  prove every at in 0..out.size { out[at] == before.due(buffers, at) } by {
+    if calibration.has_skews() {
+      prove all[at..at + taps] == range_list(0, taps).map(tap => before.lined_up(buffers, at + tap))
+    }
+  }
+}
