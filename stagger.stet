@@ -11,10 +11,12 @@ import ./src/delivery
 import ./src/fit
 import ./src/order { Timing, firing_order, has_lags }
 import ./src/packing
-import ./src/recording { check_recordings, is_complete, is_due }
+import ./src/recording { all_recorded_codes, check_recordings, is_complete, is_due }
 import ./src/refusal
 import ./src/sample
-import ./src/tone
+import ./src/tone {
+  differ_in_skews, has_clipped, is_first_clipped, total_skew, with_measured_skews,
+}
 
 // What the converters deliver.
 pub type Format = packing.Format
@@ -116,7 +118,27 @@ pub fn calibrate(
 // The buffers are like a ramp's, with no sample missing. The signal has to be one steady sine tone,
 // from 0.02 to 0.4 of the combined rate.
 pub fn measure_skews(calibration: Calibration, buffers: [Buffer]) -> Calibration fails Refusal {
-  (format, count) = (calibration.format, calibration.order.size)
-  check_recordings(format, count, buffers)
-  tone.with_measured_skews(calibration, recording.all_recorded_codes(format, count, buffers))
+  spec format = calibration.format
+  spec converters = calibration.order.size
+  spec recordings = all_recorded_codes(format, converters, buffers)
+
+  // A bad buffer and a gap come first, just as for a ramp, and then the first converter that clips.
+  claim if succeeds { is_complete(format, converters, buffers) }
+  claim if fails error { is_due(error, format, converters, buffers) }
+  claim if fails :clipped(converter) { is_first_clipped(format, recordings, converter) }
+  claim if is_complete(format, converters, buffers)
+      and recordings.any(codes => has_clipped(format, codes)) {
+    fails :clipped(_)
+  }
+
+  claim if succeeds {
+    differ_in_skews(calibration, result) and total_skew(result.order) == 0
+  }
+
+  claim never panics
+  claim terminates
+
+  check_recordings(calibration.format, calibration.order.size, buffers)
+  codes = all_recorded_codes(calibration.format, calibration.order.size, buffers)
+  with_measured_skews(calibration, codes)
 }

@@ -16,7 +16,7 @@ const settled = 1e-6
 
 // The step that fits the recordings best, or none if the search doesn't settle on one.
 pub fn find_step(recordings: [List<i16>]) -> F64? {
-  require every codes in recordings { not codes.is_empty() }
+  proved require every codes in recordings { not codes.is_empty() }
 
   longest = try recordings.map(codes => codes.size).max()
   var step = try strongest_step(recordings, longest)
@@ -34,7 +34,7 @@ pub fn find_step(recordings: [List<i16>]) -> F64? {
 
 // The step at the peak of the recordings' spectra, which is near enough to refine.
 fn strongest_step(recordings: [List<i16>], longest: Size) -> F64? {
-  require every codes in recordings { 1 <= codes.size <= longest }
+  proved require every codes in recordings { 1 <= codes.size <= longest }
 
   bits = size_bits_for(longest)
   var powers = List.filled((1 << bits) / 2 + 1, 0.0)

@@ -154,5 +154,8 @@ pub fn all_recorded_codes(
 ) -> List<List<i16>> {
   proved require is_complete(format, converters, buffers)
 
+  claim result.size == converters
+  claim every converter, codes in result { is_recording(format, buffers, converter, codes) }
+
   List.filled_by(converters, converter => recorded_codes(format, buffers, converter))
 }

@@ -1,9 +1,9 @@
-// The rules of the stream, proved of a whole shot, and a rule that compares two calibrations.
+// The rules of the stream, proved of a whole shot, and rules that compare two calibrations.
 // Nothing calls these.
 
 part proofs/rules
 
-import ../stagger { calibrate }
+import ../stagger { calibrate, measure_skews }
 import ./calibration { Calibration, reach }
 import ./combiner { Combiner }
 import ./delivery { BlockError }
@@ -14,7 +14,7 @@ import ./model {
 }
 import ./fit { Tolerances, measure_each, survey }
 import ./packing { Buffer, Format }
-import ./recording { is_complete, is_within, recorded_codes, same_codes }
+import ./recording { all_recorded_codes, is_complete, is_within, recorded_codes, same_codes }
 import ./sample { Sample, hole, max_level }
 import ./weights { taps }
 
@@ -336,4 +336,30 @@ pub proof fn cutting_a_ramp_changes_nothing(
   prove if measure_each(format, converters, a, tolerances.nonlinearity) returns x {
     if measure_each(format, converters, b, tolerances.nonlinearity) returns y { identical(x, y) }
   }
+}
+
+// So do two complete deliveries of the same tone.
+pub proof fn cutting_a_tone_changes_nothing(calibration: Calibration, a: [Buffer], b: [Buffer]) {
+  spec (format, converters) = (calibration.format, calibration.order.size)
+
+  require is_complete(format, converters, a), is_complete(format, converters, b)
+  require is_within(format, a, b), is_within(format, b, a)
+
+  // A recording of more than 2^48 samples wouldn't fit in memory.
+  require all_recorded_codes(format, converters, a) returns _
+  require all_recorded_codes(format, converters, b) returns _
+
+  claim if measure_skews(calibration, a) returns x {
+    measure_skews(calibration, b) returns y and x == y
+  }
+
+  claim if measure_skews(calibration, a) fails x { measure_skews(calibration, b) fails x }
+
+  (from_a, from_b) =
+    (all_recorded_codes(format, converters, a), all_recorded_codes(format, converters, b))
+  prove every c in 0..converters { from_a[c] == from_b[c] } by {
+    same_codes(format, a, b, c, from_a[c], from_b[c])
+  }
+
+  prove from_a == from_b
 }

@@ -1,8 +1,9 @@
 // Compares the converters' phases on a tone, to find their skews.
 
 import math { tau }
-import ./calibration { Calibration, ClockSkew, Ticks, Turn }
+import ./calibration { Calibration, ClockSkew, Ticks, Turn, max_converters }
 import ./frequency { find_step }
+import ./packing { Format }
 import ./ramp { confidence }
 import ./refusal { Refusal }
 import ./sample { Correction, unity }
@@ -23,10 +24,42 @@ const max_disagreement = 0.02
 // In codes. The smallest ramp that's accepted can leave their middles this much further apart.
 const max_zero_error = 4.0
 
+// A skew as it was measured, which may be too large for a turn. A tone that could show one beyond
+// this range is far too slow to time anything.
+type Measured = Ticks where -1_000_000_000 <= it <= 1_000_000_000
+
+// Says whether two calibrations differ in nothing but their skews.
+pub spec fn differ_in_skews(a: Calibration, b: Calibration) -> Bool {
+  a.format == b.format
+    and a.order.size == b.order.size
+    and every slot, turn in a.order { Turn { ..turn, skew: b.order[slot].skew } == b.order[slot] }
+}
+
+pub spec fn total_skew(order: [Turn]) -> Int { order.sum(turn => turn.skew.units) }
+
+pub spec fn has_clipped(format: Format, codes: [i16]) -> Bool {
+  half = 1 << (format.bits - 1)
+  any code in codes { not (-half < code < half - 1) }
+}
+
+pub spec fn is_first_clipped(format: Format, recordings: [List<i16>], converter: Int) -> Bool {
+  0 <= converter < recordings.size
+    and has_clipped(format, recordings[converter])
+    and every lower in 0..converter { not has_clipped(format, recordings[lower]) }
+}
+
 // `recordings` has each converter's codes, by its number.
 pub fn with_measured_skews(calibration: Calibration, recordings: [List<i16>]) -> Calibration
     fails Refusal {
   require recordings.size == calibration.order.size
+
+  claim if succeeds {
+    differ_in_skews(calibration, result) and total_skew(result.order) == 0
+  }
+
+  claim if fails error { error is :clipped(_) | :poor_tone | :too_skewed(_) }
+  claim if fails :clipped(converter) { is_first_clipped(calibration.format, recordings, converter) }
+  claim if recordings.any(codes => has_clipped(calibration.format, codes)) { fails :clipped(_) }
 
   Calibration { format, order } = calibration
   for converter, codes in recordings {
@@ -38,8 +71,17 @@ pub fn with_measured_skews(calibration: Calibration, recordings: [List<i16>]) ->
 }
 
 // Refuses the skews if any is too large for a turn.
-fn with_skews(order: [Turn], skews: [Ticks]) -> List<Turn> fails Refusal {
+fn with_skews(order: [Turn], skews: [Measured]) -> List<Turn> fails Refusal {
   require skews.size == order.size
+
+  claim if succeeds {
+    result.size == order.size and every slot, turn in result {
+      turn.skew == skews[slot] and Turn { ..order[slot], skew: turn.skew } == turn
+    }
+  }
+
+  claim if fails error { error == :too_skewed(furthest_out(order, skews)) }
+  claim succeeds == every skew in skews { -0.25 < skew < 0.25 }
 
   List.filled_by(order.size, slot => {
     skew = ClockSkew.of(skews[slot]) else fail Refusal.too_skewed(furthest_out(order, skews))
@@ -48,12 +90,20 @@ fn with_skews(order: [Turn], skews: [Ticks]) -> List<Turn> fails Refusal {
 }
 
 // The converter with the largest skew, or the lowest-numbered of those.
-fn furthest_out(order: [Turn], skews: [Ticks]) -> Int {
+fn furthest_out(order: [Turn], skews: [Measured]) -> Int {
   require 1 <= skews.size == order.size
+
+  claim any slot in 0..order.size {
+    order[slot].converter == result
+      and every skew in skews { skew.units.abs() <= skews[slot].units.abs() }
+  }
 
   var worst: Size = 0
   for slot in 1..order.size {
-    (size, largest) = (skews[slot].abs(), skews[worst].abs())
+    invariant worst < slot
+      and every done in 0..slot { skews[done].units.abs() <= skews[worst].units.abs() }
+
+    (size, largest) = (skews[slot].units.abs(), skews[worst].units.abs())
     if size > largest or (size == largest and order[slot].converter < order[worst].converter) {
       worst = slot
     }
@@ -76,8 +126,12 @@ data Sighting {
 }
 
 // Each slot's skew, or none if the recordings aren't of one steady tone, or leave one in doubt.
-fn measure(calibration: Calibration, recordings: [List<i16>]) -> List<Ticks>? {
+fn measure(calibration: Calibration, recordings: [List<i16>]) -> List<Measured>? {
   require recordings.size == calibration.order.size
+
+  claim if result is some(skews) {
+    skews.size == calibration.order.size and skews.sum(skew => skew.units) == 0
+  }
 
   if recordings.any(codes => codes.size < min_samples) { return none }
   step = try find_step(recordings)
@@ -167,20 +221,24 @@ fn skew_doubts(sightings: [Sighting]) -> List<F64> {
 
 // Takes out the average, and rounds. The last one takes up the rounding, so that they add up to
 // zero.
-fn centered(times: [F64]) -> List<Ticks>? {
-  middle = average(times, time => time)
-  var skews = List<Ticks>(), total: Ticks = 0
-  for slot, time in times {
-    skew = if slot == times.size - 1 {
-      -total
-    } else {
-      try Ticks.from_float(time - middle, :half_even)
-    }
+fn centered(times: [F64]) -> List<Measured>? {
+  require 1 <= times.size <= max_converters
 
-    skews.push(skew)
-    total += skew
+  claim if result is some(skews) {
+    skews.size == times.size and skews.sum(skew => skew.units) == 0
   }
 
+  middle = average(times, time => time)
+  var skews = List<Measured>(), total: Measured = 0
+  for slot, time in times[..times.size - 1] {
+    invariant skews.size == slot and total.units == skews.sum(skew => skew.units)
+
+    skew = try Measured.of(try Ticks.from_float(time - middle, :half_even))
+    skews.push(skew)
+    total = try Measured.of(total + skew)
+  }
+
+  skews.push(-total)
   skews
 }
 
