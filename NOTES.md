@@ -36,3 +36,8 @@ None.
 - With skews, a good sample's level is the value at its even tick of the polynomial through nine samples, each at the time that it was really taken.
 - A skew that's written by hand is used as it is, even if the skews don't average zero or there's only one converter.
 - If two converters are equally far out, the refusal names the lower-numbered one.
+- A tone outside 0.02 to 0.4 of the rate isn't refused for that alone. It's taken to be at most half the rate.
+- A tone needs at least 32 samples from each converter, and on each its amplitude has to be ten times its doubt.
+- A recording isn't one steady tone if another tone, a harmonic or hum stands clear of the noise, and is over about 1% of the tone's amplitude plus half a code. Anything smaller counts as noise.
+- Nor is it if, after the corrections, a converter's amplitude differs from their average by over 2%, or its middle by over 2% of the amplitude plus 4 codes.
+- A single converter's tone has to be steady and clear in those ways, but it can't leave a skew in doubt.

@@ -1,43 +1,55 @@
 # stagger
-Weaves up to eight converters that take turns on one signal into a single, evenly timed stream of integers. It finds their firing order, buffer delays, zeros and gains from a recorded ramp, and then unpacks, corrects and interleaves live blocks with SIMD shuffles.
+Weaves up to eight converters that take turns on one signal into a single, evenly timed stream of integers. It finds their firing order, buffer delays, zeros and gains from a recorded ramp, and their clock skews from a tone. It then unpacks, corrects and interleaves live blocks with SIMD shuffles.
 
 Add it to a program with `stet add PATH/TO/THIS/FOLDER lab/stagger`. The demo calibrates four simulated converters, and plots a signal with a stall in it:
 
     stet build examples/demo.stet -o tmp/demo && tmp/demo
 
 ## An example
+This is the whole job, from ramp to tone to shot.
 ```stet
+import math { tau }
 import lab/stagger { Buffer, Combiner, Format }
 
 const format = Format { bits: 12 }
 
-// Stands in for one of two converters, recording a rest, a ramp and another rest.
-fn record_ramp(first_tick: Int, zero: Int) -> List<u8> {
-  format.pack(List.filled_by(200, number => {
-    tick = first_tick + 2 * number
-    i16(((tick - 200) * 50).clamp(-1500, 1500) + zero)
+// Stands in for two converters. Number 1 fires first, and they're a tenth of a tick off even.
+fn record(converter: Int, rounds: Size, signal: fn(F64) -> F64) -> List<u8> {
+  (first_tick, zero) = if converter == 0 { (1.05, 7.0) } else { (-0.05, -7.0) }
+  format.pack(List.filled_by(rounds, number => {
+    reading = signal(first_tick + 2.0 * F64(number)) + zero
+    i16(reading.round().to_int_clamped(-2048, 2047))
   }))
 }
 
 fn main() {
-  ramps = [record_ramp(1, 7), record_ramp(0, -7)]
-  calibration = stagger.calibrate(format, converters: 2, buffers: [
+  // A ramp gives the order, the delays and the corrections.
+  ramps = [0, 1].map(c => record(c, 200, tick => ((tick - 200.0) * 50.0).clamp(-1500.0, 1500.0)))
+  ramped = stagger.calibrate(format, converters: 2, buffers: [
     Buffer { converter: 0, first: 0, bytes: ramps[0] },
     Buffer { converter: 1, first: 0, bytes: ramps[1] },
   ])
 
-  var combiner = Combiner(calibration)
+  // A tone adds the skews, which come out as -0.0500 and 0.0500.
+  tones = [0, 1].map(c => record(c, 1000, tick => 1800.0 * (tau * 0.1037 * tick).sin()))
+  calibration = stagger.measure_skews(ramped, [
+    Buffer { converter: 0, first: 0, bytes: tones[0] },
+    Buffer { converter: 1, first: 0, bytes: tones[1] },
+  ])
 
-  // A block of three rounds, in which converter 0 stalls after two samples.
-  short = format.pack([207, 407])
-  full = format.pack([93, 293, 2047])
-  stream = combiner.combine(3, [
+  for turn in calibration.order { Console.print(F64(turn.skew).to_fixed(4)) }
+
+  // A shot of one block of six rounds, in which converter 0 stalls after five samples.
+  (short, full) = (record(0, 5, tick => 100.0 * tick), record(1, 6, tick => 100.0 * tick))
+  var combiner = Combiner(calibration)
+  stream = combiner.combine(6, [
     Buffer { converter: 0, first: 0, bytes: short },
     Buffer { converter: 1, first: 0, bytes: full },
   ])
 
-  // Prints 100, 200, 300 and 400 as good, 2054 as clipped, and then a hole.
-  for sample in stream {
+  // After the latency's four holes, it prints -5, 105, 195 and 305 as untimed, and 400, 500 and 600
+  // as good. Then come 705, 795, 905 and 995 as untimed, and the stall's hole.
+  for sample in stream + combiner.finish() {
     match sample.level() {
       some(level) => Console.print("{level / stagger.levels_per_code} {sample.mark()}")
       none => Console.print("hole")
@@ -73,18 +85,55 @@ A good ramp is straight, and covers about 80% of the range in about 10 rounds, o
 | `no_ramp`, `mismatched` | Check that converter's wiring and range. |
 | `different_ramps` | Check whether one of the two saturates or froze. |
 
-It allows for five standard errors of noise, for hum and drift that show in the rests, and for a clock skew of 0.1 ticks and a nonlinearity (INL) of 0.5 codes. If your hardware is worse, pass its figures as a fourth argument, such as `Tolerances { skew: 0.2, nonlinearity: 3.0 }`, or a slow ramp could be trusted too far. A converter whose zero shifts during the ramp, and is steady in both rests, can also get a slow ramp's timing wrong. Skew is tolerated but not corrected.
+It allows for five standard errors of noise, for hum and drift that show in the rests, and for a clock skew of 0.1 ticks and a nonlinearity (INL) of 0.5 codes. If your hardware is worse, pass its figures as a fourth argument, such as `Tolerances { skew: 0.2, nonlinearity: 3.0 }`, or a slow ramp could be trusted too far. A converter whose zero shifts during the ramp, and is steady in both rests, can also get a slow ramp's timing wrong. A ramp only tolerates skew, and leaves each converter's at zero.
+
+## Measuring skews
+A converter's *skew* is how many ticks late it fires, negative if early. It's `turn.skew`, a decimal with six places that's under 0.25 either way, and zero if left out. Write it as in `Turn { converter: 0, skew: -0.125 }`. `F64(turn.skew)` and `Ticks.from_float` convert it, and `turn.skew.units` and `Ticks.units(n)` store and restore it exactly, in millionths.
+
+After the ramp, record a tone. `measure_skews(calibration, buffers)` returns the calibration with its skews, which average zero, in place of any that it had. It finds the frequency itself. The buffers are like a ramp's, and no sample may be missing.
+
+**A good tone** is one steady sine, from 0.02 to 0.4 of the combined rate, that covers about 90% of the range. With 12 bits and 0.5 codes of noise, 1,000 rounds are enough at any frequency. The doubt falls in step with the frequency and the amplitude, and with the square root of the length, so 8-bit converters need a tone of 0.2 or more, or a longer one. Choose an untidy frequency, such as 0.1037. If the tone's cycles in a round are a whole number, or a number of halves, each converter sees just one or two levels, which hide its timing. With eight converters, that's any multiple of 0.0625. Thirds and quarters are often refused too, and so are other simple fractions if there's too little noise to stir the rounding. It's enough for the tone to gain or lose two cycles on such a frequency over the recording.
+
+| Refusal, in this order | What to do |
+|-|-|
+| `unknown_converter`, `out_of_order`, and then `missing_sample` | The same as for a ramp. |
+| `clipped` | Use a smaller tone. It names the lowest-numbered converter with a clipped code. |
+| `poor_tone` | The recording isn't one steady tone, or leaves a skew in doubt by over 0.001 tick. Use a longer, larger or cleaner tone, or move its frequency a little. If that doesn't help, record the ramp again, since the corrections may be stale. |
+| `too_skewed` | Check that converter's clock, and the order and delays. Its skew is a quarter of a tick or more, and the furthest out. |
+
+The doubt allows for five standard errors of noise, for a tone that differs between parts of the recording, for rounding that doesn't average out, and for second and third harmonics of 0.5 codes.
+
+**One recording can't reveal these,** so they can give wrong skews and no refusal:
+- A tone above half the combined rate. It looks just like a slower one, with skews of another size and perhaps the other sign. Filter the generator.
+- A second tone of under about 2% of the first, whose frequency is the first's plus or minus a multiple of one converter's rate, or that multiple less the first's. That's just what skew itself makes. A harmonic of over 0.5 codes can land there, at the frequencies above.
+- A wrong order or delay that moves a converter by whole cycles of the tone. With two or three converters and a fast tone, a skew of over half a tick can also pass for a small one on a slower tone.
+- A skew that changes with frequency, as it does if the converters' bandwidths differ, or with time or temperature. Measure near your signal's frequency, and near the shot.
+
+Nor can it show how late the converters all are together.
 
 ## Combining
 `combine(rounds, buffers)` always returns one sample for each converter in each round. A buffer's `first` is the number of its first sample, counted in firings since the trigger, so a converter that stalls comes back in the right place. In a block, a converter may have one buffer, several in order, or none. Samples outside the block aren't used or kept, so pass a long buffer again with each block that it reaches.
 
 | `sample.mark()` | Meaning | `sample.level()` |
 |-|-|-|
-| `:good` | | The corrected reading, in sixteenths of a code |
+| `:good` | | The corrected reading at its even tick, in sixteenths of a code |
+| `:untimed` | The rig has skews, and they couldn't be taken out of this sample | The corrected reading, at the time that it was really taken |
 | `:clipped` | The converter was at an end of its range | The same, though the input may have been further out |
 | `:hole` | The sample didn't arrive | none |
 
 The stream runs `calibration.latency()` rounds behind, waiting for the most delayed buffer, so its first rounds have holes. At the end of a shot, `finish()` returns what's still waiting. `calibration.position(converter, number)` says where a sample lands. In a control loop, use `combine_into(buffers, edit out)`, which fills a slice of yours.
+
+If any skew isn't zero, a good sample's level is worked out from itself and the four samples on each side, to within a sixteenth of a code of the polynomial through them. That adds the fewest whole rounds that cover four ticks to the latency: one round for four or more converters, two for two or three, and four for one. A sample that's neither a hole nor clipped is untimed if one of its eight neighbors is a hole, clipped or outside the shot, or if its new level would be beyond ±65,535 codes. If every skew is zero, nothing moves, waits or is untimed.
+
+These are the effective bits of eight 12-bit converters with 0.5 codes of noise, on a tone of 1,800 codes. With no skew at all, they'd have 10.8.
+
+| The tone, as a share of the combined rate | 0.01 | 0.1 | 0.15 | 0.2 | 0.25 | 0.3 | 0.4 |
+|-|-|-|-|-|-|-|-|
+| Mixed skews of up to 0.1 tick, left in | 7.5 | 4.2 | 3.6 | 3.2 | 2.8 | 2.6 | 2.2 |
+| The same, measured and taken out | 10.8 | 10.8 | 10.8 | 10.1 | 7.8 | 6.0 | 3.4 |
+| The worst pattern of ±0.1 tick, taken out | 10.7 | 10.7 | 10.7 | 9.7 | 7.3 | 5.4 | 2.8 |
+
+Nine samples can't follow a faster tone as closely, but its samples are still marked good.
 
 ## Speed
 With eight 12-bit converters, one core of a 2.7 GHz Xeon makes about this many billion samples a second:
@@ -96,20 +145,23 @@ With eight 12-bit converters, one core of a 2.7 GHz Xeon makes about this many b
 
 Short blocks are quickest with one buffer from each converter, in the order of their numbers, that starts where the block does. Stalls, delays that differ by more than 8 samples, and blocks of under 16 bytes a converter take a slower way to the same stream. Blocks of 8 rounds make 0.4 billion samples a second.
 
-A `Combiner` takes about 6 KB, and more with long delays. Calibration needs 2 bytes for each sample of its longest recording. To time your own machine, by block size or over a day of 600 shots:
+With skews, blocks of 4,096 rounds make about 1.0 billion samples a second with AVX-512, and 0.65 with AVX2. Those were timed on a shared machine, where they fell by a third while it was busy.
+
+A `Combiner` takes about 6 KB, 10 KB more with skews, and more with long delays. Calibration needs 2 bytes for each sample of its longest recording. Measuring skews needs 2 bytes for each sample and up to 100 for each round, and takes 2 ms for 1,000 rounds of eight converters, or 3 s for a million. To time your own machine, by block size or over a day of 600 shots:
 
     stet build tests/benchmark.stet -o tmp/benchmark && tmp/benchmark
     stet build tests/day.stet -o tmp/day && tmp/day
 
 ## What's proved, and what's tested
 Proved of the stream, for every format, calibration and block, in the code that runs:
-- However a shot is cut into blocks, the stream is that of the plain sample-by-sample version (tests/plain.stet), as long as each block is given its share of the samples.
+- However a shot is cut into blocks, the stream is that of the plain sample-by-sample version (tests/plain.stet), as long as each block is given its share of the samples. With skews, both use the same weights for a sample's neighbors, and that those are the right ones is only tested.
 - A sample that arrives comes out once, at its `position`, and two samples are as many places apart as they were ticks apart. One that doesn't arrive is a hole, and moves no other.
-- A sample with a level comes from a code that arrived. It's marked as clipped exactly when that's the lowest or the highest code. Its level is the nearest to the exact correction, so it never wraps around, and a converter's higher code never reads lower.
+- A sample with a level comes from a code that arrived. It's marked as clipped exactly when that's the lowest or the highest code. Unless it's a good sample of a rig with skews, its level is the nearest to the exact correction, so it never wraps around, and a converter's higher code never reads lower.
+- With skews, a sample is only good if it and the four on each side arrived and weren't clipped, and nothing else in the shot can change it. Its change in level is added without wrapping around, and leaves it within ±65,535 codes. If those nine have one level, it's good and has exactly that level. Without skews, no sample is untimed.
 - A block is refused exactly when a buffer names an unknown converter or is out of order. The error names a buffer with that fault, and nothing changes.
 - `combine`, `combine_into` and `finish` always end, and `combine_into` never allocates.
 
-Proved of the buffers that `calibrate` is given:
+Proved of the buffers that `calibrate` and `measure_skews` are given:
 - A recording whose numbers show a missing sample is never accepted.
 - A wrong number of converters, a bad buffer and a gap are refused in that order, before any other reason, and those refusals are never given falsely. The buffer that's named has that fault. The sample that's named is the first one missing, on the lowest-numbered converter with a gap.
 - Each converter is measured from just the codes that it delivered, each at its own number. However a complete recording is cut into buffers and mixed, it gets the same calibration or the same refusal.
@@ -120,6 +172,11 @@ Proved of the rest of `calibrate`, which measures a window for each converter, i
 - If measuring succeeds, and each window holds the truth, is at most 1.5 ticks wide and is centered within less than a quarter of a tick of it, then it accepts.
 - Putting the converters in order leaves each with the correction that measuring gave it.
 - The formula for a correction maps one midpoint and swing onto another, to the correction's last bit, if they're in the range of 16-bit codes and the swing is at least one.
+- It leaves every skew at zero, and always ends.
+
+Proved of the rest of `measure_skews`:
+- A complete recording is refused as `clipped` exactly when it has a clipped code, and the lowest-numbered converter with one is named.
+- It changes nothing in the calibration but the skews, and those add up to exactly zero.
 - It always ends.
 
 **Nothing in the package can panic**, short of running out of memory or a call that breaks one of these conditions, which are checked at run time:
@@ -130,7 +187,9 @@ Proved of the rest of `calibrate`, which measures a window for each converter, i
 Only tested:
 - Measuring a ramp: that a good one is measured and gives narrow windows, that the windows hold the truth despite noise, hum and drift, and that a faulty or tiny one gets the right refusal.
 - That each converter's ramp is mapped onto the median one, so that the converters agree after calibration, to within rounding and noise. The smallest ramp that's accepted can leave them about 4 codes apart at the ends of the range. These and the measuring are tried on simulated rigs, and never on real hardware.
+- Measuring a tone: that a good one is accepted, that accepted skews are within 0.001 tick of the truth, that a poor one or too large a skew gets the right refusal, and that earlier skews play no part. These too are only tried on simulated rigs.
+- That a retimed level is within a sixteenth of a code of the polynomial through its nine samples, the effective bits, and the size of the latency.
 - That the optimized builds, with and without AVX-512, match the plain version too. The proofs are about the source, and trust the compiler.
 - `Format.pack`, and that ordinary blocks take the fast way.
 
-To review the proofs, start with src/model.stet, which says what the stream has to be, and src/rules.stet, which states the rules of a whole shot and of cutting a ramp. The other claims about `calibrate` are in stagger.stet, and src/recording.stet says what a missing sample is. src/proofs/ has the lemmas, and the terms that only helpers' claims use.
+To review the proofs, start with src/model.stet, which says what the stream has to be, and src/rules.stet, which states the rules of a whole shot and of cutting a ramp or a tone. The other claims about `calibrate` and `measure_skews` are in stagger.stet, and src/recording.stet says what a missing sample is. src/proofs/ has the lemmas, and the terms that only helpers' claims use.
