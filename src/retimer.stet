@@ -82,11 +82,10 @@ pub fn Retimer.retime(edit self, edit stream: [Sample]) {
   var done: Size = 0
   while done < stream.size {
     invariant done <= stream.size and (done == stream.size or done % @calibration.order.size == 0)
+
+    // The samples before the next tile are kept as they came in, and the rest are still untouched.
     invariant every at in 0..@kept { @samples[at] == all[done + at] }
     invariant every at in done..stream.size { stream[at] == (old stream)[at] }
-    invariant every at in 0..done {
-      stream[at] == retimed(weights_of(@calibration, at), all[at..at + taps])
-    }
 
     size = min(@tile_size, stream.size - done)
     edit tile = stream[done..done + size]
@@ -97,7 +96,6 @@ pub fn Retimer.retime(edit self, edit stream: [Sample]) {
     prove every at in done..done + size {
       stream[at] == retimed(weights_of(@calibration, at), all[at..at + taps])
     } by {
-      prove samples[at - done..at - done + taps] == all[at..at + taps]
       weights_repeat(@calibration, done, at - done)
     }
 
@@ -123,17 +121,9 @@ simd fn retime_tile(
 
   simd512.enable()
   var levels = [F32(0.0); max_tile + 2 * reach]
-  for at in 0..out.size + 2 * reach {
-    invariant every done in 0..at { identical(levels[done], F32(samples[done].level_bits())) }
-
-    levels[at] = F32(samples[at].level_bits())
-  }
+  for at in 0..out.size + 2 * reach { levels[at] = F32(samples[at].level_bits()) }
 
   for at in 0..out.size {
-    invariant every done in 0..at {
-      out[done] == retimed(weights_of(calibration, done), samples[done..done + taps])
-    }
-
     out[at] = at_even_tick(proof_only(weights_of(calibration, at)), weights, samples, levels, at)
   }
 }

@@ -45,6 +45,8 @@ pub fn combine_in_blocks(
 
     spec before = combiner
     part = combiner.combine(block.end - block.first, block.buffers)
+
+    // The block queues the shot's own samples, so it carries on the stream and leaves the latest.
     proof queues_the_shot(before, shot, block.buffers, block.end - block.first)
     proof continues_the_stream(before, shot, block.buffers, stream, part, block.end - block.first)
     proof still_follows(before, combiner, shot, block.buffers, part, block.end - block.first)
@@ -91,7 +93,6 @@ pub proof fn a_stall_shifts_nothing(
 
   count = calibration.order.size
   prove position - lag_of(calibration) == (number + wait_of(calibration, slot)) * count + slot
-  prove sample == delivered(calibration, shot, slot, number)
   skews_only_move_good_levels(calibration, shot, position)
 }
 
@@ -113,10 +114,7 @@ pub proof fn skews_only_move_good_levels(calibration: Calibration, shot: [Buffer
 
   claim comes_out_as(calibration, own, stream_at(calibration, shot, position))
 
-  nine = nine_around(calibration, shot, position)
   is_never_untimed(calibration, shot, position - lag_of(calibration))
-  prove nine[reach] == own
-  unfold retimed(weights_of(calibration, position), nine)
 }
 
 // With skews, a sample is only good if it and the four on each side arrived and weren't clipped.
@@ -145,7 +143,6 @@ pub proof fn a_good_sample_needs_just_nine_good_ones(
   }
 
   nine = nine_around(calibration, shot, position)
-  if sample.mark() is :good { is_good_among_good(weights_of(calibration, position), nine) }
   prove every at in own - 4..own + 5 {
     nine[at - own + 4] == aligned_at(calibration, shot, at)
       and nine[at - own + 4].mark() is not :untimed
@@ -360,6 +357,4 @@ pub proof fn cutting_a_tone_changes_nothing(calibration: Calibration, a: [Buffer
   prove every c in 0..converters { from_a[c] == from_b[c] } by {
     same_codes(format, a, b, c, from_a[c], from_b[c])
   }
-
-  prove from_a == from_b
 }

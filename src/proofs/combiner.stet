@@ -150,8 +150,6 @@ proof fn combines(
 
   claim after.has_combined(before, buffers, out)
 
-  unfold middle.has_advanced(before, buffers, aligned, out.size / count)
-  prove every at in 0..all.size { all[at] == before.lined_up(buffers, at) }
   prove every at in 0..out.size { out[at] == before.due(buffers, at) } by {
     if calibration.has_skews() {
       prove all[at..at + taps] == range_list(0, taps).map(tap => before.lined_up(buffers, at + tap))

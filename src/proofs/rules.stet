@@ -43,9 +43,7 @@ proof fn lines_up_the_shot(
     == aligned_at(calibration, shot, combiner.next * count + at)
 
   if at >= 0 {
-    prove (combiner.next * count + at) % count == at % count
     prove (combiner.next * count + at) / count == combiner.next + at / count
-    prove at / count < rounds
   }
 }
 
@@ -67,20 +65,9 @@ proof fn is_due_in_the_stream(
   lines_up_the_shot(combiner, shot, buffers, rounds, at)
   if calibration.has_skews() {
     weights_repeat(calibration, combiner.next * count, at)
-    prove lag_of(calibration) >= reach
     nine = nine_around(calibration, shot, position)
-    prove every tap in 0..taps { combiner.lined_up(buffers, at + tap) == nine[tap] } by {
-      lines_up_the_shot(combiner, shot, buffers, rounds, at + tap)
-    }
-
     prove range_list(0, taps).map(tap => combiner.lined_up(buffers, at + tap)) == nine
   }
-}
-
-proof fn is_good_among_good(weights: [F32; taps], nine: [Sample]) {
-  require nine.size == taps, retimed(weights, nine).mark() is :good
-
-  claim every sample in nine { sample.mark() is not :hole | :clipped }
 }
 
 proof fn keeps_a_steady_level(weights: [F32; taps], nine: [Sample]) {
@@ -105,6 +92,4 @@ proof fn is_never_untimed(calibration: Calibration, shot: [Buffer], position: In
 
   claim sample.mark() is not :untimed
   claim if sample.level() is some(level) { -max_level <= level <= max_level }
-
-  if position >= 0 { no_sample_is_made_up(calibration, shot, position) }
 }
