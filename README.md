@@ -158,6 +158,7 @@ Proved of the stream, for every format, calibration and block, in the code that 
 - A sample that arrives comes out once, at its `position`, and two samples are as many places apart as they were ticks apart. One that doesn't arrive is a hole, and moves no other.
 - A sample with a level comes from a code that arrived. It's marked as clipped exactly when that's the lowest or the highest code. Unless it's a good sample of a rig with skews, its level is the nearest to the exact correction, so it never wraps around, and a converter's higher code never reads lower.
 - With skews, a sample is only good if it and the four on each side arrived and weren't clipped, and nothing else in the shot can change it. Its change in level is added without wrapping around, and leaves it within ±65,535 codes. If those nine have one level, it's good and has exactly that level. Without skews, no sample is untimed.
+- The latency is the longest delay, plus the fewest whole rounds that cover four ticks if any skew isn't zero.
 - A block is refused exactly when a buffer names an unknown converter or is out of order. The error names a buffer with that fault, and nothing changes.
 - `combine`, `combine_into` and `finish` always end, and `combine_into` never allocates.
 
@@ -188,7 +189,7 @@ Only tested:
 - Measuring a ramp: that a good one is measured and gives narrow windows, that the windows hold the truth despite noise, hum and drift, and that a faulty or tiny one gets the right refusal.
 - That each converter's ramp is mapped onto the median one, so that the converters agree after calibration, to within rounding and noise. The smallest ramp that's accepted can leave them about 4 codes apart at the ends of the range. These and the measuring are tried on simulated rigs, and never on real hardware.
 - Measuring a tone: that a good one is accepted, that accepted skews are within 0.001 tick of the truth, that a poor one or too large a skew gets the right refusal, and that earlier skews play no part. These too are only tried on simulated rigs.
-- That a retimed level is within a sixteenth of a code of the polynomial through its nine samples, the effective bits, and the size of the latency.
+- That a retimed level is within a sixteenth of a code of the polynomial through its nine samples, and the effective bits.
 - That the optimized builds, with and without AVX-512, match the plain version too. The proofs are about the source, and trust the compiler.
 - `Format.pack`, and that ordinary blocks take the fast way.
 

@@ -48,7 +48,17 @@ pub proof fn each_converter_has_a_turn(calibration: Calibration, converter: Int)
 
 // How many rounds the stream runs behind, as it waits for the most delayed buffer, and then for the
 // neighbors that take out any skews.
-pub fn Calibration.latency(self) -> Int { @longest_delay() + @look_ahead() }
+pub fn Calibration.latency(self) -> Int {
+  spec extra = result - @longest_delay()
+
+  claim if every turn in @order { turn.skew == 0 } {
+    extra == 0
+  } else {
+    (extra - 1) * @order.size < 4 <= extra * @order.size
+  }
+
+  @longest_delay() + @look_ahead()
+}
 
 internal fn Calibration.has_skews(self) -> Bool { @order.any(turn => turn.skew != 0) }
 
