@@ -1,7 +1,7 @@
 # Notes
 
 ## Open questions
-None.
+- What should a group with a doubtful sample give? The ticket on averages only shows good ones. To keep rules 2, 4 and 10, its average takes the group's worst mark, so one hole makes the whole average a hole, even in a group of 65,536. That includes the latency's holes, so a rig with delays or skews starts each shot with at least one average that's a hole. The mean of the samples that did arrive would keep a control loop fed through a stall, but it would need a new mark.
 
 ## Rules that must always hold
 1. I get the same stream as from a plain sample-by-sample version, however I cut the data into blocks.
@@ -17,6 +17,9 @@ None.
 11. A steady level comes out exactly as it does without skews.
 12. Rules 1, 2, 4 and 7 hold with skews too.
 13. A tone that leaves any skew in doubt by over 0.001 tick is refused.
+14. Asking for averages changes nothing in the full stream.
+15. An average is never below the lowest level in its group, or above the highest, so a steady level comes out exactly.
+16. Rules 1, 2, 4, 7 and 10 hold for averages too, since an average is a sample.
 
 ## Other rules
 - The stream has the scale and zero of the median converter. It isn't calibrated in volts.
@@ -41,3 +44,4 @@ None.
 - A recording isn't one steady tone if another tone, a harmonic or hum stands clear of the noise, and is over about 1% of the tone's amplitude plus half a code. Anything smaller counts as noise.
 - Nor is it if, after the corrections, a converter's amplitude differs from their average by over 2%, or its middle by over 2% of the amplitude plus 4 codes.
 - A single converter's tone has to be steady and clear in those ways, but it can't leave a skew in doubt.
+- An average is a hole if its group has one. Otherwise it's clipped if any of the group is, or else untimed if any is, and it has the mean of all their levels.
