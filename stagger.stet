@@ -5,6 +5,7 @@ pub module
 // In a control loop, a panic loses the shot.
 must not panic
 
+import ./src/averager
 import ./src/calibration
 import ./src/combiner
 import ./src/delivery
@@ -31,6 +32,10 @@ pub type Sample = sample.Sample
 pub type Mark = sample.Mark
 pub const hole: Sample = sample.hole
 pub const levels_per_code = sample.levels_per_code
+
+// Averaging the stream down.
+pub type Averager = averager.Averager
+pub type GroupSize = averager.GroupSize
 
 // What calibration finds.
 pub type Calibration = calibration.Calibration

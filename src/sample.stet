@@ -55,6 +55,22 @@ internal inline fn Sample.is_reading(self) -> Bool { (i32(self) & (hole_bit | cl
 // What `level` gives, for vector code that tests the mark afterward.
 internal inline fn Sample.level_bits(self) -> i32 { i32(self) >> level_shift }
 
+// Any level that a sample's 21 bits can hold.
+internal type Level = Int where -(1 << 20) <= it < 1 << 20
+
+// The same mark with another level. Samples that are joined by `|` have the worst of their marks.
+internal inline fn Sample.with_level(self, level: Level) -> Sample {
+  claim result.mark() == @mark()
+  claim if @mark() is :hole { result == hole } else { result.level() == i32(level) }
+
+  match @mark() {
+    :good => Sample(i32(level) * (1 << level_shift))
+    :untimed => Sample(i32(level) * (1 << level_shift) + untimed_bit)
+    :clipped => Sample(i32(level) * (1 << level_shift) + clipped_bit)
+    :hole => hole
+  }
+}
+
 // Within these limits, the correction of a 16-bit code fits in a 32-bit vector lane.
 pub type Gain = i32 where unity / 2 <= it <= unity * 3 / 2
 pub type Offset = i32 where -16_000 * unity <= it <= 16_000 * unity
