@@ -94,3 +94,46 @@ test "the averages go at the start of my slice, which only needs room for them" 
   expect averager.average_into([], edit out) == 0
   expect averager.average_into(stream[7..], edit out[1..]) == 2 and shown(out) == "20 80 110"
 }
+
+test "a group with a hole gives a hole, and the later ones keep their places" {
+  packed = [format.pack(rising[0][..2]), format.pack(rising[0][3..]), format.pack(rising[1])]
+  var combiner = Combiner(rig_of(2))
+  stream = combiner.combine(6, [
+    Buffer { converter: 0, first: 0, bytes: packed[0] },
+    Buffer { converter: 0, first: 3, bytes: packed[1] },
+    Buffer { converter: 1, first: 0, bytes: packed[2] },
+  ])
+
+  expect averages(4, [stream[..5], stream[5..]]) == ["25", "_ 105"]
+}
+
+test "a group with a clipped sample gives a clipped average" {
+  var codes = rising
+  codes[0][2] = 2047
+  expect averages(4, parts_of(rig_of(2), codes)) == ["25 564.25! 105", ""]
+}
+
+test "groups count from position 0, through the latency, and the shot's end can complete one" {
+  var rig = rig_of(2)
+  rig.order[0].skew = 0.125
+  parts = parts_of(rig, List.filled(2, List.filled(6, i16(70))))
+  expect parts.map(shown) == ["_ _ _ _ 70? 70? 70? 70? 70 70 70 70", "70? 70? 70? 70?"]
+  expect averages(4, parts) == ["_ 70? 70", "70?"]
+  expect averages(5, parts) == ["_ 70?", "70?"]
+}
+
+test "a hole outranks a clipped sample, and that an untimed one" {
+  var rig = rig_of(1)
+  rig.order[0].skew = 0.125
+  stream = parts_of(rig, [[2047, 47]]).join([])
+  expect shown(stream) == "_ _ _ _ 2047! 47?"
+  expect averages(6, [stream]) == ["_"] and averages(2, [stream]) == ["_ _ 1047!"]
+}
+
+test "the largest steady levels are exact in the largest group" {
+  sign = each(1, -1)
+  correction = Correction { gain: unity * 3 / 2, offset: i32(sign * 16_000 * unity) }
+  rig = Calibration { format: Format { bits: 16 }, order: [Turn { converter: 0, correction }] }
+  parts = parts_of(rig, [List.filled(65_536, i16(sign * 32_766))])
+  expect averages(65_536, parts) == ["{sign * 65_149}", ""]
+}

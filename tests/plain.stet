@@ -146,3 +146,20 @@ fn code_at(format: Format, bytes: [u8], index: Int) -> Int? {
     :offset_binary => unsigned - range / 2
   }
 }
+
+// One average for each whole group of a shot's readings.
+pub fn averages(stream: [Reading], group_size: Size) -> List<Reading> {
+  List.filled_by(stream.size / group_size, k => average(stream[k * group_size..][..group_size]))
+}
+
+fn average(group: [Reading]) -> Reading {
+  if group.any(it => it.mark is :hole) { return missing }
+
+  var mark: Mark = :good
+  if group.any(it => it.mark is :untimed) { mark = :untimed }
+  if group.any(it => it.mark is :clipped) { mark = :clipped }
+
+  // An F64 holds the sum exactly, and only gives a half if the mean is one.
+  mean = F64(group.sum(it => Int(level_of(it)))) / F64(group.size)
+  Reading { mark, level: i32(mean.round_half_even().to_int() else panic("a group is never empty")) }
+}

@@ -1,7 +1,9 @@
 // The rules of the combined stream, tried on generated rigs and shots.
 
 import random { Rng }
-import stagger { Buffer, Calibration, ClockSkew, Combiner, Correction, Format, Sample, Turn, unity }
+import stagger {
+  Averager, Buffer, Calibration, ClockSkew, Combiner, Correction, Format, Sample, Turn, unity,
+}
 import ./plain { Reading }
 
 type Count = Int where 1 <= it <= 8
@@ -210,4 +212,28 @@ test "with skews, a stall makes holes, and changes no sample that's still good" 
   for at, sample in after {
     if sample.mark() is :good or at < first - 4 or at > last + 4 { expect sample == before[at] }
   }
+}
+
+test "the averages match the plain version, and come with the block that completes them" (
+  format: Format,
+  count: Count,
+  skews: [ClockSkew; 8]?,
+  seed: Int,
+) {
+  var rng = random.new(seed)
+  shot = any_steady_shot(format, count, edit rng).with_skews(skews else [0; 8])
+  (buffers, group_size) = (shot.buffers(), 1 + any_length(edit rng))
+  var combiner = Combiner(shot.calibration), averager = Averager(group_size)
+  var stream = List<Sample>(), averages = List<Sample>()
+  while combiner.next < shot.rounds {
+    part = combiner.combine(min(any_length(edit rng), shot.rounds - combiner.next), buffers)
+    averages.append(averager.average(part))
+    stream.append(part)
+    expect averages.size == stream.size / group_size
+  }
+
+  rest = combiner.finish()
+  expected = plain.combine(shot.calibration, shot.rounds + shot.calibration.latency(), buffers)
+  expect readings(stream + rest) == expected
+  expect readings(averages + averager.average(rest)) == plain.averages(expected, group_size)
 }
