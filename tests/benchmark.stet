@@ -2,7 +2,10 @@
 // code a lane at a time, so this is what tries the processor's real shuffles.
 
 import random
-import stagger { Buffer, Calibration, Coding, Combiner, Correction, Format, Sample, Ticks, Turn }
+import stagger {
+  Averager, Buffer, Calibration, Coding, Combiner, Correction, Format, GroupSize, Sample, Ticks,
+  Turn,
+}
 import ./plain { Reading }
 
 // With delays this far apart, everything goes through the delay lines.
@@ -65,8 +68,36 @@ fn Shot.run(self, block: Size, consume: fn([Sample])) {
 fn Shot.matches_plain(self, block: Size) -> Bool {
   var stream = List<Sample>()
   @run(block, out => stream.extend(out))
-  readings = stream.map(sample => Reading { mark: sample.mark(), level: sample.level() })
-  readings == plain.combine(@calibration, @rounds / block * block, @buffers(0, @rounds))
+  readings(stream) == plain.combine(@calibration, @rounds / block * block, @buffers(0, @rounds))
+}
+
+fn readings(stream: [Sample]) -> List<Reading> {
+  stream.map(sample => Reading { mark: sample.mark(), level: sample.level() })
+}
+
+// Feeds the shot in blocks, and passes each one's averages to `consume`.
+fn Shot.run_averaged(self, block: Size, group_size: GroupSize, consume: fn([Sample])) {
+  var averager = Averager(group_size)
+  var out = List.filled((block * @packed.size).ceil_div(group_size), stagger.hole)
+  @run(block, stream => {
+    count = averager.average_into(stream, edit out)
+    consume(out[..count])
+  })
+}
+
+fn Shot.averages_match_plain(self, block: Size, group_size: GroupSize) -> Bool {
+  var averages = List<Sample>()
+  @run_averaged(block, group_size, out => averages.extend(out))
+  stream = plain.combine(@calibration, @rounds / block * block, @buffers(0, @rounds))
+  readings(averages) == plain.averages(stream, group_size)
+}
+
+fn Shot.time_averages(self, group_size: GroupSize) {
+  @time("blocks of 4096 averaged in groups of {group_size}", () => {
+    var newest = stagger.hole
+    @run_averaged(4096, group_size, out => { newest = out.last() else newest })
+    if newest.mark() is :hole { panic("the last group was complete") }
+  })
 }
 
 fn Shot.time_blocks(self, block: Size, note: Str = "") {
@@ -106,6 +137,14 @@ fn main() -> u8 {
     }
   }
 
+  long = Shot(Format { bits: 16 }, 8, 1 << 15).with_skews()
+  for group_size in [1, 2, 7, 32, 100, 4099, 65_536] {
+    if not [19, 4096].all(block => long.averages_match_plain(block, group_size)) {
+      Log.line("averages in groups of {group_size} differ from the plain version")
+      return 1
+    }
+  }
+
   Console.print("Every format matches the plain version. With 12-bit codes:")
   for count in 1..8 { Shot(Format { bits: 12 }, count, 1 << 18).time_blocks(4096) }
 
@@ -114,6 +153,7 @@ fn main() -> u8 {
 
   full = Shot(Format { bits: 12 }, 8, 1 << 18)
   for block in [4096, 64, 61, 16, 8, 1] { full.time_blocks(block) }
+  for group_size in [1, 16, 1000, 65_536] { full.time_averages(group_size) }
   skewed = full.with_skews()
   for block in [4096, 16] { skewed.time_blocks(block, " with skews") }
   full.time("the plain version", () => {
