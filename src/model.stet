@@ -81,6 +81,32 @@ spec fn is_steady(weights: [F32; taps], nine: [Sample]) -> Bool {
 
 spec fn level_of(sample: Sample) -> i32 { sample.level() else 0 }
 
+// Says whether it's the average with this number, in a stream that reaches the end of its group.
+pub spec fn is_average_at(average: Sample, stream: [Sample], group_size: Int, number: Int) -> Bool {
+  0 <= number * group_size <= (number + 1) * group_size <= stream.size
+    and is_average_of(average, stream[number * group_size..(number + 1) * group_size])
+}
+
+// Says whether it has the group's worst mark, and the level that's nearest to the group's mean, or
+// the even one if two are as near. A hole has no level.
+pub spec fn is_average_of(average: Sample, group: [Sample]) -> Bool {
+  opaque
+
+  average.mark() == worst_mark(group)
+    and if average.level() is some(level) {
+      twice_off = 2 * (level * group.size - total_level(group)).abs()
+      twice_off < group.size or (twice_off == group.size and level % 2 == 0)
+    }
+}
+
+pub spec fn worst_mark(group: [Sample]) -> Mark {
+  if any sample in group { sample.mark() is :hole } { return :hole }
+  if any sample in group { sample.mark() is :clipped } { return :clipped }
+  if any sample in group { sample.mark() is :untimed } { :untimed } else { :good }
+}
+
+pub spec fn total_level(group: [Sample]) -> Int { group.sum(sample => Int(level_of(sample))) }
+
 // What a slot's sample with this number comes out as. It's a hole if no buffer has it.
 pub spec fn delivered(
   calibration: Calibration,

@@ -10,7 +10,7 @@ import ./delivery { BlockError }
 import ./model {
   reads_as, reads_truly, code_at_bit, delivered, end_of, has_sample, is_acceptable, is_missing,
   sample_at, stream_at, wait_of, aligned_at, change_of, lag_of, nine_around, retimed, weights_of,
-  weights_repeat,
+  weights_repeat, is_average_of, total_level,
 }
 import ./fit { Tolerances, measure_each, survey }
 import ./packing { Buffer, Format }
@@ -210,6 +210,23 @@ pub proof fn no_sample_is_made_up(calibration: Calibration, shot: [Buffer], posi
     start = (number - shot[index].first) * format.bits
     reads_truly(format, turn.correction, shot[index].bytes, start)
   }
+}
+
+// An average is never below the lowest level in its group, or above the highest. So if the group
+// has just one level, that's the average's.
+pub proof fn an_average_is_within_its_group(average: Sample, group: [Sample], low: Int, high: Int) {
+  require group.size > 0, is_average_of(average, group)
+  require every sample in group { sample.level() is some(level) and low <= level <= high }
+
+  claim average.level() is some(level) and low <= level <= high
+}
+
+// A doubtful sample never hides in a good average, and good ones never give a doubtful one.
+pub proof fn an_average_is_as_good_as_its_group(average: Sample, group: [Sample]) {
+  require is_average_of(average, group)
+
+  claim (average.mark() is :good) == every sample in group { sample.mark() is :good }
+  claim (average.level() is none) == any sample in group { sample.level() is none }
 }
 
 // Says whether the blocks follow one another to the shot's end, and each has its share of the shot.
