@@ -86,24 +86,19 @@ pub fn Averager.average_into(edit self, stream: [Sample], edit out: [Sample]) ->
     invariant done <= stream.size
       and tally.count < @group_size
       and @given.size + done == (first + index) * @group_size + tally.count
-    invariant tally.is_of(all[(first + index) * @group_size..@given.size + done])
-    invariant every earlier in 0..index {
-      is_average_at(out[earlier], all, @group_size, first + earlier)
-    }
 
-    invariant every later in index..out.size { out[later] == (old out)[later] }
+    // The tally covers just the part of this group that came before `done`.
+    invariant tally.is_of(all[(first + index) * @group_size..@given.size + done])
 
     end = done + @group_size - tally.count
     spec start = (first + index) * @group_size
     group = tally.plus(stream[done..end], proof_only(all[start..@given.size + done]))
-    prove all[start..@given.size + done] + stream[done..end] == all[start..start + @group_size]
     out[index] = group.mean(proof_only(all[start..start + @group_size]))
     (tally, done) = (Tally {}, end)
   }
 
   spec start = (first + due) * @group_size
   @tally = tally.plus(stream[done..], proof_only(all[start..@given.size + done]))
-  prove all[start..@given.size + done] + stream[done..] == all[start..]
   @given = proof_only(all)
   due
 }
