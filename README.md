@@ -1,5 +1,5 @@
 # stagger
-Weaves up to eight converters that take turns on one signal into a single, evenly timed stream of integers. It finds their firing order, buffer delays, zeros and gains from a recorded ramp, and their clock skews from a tone. It then unpacks, corrects and interleaves live blocks with SIMD shuffles.
+Weaves up to eight converters that take turns on one signal into a single, evenly timed stream of integers. It finds their firing order, buffer delays, zeros and gains from a recorded ramp, and their clock skews from a tone. It then unpacks, corrects and interleaves live blocks with SIMD shuffles, and can average the stream down for a slower control loop.
 
 Add it to a program with `stet add PATH/TO/THIS/FOLDER lab/stagger`. The demo calibrates four simulated converters, and plots a signal with a stall in it:
 
@@ -135,6 +135,47 @@ These are the effective bits of eight 12-bit converters with 0.5 codes of noise,
 
 Nine samples can't follow a faster tone as closely, but its samples are still marked good.
 
+## Averaging
+For a slower control loop, give an `Averager` each part of the stream as it comes. It only reads the stream, which is still yours to archive.
+```stet
+import lab/stagger { Averager, Buffer, Calibration, Combiner, Format, Sample, Turn }
+
+fn steer(average: Sample) {
+  if average.mark() is :good and average.level() is some(level) {
+    Console.print("{level / stagger.levels_per_code}")
+  }
+}
+
+fn main() {
+  format = Format { bits: 12 }
+  packed = [format.pack([10, 30, 50, 70, 90, 110]), format.pack([20, 40, 60, 80, 100, 120])]
+  buffers = [
+    Buffer { converter: 0, first: 0, bytes: packed[0] },
+    Buffer { converter: 1, first: 0, bytes: packed[1] },
+  ]
+
+  calibration = Calibration { format, order: [Turn { converter: 0 }, Turn { converter: 1 }] }
+  var combiner = Combiner(calibration), averager = Averager(3)
+  var stream = [stagger.hole; 4], averages = [stagger.hole; 2]
+
+  // Three blocks of two rounds give 20, then 50, and then 80 and 110.
+  for _ in 0..3 {
+    combiner.combine_into(buffers, edit stream)
+    count = averager.average_into(stream, edit averages)
+    for average in averages[..count] { steer(average) }
+  }
+
+  // With delays or skews, the end of the shot may complete more groups.
+  for average in averager.average(combiner.finish()) { steer(average) }
+}
+```
+
+A group has from 1 to 65,536 ticks, and `GroupSize.of(n)` is none for any other number. Average number k covers the group that starts at position k times the size, and samples that are left over at the end give none. Its level is the mean of the group's, to the nearest sixteenth of a code, and a tie goes to the even number of sixteenths.
+
+**An average has the worst mark in its group.** One hole makes it a hole, so the latency's holes make a shot's first averages holes too. Otherwise it's clipped if any sample is, or else untimed if any is, and still has the mean as its level.
+
+Each shot needs a new `Averager`, which has to be given all of the stream, once and in order. A refused block makes no stream, so don't pass on what an earlier one left in your slice. `average(stream)` returns a list. `average_into(stream, edit out)` fills the start of a slice of yours, and returns how many averages there are. `averages_due(stream.size)` says that beforehand, and room for `stream.size.ceil_div(group_size)` is always enough.
+
 ## Speed
 With eight 12-bit converters, one core of a 2.7 GHz Xeon makes about this many billion samples a second:
 
@@ -146,6 +187,8 @@ With eight 12-bit converters, one core of a 2.7 GHz Xeon makes about this many b
 Short blocks are quickest with one buffer from each converter, in the order of their numbers, that starts where the block does. Stalls, delays that differ by more than 8 samples, and blocks of under 16 bytes a converter take a slower way to the same stream. Blocks of 8 rounds make 0.4 billion samples a second.
 
 With skews, blocks of 4,096 rounds make about 1.0 billion samples a second with AVX-512, and 0.65 with AVX2. Those were timed on a shared machine, where they fell by a third while it was busy.
+
+On a shared machine that combines 6.5 billion samples a second with AVX-512, combining and averaging together make 3.7 in groups of 1,000, and 0.65 in groups of 16. With AVX2, its 2.5 falls to 1.7 and 0.55. Each average costs 15 to 25 ns, so groups of 1 make only 0.06.
 
 A `Combiner` takes about 6 KB, 10 KB more with skews, and more with long delays. Calibration needs 2 bytes for each sample of its longest recording. Measuring skews needs 2 bytes for each sample and up to 100 for each round, and takes 2 ms for 1,000 rounds of eight converters, or 3 s for a million. To time your own machine, by block size or over a day of 600 shots:
 
@@ -161,6 +204,14 @@ Proved of the stream, for every format, calibration and block, in the code that 
 - The latency is the longest delay, plus the fewest whole rounds that cover four ticks if any skew isn't zero.
 - A block is refused exactly when a buffer names an unknown converter or is out of order. The error names a buffer with that fault, and nothing changes.
 - `combine`, `combine_into` and `finish` always end, and `combine_into` never allocates.
+
+Proved of the averages, for every group size and whatever stream an `Averager` is given:
+- However the stream is cut into parts, each whole group gives one average, in order, with the part that completes it.
+- An average has the worst mark in its group, so it's good exactly when they all are, and a hole exactly when one is. Unless it's a hole, its level is the nearest to the group's mean, with a tie going to the even one.
+- That level is never below the lowest in its group or above the highest, so a steady level comes out exactly.
+- `average` and `average_into` always end. `average_into` never allocates, and leaves the rest of your slice alone.
+
+Averaging can't change the full stream, since an `Averager` only gets to read it, and never sees the `Combiner`. The compiler checks that.
 
 Proved of the buffers that `calibrate` and `measure_skews` are given:
 - A recording whose numbers show a missing sample is never accepted.
@@ -182,7 +233,8 @@ Proved of the rest of `measure_skews`:
 
 **Nothing in the package can panic**, short of running out of memory or a call that breaks one of these conditions, which are checked at run time:
 - A `Calibration` that you write names each converter once, and each number is within its type's range.
-- `out` holds whole rounds, a block has at most 2^48 samples, and a shot at most 2^56 rounds.
+- `combine_into`'s `out` holds whole rounds, a block has at most 2^48 samples, and a shot at most 2^56 rounds.
+- An `Averager`'s group size is from 1 to 65,536, and `average_into`'s `out` has room for the averages that are due.
 - `position` is given a calibrated converter, `code_at` an index in the buffer, and `pack` codes that fit the format.
 
 Only tested:
@@ -193,4 +245,4 @@ Only tested:
 - That the optimized builds, with and without AVX-512, match the plain version too. The proofs are about the source, and trust the compiler.
 - `Format.pack`, and that ordinary blocks take the fast way.
 
-To review the proofs, start with src/model.stet, which says what the stream has to be, and src/rules.stet, which states the rules of a whole shot and of cutting a ramp or a tone. The other claims about `calibrate` and `measure_skews` are in stagger.stet, and src/recording.stet says what a missing sample is. src/proofs/ has the lemmas, and the terms that only helpers' claims use.
+To review the proofs, start with src/model.stet, which says what the stream and its averages have to be, and src/rules.stet, which states the rules of a whole shot, of an average and of cutting a ramp or a tone. The other claims about `calibrate` and `measure_skews` are in stagger.stet, and src/recording.stet says what a missing sample is. src/proofs/ has the lemmas, and the terms that only helpers' claims use.
