@@ -196,11 +196,13 @@ A `Combiner` takes about 6 KB, 10 KB more with skews, and more with long delays.
     stet build tests/day.stet -o tmp/day && tmp/day
 
 ## What's proved, and what's tested
+**That a measured calibration is right for your rig is only tested.** The stream is proved to follow whatever calibration it's given. REVIEWS.md has cases where a wrong one is accepted.
+
 Proved of the stream, for every format, calibration and block, in the code that runs:
-- However a shot is cut into blocks, the stream is that of the plain sample-by-sample version (tests/plain.stet), as long as each block is given its share of the samples. With skews, both use the same weights for a sample's neighbors, and that those are the right ones is only tested.
-- A sample that arrives comes out once, at its `position`, and two samples are as many places apart as they were ticks apart. One that doesn't arrive is a hole, and moves no other.
+- However a shot is cut into blocks, the stream is that of the plain sample-by-sample version (tests/plain.stet), as long as each sample is passed with the block that it belongs to. With skews, the two share the weights that they give a sample's neighbors, and those weights are only tested.
+- A sample that arrives with its block comes out once, at its `position`, and two samples are as many places apart as they were ticks apart. One that's late or lost is a hole, and moves no other.
 - A sample with a level comes from a code that arrived. It's marked as clipped exactly when that's the lowest or the highest code. Unless it's a good sample of a rig with skews, its level is the nearest to the exact correction, so it never wraps around, and a converter's higher code never reads lower.
-- With skews, a sample is only good if it and the four on each side arrived and weren't clipped, and nothing else in the shot can change it. Its change in level is added without wrapping around, and leaves it within ±65,535 codes. If those nine have one level, it's good and has exactly that level. Without skews, no sample is untimed.
+- With skews, a sample is only good if it and the four on each side arrived and weren't clipped, and nothing else in the shot can change it. Its new level never wraps around, and is within ±65,535 codes. If those nine have one level, it's good and has exactly that level. Without skews, no sample is untimed.
 - The latency is the longest delay, plus the fewest whole rounds that cover four ticks if any skew isn't zero.
 - A block is refused exactly when a buffer names an unknown converter or is out of order. The error names a buffer with that fault, and nothing changes.
 - `combine`, `combine_into` and `finish` always end, and `combine_into` never allocates.
@@ -216,14 +218,15 @@ Averaging can't change the full stream, since an `Averager` only gets to read it
 Proved of the buffers that `calibrate` and `measure_skews` are given:
 - A recording whose numbers show a missing sample is never accepted.
 - A wrong number of converters, a bad buffer and a gap are refused in that order, before any other reason, and those refusals are never given falsely. The buffer that's named has that fault. The sample that's named is the first one missing, on the lowest-numbered converter with a gap.
-- Each converter is measured from just the codes that it delivered, each at its own number. However a complete recording is cut into buffers and mixed, it gets the same calibration or the same refusal.
+- However a complete recording is cut into buffers and mixed, it gets the same calibration or the same refusal.
 
-Proved of the rest of `calibrate`, which measures a window for each converter, in which the ramp must have passed its midpoint:
-- If the converters really take turns, and each window holds the truth, then an accepted order and the differences of its delays are the true ones. So if two timings fit the windows, it refuses. The last converter in the order has no delay.
+Proved of the rest of `calibrate`. It first measures each converter's *window*, which is the earliest and the latest that the ramp could have passed its midpoint. It then works out the order and the delays from the windows.
+- Each converter's window comes from just the codes that it delivered, each at its own number.
+- If the converters really take turns, and each window holds the true time, then an accepted order is the true one, and so are the differences between its delays. So if two orders or two sets of delays fit the windows, it refuses. The last converter in the order has no delay.
 - It only says `uneven_timing` if no rig that takes turns fits the windows.
-- If measuring succeeds, and each window holds the truth, is at most 1.5 ticks wide and is centered within less than a quarter of a tick of it, then it accepts.
+- Clear windows are always accepted, if the converters take turns and measuring found no fault. A window is clear if it holds the true time, is at most 1.5 ticks wide, and has its middle less than a quarter of a tick from that time.
 - Putting the converters in order leaves each with the correction that measuring gave it.
-- The formula for a correction maps one midpoint and swing onto another, to the correction's last bit, if they're in the range of 16-bit codes and the swing is at least one.
+- A correction's formula takes one ramp's midpoint and swing to another's, as nearly as its gain and offset can. That's for ramps that fit in 16 bits, where the one that's corrected swings by at least a code. Which ramps it's given is only tested.
 - It leaves every skew at zero, and always ends.
 
 Proved of the rest of `measure_skews`:
@@ -232,15 +235,16 @@ Proved of the rest of `measure_skews`:
 - It always ends.
 
 **Nothing in the package can panic**, short of running out of memory or a call that breaks one of these conditions, which are checked at run time:
-- A `Calibration` that you write names each converter once, and each number is within its type's range.
+- A `Calibration` that you write names each converter once.
+- Each number that you pass is within its type's range. For example, a format has 8 to 16 bits, a buffer's `first` isn't negative, and a `Tolerances`' skew is under 0.25.
 - `combine_into`'s `out` holds whole rounds, a block has at most 2^48 samples, and a shot at most 2^56 rounds.
 - An `Averager`'s group size is from 1 to 65,536, and `average_into`'s `out` has room for the averages that are due.
 - `position` is given a calibrated converter, `code_at` an index in the buffer, and `pack` codes that fit the format.
 
-Only tested:
-- Measuring a ramp: that a good one is measured and gives narrow windows, that the windows hold the truth despite noise, hum and drift, and that a faulty or tiny one gets the right refusal.
-- That each converter's ramp is mapped onto the median one, so that the converters agree after calibration, to within rounding and noise. The smallest ramp that's accepted can leave them about 4 codes apart at the ends of the range. These and the measuring are tried on simulated rigs, and never on real hardware.
-- Measuring a tone: that a good one is accepted, that accepted skews are within 0.001 tick of the truth, that a poor one or too large a skew gets the right refusal, and that earlier skews play no part. These too are only tried on simulated rigs.
+Only tested, on simulated rigs and never on real hardware:
+- Measuring a ramp: that a good one is measured and gives narrow windows, that the windows hold the true time despite noise, hum and drift, and that a faulty or tiny one gets the right refusal. A converter that saturates only slightly can be accepted with the wrong gain, or in the wrong order.
+- That each converter's correction maps its own ramp onto the median one, so that the converters agree after calibration, to within rounding and noise. The smallest ramp that's accepted can leave them about 4 codes apart at the ends of the range.
+- Measuring a tone: that a good one is accepted, that each converter gets its own skew to within 0.001 tick, that a poor one or too large a skew gets the right refusal, and that earlier skews play no part. A tone that fades or drifts near a tidy frequency can be accepted with skews that are further off.
 - That a retimed level is within a sixteenth of a code of the polynomial through its nine samples, and the effective bits.
 - That the optimized builds, with and without AVX-512, match the plain version too. The proofs are about the source, and trust the compiler.
 - `Format.pack`, and that ordinary blocks take the fast way.
