@@ -1,0 +1,23 @@
+// Converters that fire in the order of their numbers, with no delay, mismatch or noise.
+
+import stagger { Calibration, Format }
+
+// Each converter's packed buffer, with its own number of samples. `signal` takes the converter and
+// the tick, and is in codes.
+pub fn record(format: Format, sizes: [Size], signal: fn(Int, F64) -> F64) -> List<List<u8>> {
+  List.filled_by(sizes.size, converter => {
+    format.pack(List.filled_by(sizes[converter], number => {
+      reading = signal(converter, F64(sizes.size * number + converter))
+      i16(reading.round().to_int() else panic("it isn't a number"))
+    }))
+  })
+}
+
+// Rests at `from` until the tick `start`, and climbs straight to rest at `to` from `end` on.
+pub fn ramp(tick: F64, start: F64, end: F64, from: F64, to: F64) -> F64 {
+  from + (to - from) * ((tick - start) / (end - start)).clamp(0.0, 1.0)
+}
+
+pub fn has_true_timing(calibration: Calibration) -> Bool {
+  every slot, turn in calibration.order { turn.converter == slot and turn.delay == 0 }
+}
