@@ -1,7 +1,8 @@
 // Ramps on which a converter saturates a little before an end.
 
+import random
 import stagger { Calibration, Format }
-import ../examples/simulated_rig { as_buffers }
+import ../examples/simulated_rig { Rig, as_buffers }
 import ./ideal
 
 fn calibrate(format: Format, recordings: [List<u8>]) -> Calibration {
@@ -30,4 +31,60 @@ test "nor is it with 8 bits" {
 test "those ramps are accepted if neither converter saturates" {
   expect ideal.has_true_timing(capped(Format { bits: 12 }, 700, 1000.0, 1600.0, 1600.0))
   expect ideal.has_true_timing(capped(Format { bits: 8 }, 420, 440.0, 100.0, 100.0))
+}
+
+// How many ticks of the ramp a converter loses at its start and at its end.
+data Loss { start: F64 = 0.0, end: F64 = 0.0 }
+
+fn Loss.at_either_end(ticks: F64, edit rng: random.Rng) -> Loss {
+  if rng.chance(0.5) { Loss { start: ticks } } else { Loss { end: ticks } }
+}
+
+// The ramp rises or falls by about `steepness` codes a tick, and takes at least five rounds.
+fn Rig.expect_truth_or_refusal(edit self, steepness: F64, losses: [Loss]) {
+  swing = 1.6 * F64(@format.max_code())
+  ticks = max((swing / steepness).to_int_clamped(0, 10_000), 5 * @channels.size)
+  top = if @rng.chance(0.5) { 0.8 } else { -0.8 }
+  recordings = @record_shapes(ticks, (converter, progress) => {
+    loss = losses[converter]
+    top * (2.0 * progress.clamp(loss.start / F64(ticks), 1.0 - loss.end / F64(ticks)) - 1.0)
+  })
+
+  calibration = calibrate(@format, recordings) catch _ { return }
+  for converter, channel in @channels {
+    turn = calibration.order[channel.slot]
+    expect turn.converter == converter and turn.delay == channel.delay
+  }
+}
+
+test "however one converter saturates, on any ramp, it gives the truth or a refusal" (seed: Int) {
+  var rng = random.new(seed)
+  for _ in 0..30 {
+    (count, noise) = ([2, 2, 3, 4, 8][rng.below(5)], [0.0, 0.3, 1.0, 3.0][rng.below(4)])
+    var rig = Rig(Format { bits: rng.between(8, 12) }, count, noise, rng.below(1 << 30))
+
+    // A loss of two rounds moves a converter by one. It may lose a little at the other end too.
+    (large, small) = (3.0 * F64(count) * rng.float(), [0.0, rng.float()][rng.below(2)])
+    loss = Loss.at_either_end(large, edit rng)
+    var losses = List.filled(count, Loss {})
+    losses[rng.below(count)] = Loss { start: max(loss.start, small), end: max(loss.end, small) }
+    rig.expect_truth_or_refusal((2.0 + 12.0 * rng.float()) * (1.0 + noise), losses)
+  }
+}
+
+// README.md gives the limits: one converter has to see the whole ramp, and the noise be slight.
+test "so it does when several saturate, at the same end or at opposite ones" (seed: Int) {
+  var rng = random.new(seed)
+  for _ in 0..30 {
+    (count, noise) = ([3, 3, 4, 8][rng.below(4)], [0.0, 0.3][rng.below(2)])
+    var rig = Rig(Format { bits: rng.between(8, 12) }, count, noise, rng.below(1 << 30))
+
+    // Each moves by about a whole number of ticks, so that they often seem to take turns.
+    var losses = List.filled_by(count, _ => {
+      Loss.at_either_end([0.0, 2.0, 2.0, 4.0][rng.below(4)] * (0.8 + 0.4 * rng.float()), edit rng)
+    })
+
+    losses[rng.below(count)] = Loss {}
+    rig.expect_truth_or_refusal(5.0 + 10.0 * rng.float(), losses)
+  }
 }
