@@ -1,14 +1,14 @@
 # Notes
 
 ## Open questions
-- What should a group with a doubtful sample give? The ticket on averages only shows good ones. To keep rules 2, 4 and 10, its average takes the group's worst mark, so one hole makes the whole average a hole, even in a group of 65,536. That includes the latency's holes, so a rig with delays or skews starts each shot with at least one average that's a hole. The mean of the samples that did arrive would keep a control loop fed through a stall, but it would need a new mark.
+- Is it enough for rule 5 to hold in full when one converter saturates? If they all do, at different ends, no ramp can show it. If several do, allowing for five standard errors would refuse most good ramps on 8 to 10 bits, so only the shortfalls that show are allowed for. README.md gives both limits.
 
 ## Rules that must always hold
 1. I get the same stream as from a plain sample-by-sample version, however I cut the data into blocks.
 2. A converter that stalls leaves marked holes, and never shifts another's samples, or its own later ones.
 3. Each sample comes out once, in the order that the samples were taken.
 4. A missing or clipped sample never passes for a good one, and a correction never wraps around.
-5. If the ramp fits two firing orders or two sets of delays, calibration is refused. It never guesses.
+5. If the ramp fits two firing orders or two sets of delays, calibration is refused, also when the doubt comes from a converter that may have saturated. It never guesses.
 6. After calibration, every converter gives the same reading for the same input, to within the noise.
 7. A block that's refused changes nothing.
 8. A recording with a missing sample is never accepted, and the refusal names a sample that really is missing.
@@ -30,6 +30,7 @@
 - A slope so flat that its timing is in doubt by about 10^14 ticks or more is refused as `no_ramp`.
 - A ramp is `too_small` if the farther end of the range is more than two swings from its midpoint. An error in the rests would be over four times as large there.
 - Two converters have `different_ramps` if the ramp's lengths on them differ by more than five times their doubts in timing. On a good 12-bit ramp, that's about 1%.
+- Doubt from saturation is refused as `ambiguous_order`, after any other reason. It names two converters that seem to fire one after the other.
 - A single converter needs a valid ramp too, though it can't be too small, and gets no correction.
 - In a block or a calibration, bytes at the end of a buffer that don't make a whole sample are ignored, and so is the number of an empty buffer. An empty buffer still has to name a known converter.
 - If several buffers are at fault, the first of them is named.

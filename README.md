@@ -76,7 +76,7 @@ A good ramp is straight, and covers about 80% of the range in about 10 rounds, o
 | `converter_count` | Calibrate from one to eight converters. |
 | `unknown_converter`, `out_of_order` | Check the buffer with that index. It names a converter that the rig doesn't have, or starts before the end of its converter's previous one. |
 | `missing_sample` | Record again. It gives the lowest-numbered converter with a gap, and the first number that it's missing, which is 0 if it delivered nothing. |
-| `ambiguous_order` | Use a steeper, straighter or quieter ramp. If that doesn't help, check whether the two fire together. |
+| `ambiguous_order` | Use a steeper, straighter or quieter ramp. If that doesn't help, check whether the two fire together, or whether either saturates. |
 | `uneven_timing` | Check the clock phases and the tolerances. |
 | `too_steep` | Use a slower ramp. |
 | `too_small` | Use a larger ramp. It has to cover a quarter of the range if it's centered, or a third if it starts at zero. |
@@ -86,6 +86,15 @@ A good ramp is straight, and covers about 80% of the range in about 10 rounds, o
 | `different_ramps` | Check whether one of the two saturates or froze. |
 
 It allows for five standard errors of noise, for hum and drift that show in the rests, and for a clock skew of 0.1 ticks and a nonlinearity (INL) of 0.5 codes. If your hardware is worse, pass its figures as a fourth argument, such as `Tolerances { skew: 0.2, nonlinearity: 3.0 }`, or a slow ramp could be trusted too far. A converter whose zero shifts during the ramp, and is steady in both rests, can also get a slow ramp's timing wrong. A ramp only tolerates skew, and leaves each converter's at zero.
+
+**A converter that saturates** sees a shorter ramp than the others, and seems early or late by half of what it lost. The longest ramp is taken for the whole one. Calibration is refused if any one converter could have saturated enough to change the order or the delays, allowing for all of the doubt above. It's also refused if the shortfalls that show would take two converters over about half of the way to swapping. That leaves these limits, so keep the ramp well inside every converter's range:
+- If every converter saturates, some at each end, they can look exactly like a rig with another order. If several do, on a ramp that's barely steep enough for its noise, the noise can hide a swap. On simulated rigs, it hid at most about 1 swap in 2,000.
+- A loss that's within the noise, rounding and nonlinearity looks just like a lower gain, and is corrected as one. On a good ramp, that converter's gain can be left this much above the others', and more on a smaller ramp or with a larger `nonlinearity`:
+
+| Bits | 8 | 9 | 10 | 12 | 14 | 16 |
+|-|-|-|-|-|-|-|
+| With 0.5 codes of noise | 30% | 20% | 5% | 1.2% | 0.3% | 0.08% |
+| With 1 code | 40% | 25% | 7% | 1.6% | 0.4% | 0.1% |
 
 ## Measuring skews
 A converter's *skew* is how many ticks late it fires, negative if early. It's `turn.skew`, a decimal with six places that's under 0.25 either way, and zero if left out. Write it as in `Turn { converter: 0, skew: -0.125 }`. `F64(turn.skew)` and `Ticks.from_float` convert it, and `turn.skew.units` and `Ticks.units(n)` store and restore it exactly, in millionths.
@@ -224,7 +233,7 @@ Proved of the rest of `calibrate`. It first measures each converter's *window*, 
 - Each converter's window comes from just the codes that it delivered, each at its own number.
 - If the converters really take turns, and each window holds the true time, then an accepted order is the true one, and so are the differences between its delays. So if two orders or two sets of delays fit the windows, it refuses. The last converter in the order has no delay.
 - It only says `uneven_timing` if no rig that takes turns fits the windows.
-- Clear windows are always accepted, if the converters take turns and measuring found no fault. A window is clear if it holds the true time, is at most 1.5 ticks wide, and has its middle less than a quarter of a tick from that time.
+- Clear windows are always accepted, if the converters take turns, measuring found no fault, and the check for saturation finds no doubt. That check is only tested. A window is clear if it holds the true time, is at most 1.5 ticks wide, and has its middle less than a quarter of a tick from that time.
 - Putting the converters in order leaves each with the correction that measuring gave it.
 - A correction's formula takes one ramp's midpoint and swing to another's, as nearly as its gain and offset can. That's for ramps that fit in 16 bits, where the one that's corrected swings by at least a code. Which ramps it's given is only tested.
 - It leaves every skew at zero, and always ends.
@@ -242,7 +251,8 @@ Proved of the rest of `measure_skews`:
 - `position` is given a calibrated converter, `code_at` an index in the buffer, and `pack` codes that fit the format.
 
 Only tested, on simulated rigs and never on real hardware:
-- Measuring a ramp: that a good one is measured and gives narrow windows, that the windows hold the true time despite noise, hum and drift, and that a faulty or tiny one gets the right refusal. A converter that saturates only slightly can be accepted with the wrong gain, or in the wrong order.
+- Measuring a ramp: that a good one is measured and gives narrow windows, that the windows hold the true time despite noise, hum and drift, and that a faulty or tiny one gets the right refusal.
+- That saturation gives the true order and delays or a refusal, within the limits under Calibrating, and that allowing for it refuses few good ramps. A saturating converter's window may miss the true time, so the proof of the order doesn't cover it.
 - That each converter's correction maps its own ramp onto the median one, so that the converters agree after calibration, to within rounding and noise. The smallest ramp that's accepted can leave them about 4 codes apart at the ends of the range.
 - Measuring a tone: that a good one is accepted, that each converter gets its own skew to within 0.001 tick, that a poor one or too large a skew gets the right refusal, and that earlier skews play no part. A tone that fades or drifts near a tidy frequency can be accepted with skews that are further off.
 - That a retimed level is within a sixteenth of a code of the polynomial through its nine samples, and the effective bits.

@@ -15,6 +15,7 @@ import ./src/packing
 import ./src/recording { all_recorded_codes, check_recordings, is_complete, is_due }
 import ./src/refusal
 import ./src/sample
+import ./src/saturation { doubtful_neighbors }
 import ./src/tone {
   differ_in_skews, has_clipped, is_first_clipped, total_skew, with_measured_skews,
 }
@@ -78,9 +79,13 @@ pub fn calibrate(
     }
   }
 
+  // Clear windows are accepted, unless saturation may have moved them.
   claim if survey returns found {
     every truth: Timing {
-      if truth.is_clear_from(found.windows) { succeeds }
+      if truth.is_clear_from(found.windows) {
+        firing_order(found.windows) returns order
+          and succeeds == (doubtful_neighbors(order, found.ramps, tolerances.skew) is none)
+      }
     }
   }
 
@@ -111,6 +116,10 @@ pub fn calibrate(
 
   found = fit.survey(format, converters, buffers, tolerances)
   timed = firing_order(found.windows)
+  if doubtful_neighbors(timed, found.ramps, tolerances.skew) is some((a, b)) {
+    fail :ambiguous_order(a, b)
+  }
+
   turns = timed.map(turn => {
     Turn { ..turn, correction: found.corrections[turn.converter], skew: 0 }
   })

@@ -27,13 +27,14 @@ pub data Tolerances {
 }
 
 // What the recordings show of each converter, by its number.
-pub data Survey { windows: List<Window>, corrections: List<Correction> }
+pub data Survey { ramps: List<Ramp>, windows: List<Window>, corrections: List<Correction> }
 
 pub fn survey(format: Format, count: Int, buffers: [Buffer], tolerances: Tolerances) -> Survey
     fails Refusal {
   claim if fails error { is_due(error, format, count, buffers) }
   claim if succeeds {
     is_complete(format, count, buffers)
+      and result.ramps.size == count
       and result.windows.size == count
       and result.corrections.size == count
   }
@@ -95,7 +96,8 @@ fn compare(format: Format, ramps: [Ramp], skew: Skew) -> Survey fails Refusal {
   require 1 <= ramps.size <= max_converters
 
   claim if succeeds {
-    result.windows.size == ramps.size
+    result.ramps.size == ramps.size
+      and result.windows.size == ramps.size
       and result.corrections.size == ramps.size
       and every c in 0..ramps.size { window(ramps[c], ramps.size, skew) == result.windows[c] }
   }
@@ -122,7 +124,7 @@ fn compare(format: Format, ramps: [Ramp], skew: Skew) -> Survey fails Refusal {
     }
   }
 
-  Survey { windows, corrections }
+  Survey { ramps, windows, corrections }
 }
 
 // A correction is a line through the two rests, so beyond them their errors grow with the distance.

@@ -88,3 +88,40 @@ test "so it does when several saturate, at the same end or at opposite ones" (se
     rig.expect_truth_or_refusal(5.0 + 10.0 * rng.float(), losses)
   }
 }
+
+test "allowing for saturation refuses few good ramps, even at the limit of the method" {
+  (noise, least) = each((0.3, 97), (0.6, 70))
+  var accepted = 0
+  for seed in 0..100 {
+    var rig = Rig(Format { bits: 8 }, 8, noise, seed)
+    _ = calibrate(rig.format, rig.record_ramp(40)) catch _ { continue }
+    accepted += 1
+  }
+
+  expect accepted >= least
+}
+
+test "saturation that's accepted leaves the gains as close as README.md says" (seed: Int) {
+  var rng = random.new(seed)
+  for (bits, percents) in [
+    (8, [30.0, 40.0]),
+    (9, [20.0, 25.0]),
+    (10, [5.0, 7.0]),
+    (12, [1.2, 1.6]),
+    (14, [0.3, 0.4]),
+    (16, [0.08, 0.1]),
+  ] {
+    for (noise, limit) in [(0.5, percents[0] / 100.0), (1.0, percents[1] / 100.0)] {
+      count = rng.between(2, 4)
+      var rig = Rig(Format { bits }, count, noise, rng.below(1 << 30))
+      end = 1.0 - 1.5 * limit * rng.float()
+      recordings = rig.record_shapes(count * if bits < 10 { 5 } else { 10 }, (converter, time) => {
+        -0.8 + 1.6 * time.clamp(0.0, if converter == 0 { end } else { 1.0 })
+      })
+
+      order = (calibrate(rig.format, recordings) catch _ { continue }).order
+      gains = order.map(turn => rig.channels[turn.converter].gain * F64(turn.correction.gain))
+      expect gains.all(a => gains.all(b => a / b <= 1.0 + limit))
+    }
+  }
+}
