@@ -4,7 +4,7 @@ import stagger { Calibration, Format }
 
 // Each converter's packed buffer, with its own number of samples. `signal` takes the converter and
 // the tick, and is in codes.
-pub fn record(format: Format, sizes: [Size], signal: fn(Int, F64) -> F64) -> List<List<u8>> {
+pub fn record(format: Format, sizes: [Int], signal: fn(Int, F64) -> F64) -> List<List<u8>> {
   List.filled_by(sizes.size, converter => {
     format.pack(List.filled_by(sizes[converter], number => {
       reading = signal(converter, F64(sizes.size * number + converter))
