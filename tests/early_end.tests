@@ -1,7 +1,9 @@
 // Recordings in which some converters end earlier than others.
 
-import stagger { Calibration, Combiner, Format, levels_per_code }
-import ../examples/simulated_rig { as_buffers }
+import math { tau }
+import random
+import stagger { Calibration, Combiner, Format, levels_per_code, unity }
+import ../examples/simulated_rig { Rig, as_buffers }
 import ./ideal
 
 const eight_bits = Format { bits: 8 }
@@ -37,4 +39,61 @@ test "a steady ramp is accepted, though one converter ends early" {
   }))
 
   expect ideal.has_true_timing(calibration) and readings(calibration, 1000.0) == [1000.0, 1000.0]
+}
+
+// Ways for a signal to be unsteady. Every converter sees the same one.
+type Change = settles | creeps | steps | hums
+
+// How far it has moved, from -1 to 1, after this many times its own span of time.
+fn Change.at(self, time: F64) -> F64 {
+  match self {
+    :settles => (-time.abs()).exp()
+    :creeps => (time / 10.0).clamp(-1.0, 1.0)
+    :steps => if time.abs() < 1.0 { 1.0 } else { 0.0 }
+    :hums => (tau * time / 4.0).cos()
+  }
+}
+
+// Keeps this many samples of a packed recording.
+fn end_at(format: Format, edit bytes: List<u8>, size: Size) {
+  bytes.truncate((size * format.bits).ceil_div(8))
+}
+
+// How far apart two converters' corrected readings of one input can be, in codes.
+fn Rig.disagreement(self, calibration: Calibration, input: F64) -> F64 {
+  levels = calibration.order.map(turn => {
+    channel = @channels[turn.converter]
+    code = input * channel.gain + channel.zero
+    (code * F64(turn.correction.gain) + F64(turn.correction.offset)) / F64(unity)
+  })
+
+  (levels.max() else never) - (levels.min() else never)
+}
+
+// A long delay makes a converter start early, which is the same thing at the other end.
+test "wherever each converter starts and ends, they agree or the ramp is refused" (
+  change: Change,
+  seed: Int,
+) {
+  var rng = random.new(seed)
+  for _ in 0..5 {
+    (count, noise) = (rng.between(2, 5), [0.3, 1.0, 2.0][rng.below(3)])
+    var rig = Rig(twelve_bits, count, noise, rng.below(1 << 30))
+    for edit channel in rig.channels { channel.delay += [0, 0, 1000][rng.below(3)] }
+    (size, span) = (rng.float() * 15.0 * noise, F64(count * rng.between(50, 500)))
+    var recordings = rig.record(3000, time => {
+      level = ideal.ramp(time, F64(90 * count), F64(100 * count), -1600.0, 1600.0)
+      (level + size * change.at((time - F64(95 * count)) / span)) / 2047.0
+    })
+
+    for converter, edit bytes in recordings {
+      if rng.chance(0.5) {
+        end_at(twelve_bits, edit bytes, rig.channels[converter].delay + rng.between(190, 400))
+      }
+    }
+
+    // The rests that they share have at least 80 samples, which leaves far less than the noise.
+    calibration = calibrate(twelve_bits, recordings) catch _ { continue }
+    expect [-1600.0, 1600.0].all(input => rig.disagreement(calibration, input) <= noise + 0.25)
+  }
 }
