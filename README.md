@@ -65,7 +65,9 @@ Record a signal that **rests, ramps up or down, and rests again**. The rests are
 
 `calibrate(format, converters, buffers)` takes the number of converters in the rig, and the same numbered buffers as a live block. A converter may have any number of buffers, in order, mixed in any way with the others'.
 
-**No sample may be missing**, since a lost one looks like a shorter delay. Each converter's samples have to run from number 0 to its last one, or calibration is refused. Converters may end at different numbers. **A loss can only be seen if the driver's numbers show it**, so take each buffer's `first` from the driver, and not from a count of what arrived.
+**No sample may be missing**, since a lost one looks like a shorter delay. Each converter's samples have to run from number 0 to its last one, or calibration is refused. **A loss can only be seen if the driver's numbers show it**, so take each buffer's `first` from the driver, and not from a count of what arrived.
+
+**Converters may end at different numbers.** Their corrections come from the part of each rest that they all recorded, so a signal that settles or drifts can't set them apart. A converter's whole rest is used in place of that part if the two are within three standard errors.
 
 A good ramp is straight, and covers about 80% of the range in about 10 rounds, or in 5 for converters of 8 or 9 bits. Each rest needs about 35 rounds plus an eighth of the ramp's length, and longer rests give finer corrections. Eight 8-bit converters are at the limit of the method: about 2% of good ramps are refused with 0.3 codes of noise, 30% with 0.6, and nearly all with 1.
 
@@ -253,7 +255,7 @@ Proved of the rest of `measure_skews`:
 Only tested, on simulated rigs and never on real hardware:
 - Measuring a ramp: that a good one is measured and gives narrow windows, that the windows hold the true time despite noise, hum and drift, and that a faulty or tiny one gets the right refusal.
 - That saturation gives the true order and delays or a refusal, within the limits under Calibrating, and that allowing for it refuses few good ramps. A saturating converter's window may miss the true time, so the proof of the order doesn't cover it.
-- That each converter's correction maps its own ramp onto the median one, so that the converters agree after calibration, to within rounding and noise. The smallest ramp that's accepted can leave them about 4 codes apart at the ends of the range.
+- That each converter's correction maps its own ramp onto the median one, so that the converters agree after calibration, to within rounding and noise, wherever each recording starts and ends. The smallest ramp that's accepted can leave them about 4 codes apart at the ends of the range.
 - Measuring a tone: that a good one is accepted, that each converter gets its own skew to within 0.001 tick, that a poor one or too large a skew gets the right refusal, and that earlier skews play no part. A tone that fades or drifts near a tidy frequency can be accepted with skews that are further off.
 - That a retimed level is within a sixteenth of a code of the polynomial through its nine samples, and the effective bits.
 - That the optimized builds, with and without AVX-512, match the plain version too. The proofs are about the source, and trust the compiler.

@@ -3,7 +3,7 @@
 import ./calibration { ConverterCount, max_converters }
 import ./order { Time, Window, tick }
 import ./packing { Buffer, Format }
-import ./ramp { Ramp, measure }
+import ./ramp { Levels, Ramp, Rests, measure, shared_levels }
 import ./recording { check_recordings, is_complete, is_due, recorded_codes }
 import ./refusal { Refusal }
 import ./sample { Correction, Gain, Offset, unity }
@@ -50,7 +50,8 @@ pub fn survey(format: Format, count: Int, buffers: [Buffer], tolerances: Toleran
   if not (1 <= count <= max_converters) { fail :converter_count }
   check_recordings(format, count, buffers)
 
-  compare(format, measure_each(format, count, buffers, tolerances.nonlinearity), tolerances.skew)
+  ramps = measure_each(format, count, buffers, tolerances.nonlinearity)
+  compare(format, ramps, levels_of_each(format, buffers, ramps), tolerances.skew)
 }
 
 // To save memory, only one converter's codes are unpacked at a time.
@@ -92,8 +93,33 @@ pub fn measure_each(
   ramps
 }
 
-fn compare(format: Format, ramps: [Ramp], skew: Skew) -> Survey fails Refusal {
-  require 1 <= ramps.size <= max_converters
+// The codes are unpacked again, now that it's known how much of the rests they all recorded.
+pub fn levels_of_each(format: Format, buffers: [Buffer], ramps: [Ramp]) -> List<Levels> {
+  proved require is_complete(format, ramps.size, buffers)
+  proved require every c, ramp in ramps { ramp.rests.fit_in(recorded_codes(format, buffers, c)) }
+
+  claim result.size == ramps.size and every c, ramp in ramps {
+    codes = recorded_codes(format, buffers, c)
+    identical(result[c], shared_levels(codes, ramp.rests, shortest_rests(ramps)))
+  }
+
+  shared = shortest_rests(ramps)
+  List.filled_by(ramps.size, converter => {
+    shared_levels(recorded_codes(format, buffers, converter), ramps[converter].rests, shared)
+  })
+}
+
+fn shortest_rests(ramps: [Ramp]) -> Rests {
+  require not ramps.is_empty()
+
+  Rests {
+    before: ramps.map(ramp => ramp.rests.before).min() else never,
+    after: ramps.map(ramp => ramp.rests.after).min() else never,
+  }
+}
+
+fn compare(format: Format, ramps: [Ramp], levels: [Levels], skew: Skew) -> Survey fails Refusal {
+  require 1 <= ramps.size <= max_converters, levels.size == ramps.size
 
   claim if succeeds {
     result.ramps.size == ramps.size
@@ -106,10 +132,10 @@ fn compare(format: Format, ramps: [Ramp], skew: Skew) -> Survey fails Refusal {
 
   // Nothing says what the ramp's true levels are, so the converters are matched to the median one.
   // A mean would let one bad converter change the scale of the whole stream.
-  midpoint = median(ramps.map(ramp => ramp.midpoint))
-  swing = median(ramps.map(ramp => ramp.swing))
+  midpoint = median(levels.map(own => own.midpoint))
+  swing = median(levels.map(own => own.swing))
   corrections = List.filled_by(count, converter => {
-    correction(ramps[converter], midpoint, swing) else fail Refusal.mismatched(converter)
+    correction(levels[converter], midpoint, swing) else fail Refusal.mismatched(converter)
   })
 
   windows = List.filled_by(count, converter => {
@@ -134,7 +160,7 @@ fn error_growth(format: Format, midpoint: F64, swing: F64) -> F64 {
 }
 
 // The correction that gives a ramp this midpoint and swing, or none if it's out of range.
-fn correction(ramp: Ramp, midpoint: F64, swing: F64) -> Correction? {
+fn correction(ramp: Levels, midpoint: F64, swing: F64) -> Correction? {
   spec is_in_range = ramp.midpoint.abs() <= 32_768.0
     and midpoint.abs() <= 32_768.0
     and 1.0 <= ramp.swing.abs() <= 65_536.0

@@ -12,7 +12,9 @@
 import ./calibration { Converter }
 import ./packing { Format }
 import ./refusal { Refusal }
-import ./statistics { Line, mean, median_code, median_step, variance, variance_of_means }
+import ./statistics {
+  Line, fresh_variance, mean, median_code, median_step, variance, variance_of_means,
+}
 
 // Fewer samples than this don't give a usable measure of the noise.
 const min_rest = 32
@@ -20,10 +22,25 @@ const min_rest = 32
 // How many standard errors of noise to allow for. Chance exceeds it less than once in a million.
 pub const confidence = 5.0
 
+// A whole rest has the same level as a part of it if they're within this many standard errors.
+const same_level = 3.0
+
+// In codes. The swing is negative if the ramp falls.
+pub data Levels { midpoint: F64, swing: F64 }
+
+fn Levels.between(before: F64, after: F64) -> Levels {
+  swing = after - before
+  Levels { midpoint: before + swing / 2.0, swing }
+}
+
+// How many samples each rest has.
+pub data Rests { before: RestSize, after: RestSize }
+type RestSize = Size where it >= min_rest
+
+pub spec fn Rests.fit_in(self, codes: [i16]) -> Bool { max(@before, @after) <= codes.size }
+
 pub data Ramp {
-  // In codes. The swing is negative if the ramp falls.
-  midpoint: F64,
-  swing: F64,
+  rests: Rests,
   // When the midpoint was passed, and the most that this may be off by, in samples.
   time: F64,
   doubt: F64,
@@ -45,6 +62,8 @@ pub fn measure(format: Format, converter: Converter, codes: [i16], nonlinearity:
     error is :clipped(_) | :no_rest(_) | :no_ramp(_) | :too_steep(_)
   }
 
+  claim if succeeds { result.rests.fit_in(codes) }
+
   if codes.any(code => format.is_clipped(code)) { fail :clipped(converter) }
   (start, end) = find_slope(converter, codes)
 
@@ -55,8 +74,7 @@ pub fn measure(format: Format, converter: Converter, codes: [i16], nonlinearity:
   if not is_rest(before) or not is_rest(after) { fail :no_rest(converter) }
   if end - start < 3 { fail :too_steep(converter) }
 
-  swing = mean(after) - mean(before)
-  midpoint = mean(before) + swing / 2.0
+  Levels { midpoint, swing } = Levels.between(mean(before), mean(after))
   line = Line.fit(codes[start..end])
 
   // This part should climb three quarters of the swing. A step with a ledge in it doesn't.
@@ -67,7 +85,29 @@ pub fn measure(format: Format, converter: Converter, codes: [i16], nonlinearity:
   (early, late) = (Noise(before, end - start), Noise(after, end - start))
   error = noise_error(early, late, line, time) + rounding_error(early, late) + bow
   doubt = error / line.slope.abs()
-  Ramp { midpoint, swing, time: F64(start) + time, doubt, length: swing / line.slope }
+  rests = Rests { before: before.size, after: after.size }
+  Ramp { rests, time: F64(start) + time, doubt, length: swing / line.slope }
+}
+
+// The levels that a converter's correction comes from. A signal may settle or drift, so converters
+// can only be compared on the part of each rest that they all recorded, which is next to the slope.
+pub fn shared_levels(codes: [i16], own: Rests, shared: Rests) -> Levels {
+  proved require own.fit_in(codes)
+
+  (before, after) = (codes.first_items(own.before), codes.last_items(own.after))
+  Levels.between(
+    rest_level(before, before.last_items(shared.before)),
+    rest_level(after, after.first_items(shared.after)),
+  )
+}
+
+// The whole rest gives a finer level than its shared part, as long as it's the same level.
+fn rest_level(whole: [i16], shared: [i16]) -> F64 {
+  require whole.size >= shared.size >= min_rest
+
+  (finer, level) = (mean(whole), mean(shared))
+  error = (fresh_variance(shared) / F64(shared.size)).sqrt()
+  if (finer - level).abs() <= same_level * error { finer } else { level }
 }
 
 // Finds where the middle three quarters of the swing start and end. Counting the samples on each

@@ -9,8 +9,10 @@ fn measured(codes: [i16]) -> Ramp { measure(twelve_bits, 3, codes, 0.5) }
 
 test "a clean ramp is only in doubt by rounding and nonlinearity, rising or falling" {
   sign = each(1, -1)
-  ramp = measured(clean_ramp().map(code => code * i16(sign)))
-  expect ramp.midpoint == F64(200 * sign) and ramp.swing == F64(2400 * sign)
+  codes = clean_ramp().map(code => code * i16(sign))
+  ramp = measured(codes)
+  levels = shared_levels(codes, ramp.rests, ramp.rests)
+  expect levels.midpoint == F64(200 * sign) and levels.swing == F64(2400 * sign)
   expect ramp.time == 130.0 and ramp.doubt == 2.0 / 40.0 and ramp.length == 60.0
 }
 
@@ -57,4 +59,16 @@ test "a step is refused, with or without a ledge" {
 test "a ramp that reaches an end code is refused" {
   shift = each(647, -1048)
   expect measured(clean_ramp().map(code => code + i16(shift))) fails :clipped(3)
+}
+
+test "the whole of a rest counts, unless it differs from the part that's shared" {
+  // Each rest flickers, and its outer half is `step` codes further out in every fourth sample.
+  (step, swing) = each((1, 2400.25), (8, 2400.0))
+  after = List.filled_by(128, index => {
+    i16(1199 + index % 2 * 2 + if index >= 64 and index % 4 == 0 { step } else { 0 })
+  })
+
+  codes = after.reversed().map(code => -code) + after
+  (own, shared) = (Rests { before: 128, after: 128 }, Rests { before: 64, after: 64 })
+  expect shared_levels(codes, own, shared) == Levels { midpoint: 0.0, swing }
 }

@@ -12,7 +12,7 @@ import ./model {
   sample_at, stream_at, wait_of, aligned_at, change_of, lag_of, nine_around, retimed, weights_of,
   weights_repeat, is_average_of, total_level,
 }
-import ./fit { Tolerances, measure_each, survey }
+import ./fit { Tolerances, levels_of_each, measure_each, survey }
 import ./packing { Buffer, Format }
 import ./recording { all_recorded_codes, is_complete, is_within, recorded_codes, same_codes }
 import ./sample { Sample, hole, max_level }
@@ -349,6 +349,10 @@ pub proof fn cutting_a_ramp_changes_nothing(
 
   prove if measure_each(format, converters, a, tolerances.nonlinearity) returns x {
     if measure_each(format, converters, b, tolerances.nonlinearity) returns y { identical(x, y) }
+  }
+
+  prove if measure_each(format, converters, a, tolerances.nonlinearity) returns ramps {
+    identical(levels_of_each(format, a, ramps), levels_of_each(format, b, ramps))
   }
 }
 

@@ -64,6 +64,18 @@ pub fn variance(codes: [i16]) -> F64 {
   codes.sum(code => (F64(code) - center).powi(2)) / F64(codes.size - 1)
 }
 
+// The variance of the noise that's new in each code. Slow drift and hum hardly add to it.
+pub simd fn fresh_variance(codes: [i16]) -> F64 {
+  require codes.size >= 2
+
+  var squares = 0.0
+  for index in 1..codes.size {
+    squares += (F64(codes[index]) - F64(codes[index - 1])).powi(2)
+  }
+
+  squares / F64(codes.size - 1) / 2.0
+}
+
 // How much the means of consecutive runs of `run_size` codes vary. A shorter last run is left out.
 pub fn variance_of_means(codes: [i16], run_size: Size) -> F64 {
   require 1 <= run_size <= codes.size / 2

@@ -2,6 +2,7 @@ expect mean([1, 2, 6]) == 3.0
 expect median([9.0, 1.0, 2.0]) == 2.0
 expect median([9.0, 1.0, 2.0, 3.0]) == 2.5
 expect variance([1, 2, 6]) == 7.0
+expect fresh_variance([1, 2, 6]) == 4.25
 expect variance_of_means([0, 2, 1, 3, 8, 4, 99], 2) == 7.0
 expect median_code([32_767, -32_768]) == -0.5
 expect median_step([32_767, -32_768]) == 65_535.0
