@@ -97,3 +97,19 @@ test "wherever each converter starts and ends, they agree or the ramp is refused
     expect [-1600.0, 1600.0].all(input => rig.disagreement(calibration, input) <= noise + 0.25)
   }
 }
+
+test "a converter that ends early on a wobbling tone doesn't get a false skew" {
+  (sizes, wobble, period) = each(([50, 10_000], 0.01, 1000.0), ([1000, 100_000], 0.002, 20_000.0))
+  ideal.expect_no_skew_or_poor_tone(twelve_bits, ideal.record(twelve_bits, sizes, (_, tick) => {
+    1800.0 * (tau * 0.1037 * tick + wobble * (tau * tick / period).cos()).sin()
+  }))
+}
+
+test "a steady tone is accepted, though one converter ends early" {
+  recordings = ideal.record(twelve_bits, [1000, 10_000], (converter, tick) => {
+    1800.0 * (tau * 0.1037 * (tick + [-0.05, 0.05][converter])).sin()
+  })
+
+  skews = ideal.measure_skews(twelve_bits, recordings)
+  expect (skews[0] + 0.05).abs() <= 0.001 and (skews[1] - 0.05).abs() <= 0.001
+}

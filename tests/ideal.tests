@@ -1,6 +1,7 @@
 // Converters that fire in the order of their numbers, with no delay, mismatch or noise.
 
-import stagger { Calibration, Format }
+import stagger { Calibration, Format, Turn }
+import ../examples/simulated_rig { as_buffers }
 
 // Each converter's packed buffer, with its own number of samples. `signal` takes the converter and
 // the tick, and is in codes.
@@ -20,4 +21,20 @@ pub fn ramp(tick: F64, start: F64, end: F64, from: F64, to: F64) -> F64 {
 
 pub fn has_true_timing(calibration: Calibration) -> Bool {
   every slot, turn in calibration.order { turn.converter == slot and turn.delay == 0 }
+}
+
+// Measures a tone with the converters' true calibration.
+pub fn measure_skews(format: Format, recordings: [List<u8>]) -> List<F64> {
+  order = List.filled_by(recordings.size, converter => Turn { converter })
+  calibration = stagger.measure_skews(Calibration { format, order }, as_buffers(recordings))
+  calibration.order.map(turn => F64(turn.skew))
+}
+
+pub fn expect_no_skew_or_poor_tone(format: Format, recordings: [List<u8>]) {
+  skews = measure_skews(format, recordings) catch refusal {
+    expect refusal is :poor_tone
+    return
+  }
+
+  expect skews.all(skew => skew.abs() <= 0.001)
 }
