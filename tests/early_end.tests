@@ -113,3 +113,50 @@ test "a steady tone is accepted, though one converter ends early" {
   skews = ideal.measure_skews(twelve_bits, recordings)
   expect (skews[0] + 0.05).abs() <= 0.001 and (skews[1] - 0.05).abs() <= 0.001
 }
+
+fn Rig.expect_true_skews(self, calibration: Calibration) {
+  average = @channels.sum(channel => channel.skew) / F64(@channels.size)
+  for channel in @channels {
+    expect (F64(calibration.order[channel.slot].skew) - (channel.skew - average)).abs() <= 0.001
+  }
+}
+
+test "wherever each converter ends, an unsteady tone gives the true skews or is refused" (
+  change: Change,
+  seed: Int,
+) {
+  var rng = random.new(seed)
+  for _ in 0..4 {
+    (format, count) = (Format { bits: rng.between(12, 16) }, rng.between(2, 4))
+    var rig = Rig(format, count, [0.0, 0.5][rng.below(2)], rng.below(1 << 30))
+    for edit channel in rig.channels { channel.delay += rng.below(2) * rng.below(30) }
+
+    // Its phase moves by up to 0.02 radians, which is too little to count as another tone.
+    (frequency, size) = (0.02 + 0.38 * rng.float(), 0.02 * rng.float())
+    span = F64(count * rng.between(20, 300))
+    var recordings = rig.record(1000, time => {
+      0.9 * (tau * frequency * time + size * change.at(time / span)).sin()
+    })
+
+    for edit bytes in recordings {
+      if rng.chance(0.5) { end_at(format, edit bytes, rng.between(32, 300)) }
+    }
+
+    calibration = stagger.measure_skews(rig.true_calibration(), as_buffers(recordings)) catch e {
+      expect e is :poor_tone
+      continue
+    }
+
+    rig.expect_true_skews(calibration)
+  }
+}
+
+test "README.md's 1,000 rounds are enough for the slowest tone, however long the others go on" {
+  var rig = Rig(twelve_bits, each(2, 8), 0.5, each(1..=3))
+  var recordings = rig.record_tone(3000, 0.02, 1800.0)
+  for edit bytes in recordings[..each(1, recordings.size - 1)] {
+    end_at(twelve_bits, edit bytes, 1000)
+  }
+
+  rig.expect_true_skews(stagger.measure_skews(rig.true_calibration(), as_buffers(recordings)))
+}
