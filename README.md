@@ -105,6 +105,8 @@ After the ramp, record a tone. `measure_skews(calibration, buffers)` returns the
 
 **A good tone** is one steady sine, from 0.02 to 0.4 of the combined rate, that covers about 90% of the range. With 12 bits and 0.5 codes of noise, 1,000 rounds are enough at any frequency. The doubt falls in step with the frequency and the amplitude, and with the square root of the length, so 8-bit converters need a tone of about 0.3, or a longer one. Choose an untidy frequency, such as 0.1037. If the tone's cycles in a round are a whole number, or a number of halves, each converter sees just one or two levels, which hide its timing. With eight converters, that's any multiple of 0.0625. Thirds and quarters are often refused too, and so are other simple fractions if there's too little noise to stir the rounding. It's enough for the tone to gain or lose two cycles on such a frequency over the recording.
 
+**Converters may end at different numbers here too,** but the shortest recording has to be long enough. The skews are checked against those from recordings that are all cut to its length, and any difference adds to the doubt. A converter that ends early has to take a quarter of its samples after all the others began, which only matters with long delays.
+
 | Refusal, in this order | What to do |
 |-|-|
 | `unknown_converter`, `out_of_order`, and then `missing_sample` | The same as for a ramp. |
@@ -116,8 +118,9 @@ The doubt allows for five standard errors of noise, for a tone that differs betw
 
 **One recording can't reveal these,** so they can give wrong skews and no refusal:
 - A tone above half the combined rate. It looks just like a slower one, with skews of another size and perhaps the other sign. Filter the generator.
-- A second tone of under about 2% of the first, whose frequency is the first's plus or minus a multiple of one converter's rate, or that multiple less the first's. That's just what skew itself makes. A harmonic of over 0.5 codes can land there, at the frequencies above.
+- A second tone of under about 2% of the first, whose frequency is the first's plus or minus a multiple of one converter's rate, or that multiple less the first's. That's just what skew itself makes. A harmonic of over 0.5 codes can land there, at the frequencies above. A regular wobble in the tone's phase or size makes such a tone too, if its frequency is twice the tone's distance from a whole or half number of cycles a round.
 - A wrong order or delay that moves a converter by whole cycles of the tone. With two or three converters and a fast tone, a skew of over half a tick can also pass for a small one on a slower tone.
+- A change in the tone's phase between two recordings, if a delay is about as long as the whole recording, or longer.
 - A skew that changes with frequency, as it does if the converters' bandwidths differ, or with time or temperature. Measure near your signal's frequency, and near the shot.
 
 Nor can it show how late the converters all are together.
@@ -201,7 +204,7 @@ With skews, blocks of 4,096 rounds make about 1.0 billion samples a second with 
 
 On a shared machine that combines 6.5 billion samples a second with AVX-512, combining and averaging together make 3.7 in groups of 1,000, and 0.65 in groups of 16. With AVX2, its 2.5 falls to 1.7 and 0.55. Each average costs 15 to 25 ns, so groups of 1 make only 0.06.
 
-A `Combiner` takes about 6 KB, 10 KB more with skews, and more with long delays. Calibration needs 2 bytes for each sample of its longest recording. Measuring skews needs 2 bytes for each sample and up to 100 for each round, and takes 2 ms for 1,000 rounds of eight converters, or 3 s for a million. To time your own machine, by block size or over a day of 600 shots:
+A `Combiner` takes about 6 KB, 10 KB more with skews, and more with long delays. Calibration needs 2 bytes for each sample of its longest recording. Measuring skews needs 2 bytes for each sample and up to 100 for each round, and takes 2 ms for 1,000 rounds of eight converters, or 3 s for a million. Unequal lengths take up to twice as long, and 2 more bytes for each sample. To time your own machine, by block size or over a day of 600 shots:
 
     stet build tests/benchmark.stet -o tmp/benchmark && tmp/benchmark
     stet build tests/day.stet -o tmp/day && tmp/day
@@ -256,7 +259,7 @@ Only tested, on simulated rigs and never on real hardware:
 - Measuring a ramp: that a good one is measured and gives narrow windows, that the windows hold the true time despite noise, hum and drift, and that a faulty or tiny one gets the right refusal.
 - That saturation gives the true order and delays or a refusal, within the limits under Calibrating, and that allowing for it refuses few good ramps. A saturating converter's window may miss the true time, so the proof of the order doesn't cover it.
 - That each converter's correction maps its own ramp onto the median one, so that the converters agree after calibration, to within rounding and noise, wherever each recording starts and ends. The smallest ramp that's accepted can leave them about 4 codes apart at the ends of the range.
-- Measuring a tone: that a good one is accepted, that each converter gets its own skew to within 0.001 tick, that a poor one or too large a skew gets the right refusal, and that earlier skews play no part. A tone that fades or drifts near a tidy frequency can be accepted with skews that are further off.
+- Measuring a tone: that a good one is accepted, that each converter gets its own skew to within 0.001 tick wherever the recordings end, that a poor one or too large a skew gets the right refusal, and that earlier skews play no part. A tone that fades or drifts near a tidy frequency can be accepted with skews that are further off.
 - That a retimed level is within a sixteenth of a code of the polynomial through its nine samples, and the effective bits.
 - That the optimized builds, with and without AVX-512, match the plain version too. The proofs are about the source, and trust the compiler.
 - `Format.pack`, and that ordinary blocks take the fast way.

@@ -15,6 +15,9 @@ const max_doubt = 0.001
 // Fewer samples than this don't give a usable measure of the noise.
 const min_samples = 32
 
+// A converter that ends early has to take this share of its samples after all the others began.
+const min_overlap = 0.25
+
 // A tone's amplitude is at least this many times its doubt. The best fit to noise has about one.
 const min_clarity = 10.0
 
@@ -125,6 +128,9 @@ data Sighting {
   response: Response,
 }
 
+// What the tone shows of a slot's skew, and the most that this may be off by, in ticks.
+data Estimate { skew: F64, doubt: F64 }
+
 // Each slot's skew, or none if the recordings aren't of one steady tone, or leave one in doubt.
 fn measure(calibration: Calibration, recordings: [List<i16>]) -> List<Measured>? {
   require recordings.size == calibration.order.size
@@ -133,21 +139,79 @@ fn measure(calibration: Calibration, recordings: [List<i16>]) -> List<Measured>?
     skews.size == calibration.order.size and skews.sum(skew => skew.units) == 0
   }
 
+  whole = try estimate(calibration, recordings, List.filled(recordings.size, Size(0)))
+  if not whole.all(it => it.doubt <= max_doubt) { return none }
+
+  // If the tone's phase wanders, a short recording and a long one average different parts of it.
+  // So the skews are only as sure as recordings of one length show them to be.
+  if recordings.any(codes => codes.size != recordings[0].size) {
+    if ends_before_another_begins(calibration, recordings) { return none }
+    for slot, even in try estimate_at_one_length(calibration, recordings) {
+      if not ((whole[slot].skew - even.skew).abs() + even.doubt <= max_doubt) { return none }
+    }
+  }
+
+  rounded(whole.map(it => it.skew))
+}
+
+// Says whether a converter ends early, and before the least delayed one is well under way. The
+// tone's phase could then move between their recordings, and leave no trace in either.
+fn ends_before_another_begins(calibration: Calibration, recordings: [List<i16>]) -> Bool {
+  require recordings.size == calibration.order.size
+
+  calibration.order.any(turn => {
+    size = recordings[turn.converter].size
+    recordings.any(codes => codes.size > size) and calibration.order.any(other => {
+      F64(size - (turn.delay - other.delay)) < min_overlap * F64(size)
+    })
+  })
+}
+
+// Uses as many of each converter's samples as the shortest recording has, taken as nearly as can be
+// at the same time.
+fn estimate_at_one_length(calibration: Calibration, recordings: [List<i16>]) -> List<Estimate>? {
+  require recordings.size == calibration.order.size
+
+  claim if result is some(found) { found.size == recordings.size }
+
+  shortest = try calibration.order.min_by(turn => recordings[turn.converter].size)
+  size = recordings[shortest.converter].size
+  var parts = List.filled(recordings.size, List<i16>())
+  var firsts = List.filled(recordings.size, Size(0))
+  for turn in calibration.order {
+    codes = recordings[turn.converter]
+    first = (turn.delay - shortest.delay).clamp(0, codes.size - size)
+    parts[turn.converter] = codes[first..][..size]
+    firsts[turn.converter] = first
+  }
+
+  estimate(calibration, parts, firsts)
+}
+
+// `firsts` has the number of each recording's first sample. The skews average zero.
+fn estimate(calibration: Calibration, recordings: [List<i16>], firsts: [Size]) -> List<Estimate>? {
+  require recordings.size == firsts.size == calibration.order.size
+
+  claim if result is some(found) { found.size == recordings.size }
+
   if recordings.any(codes => codes.size < min_samples) { return none }
   step = try find_step(recordings)
   var sightings = List<Sighting>()
   for turn in calibration.order {
-    wait = F64(calibration.longest_delay() - turn.delay)
+    wait = F64(calibration.longest_delay() - turn.delay + firsts[turn.converter])
     sightings.push(try sight(recordings[turn.converter], step, turn.correction, wait))
   }
 
   if not agree(sightings) { return none }
   tone = try best_tone(sightings, step)
-  if not skew_doubts(sightings).all(doubt => doubt <= max_doubt * tone.abs()) { return none }
-  centered(lateness(sightings, tone))
+  (times, doubts) = (lateness(sightings, tone), skew_doubts(sightings))
+  middle = average(times, time => time)
+  List.filled_by(recordings.size, slot => {
+    Estimate { skew: times[slot] - middle, doubt: doubts[slot] / tone.abs() }
+  })
 }
 
-// `wait` is how many rounds after the most delayed converter's this one's sample 0 was taken.
+// `wait` is how many rounds after the most delayed converter's sample 0 the first code was taken.
 fn sight(codes: [i16], step: F64, correction: Correction, wait: F64) -> Sighting? {
   fit = Fit(codes, step)
   noise = fit.noise()
@@ -219,21 +283,19 @@ fn skew_doubts(sightings: [Sighting]) -> List<F64> {
   })
 }
 
-// Takes out the average, and rounds. The last one takes up the rounding, so that they add up to
-// zero.
-fn centered(times: [F64]) -> List<Measured>? {
+// The times have to average zero. The last one takes up the rounding, so that the skews do too.
+fn rounded(times: [F64]) -> List<Measured>? {
   require 1 <= times.size <= max_converters
 
   claim if result is some(skews) {
     skews.size == times.size and skews.sum(skew => skew.units) == 0
   }
 
-  middle = average(times, time => time)
   var skews = List<Measured>(), total: Measured = 0
   for slot, time in times[..times.size - 1] {
     invariant skews.size == slot and total.units == skews.sum(skew => skew.units)
 
-    skew = try Measured.of(try Ticks.from_float(time - middle, :half_even))
+    skew = try Measured.of(try Ticks.from_float(time, :half_even))
     skews.push(skew)
     total = try Measured.of(total + skew)
   }

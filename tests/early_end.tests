@@ -142,6 +142,13 @@ test "wherever each converter ends, an unsteady tone gives the true skews or is 
       if rng.chance(0.5) { end_at(format, edit bytes, rng.between(32, 300)) }
     }
 
+    // A wobble makes two faint tones. README.md says that one can land where skew makes its own.
+    cycles = F64(count) * 2.0 * frequency
+    apart = ((cycles - cycles.round()).abs() - F64(count) / span / 4.0).abs()
+    if change is :hums and recordings.any(bytes => apart * F64(format.count(bytes)) < 1.0) {
+      continue
+    }
+
     calibration = stagger.measure_skews(rig.true_calibration(), as_buffers(recordings)) catch e {
       expect e is :poor_tone
       continue
@@ -159,4 +166,15 @@ test "README.md's 1,000 rounds are enough for the slowest tone, however long the
   }
 
   rig.expect_true_skews(stagger.measure_skews(rig.true_calibration(), as_buffers(recordings)))
+}
+
+test "a converter that ends before another begins is refused, as the phase may have jumped" {
+  var rig = Rig(Format { bits: 16 }, 2, 0.5, 1)
+  (rig.channels[0].delay, rig.channels[1].delay) = (each(195, 200, 300), 0)
+  var recordings = rig.record(1000, time => {
+    0.9 * (tau * 0.1037 * time + if time < 0.0 { 0.003 } else { 0.0 }).sin()
+  })
+
+  end_at(rig.format, edit recordings[0], 200)
+  expect stagger.measure_skews(rig.true_calibration(), as_buffers(recordings)) fails :poor_tone
 }
