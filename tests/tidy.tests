@@ -1,7 +1,9 @@
 // Tones near a whole or half number of cycles a round, where each converter sees a slow change.
 
 import math { tau }
+import random
 import stagger { Format }
+import ../examples/simulated_rig { Rig, as_buffers }
 import ./ideal
 
 const sixteen_bits = Format { bits: 16 }
@@ -30,4 +32,59 @@ test "a steady tone that gains just over two cycles on a tidy frequency is accep
 
   skews = ideal.measure_skews(format, recordings)
   expect (skews[0] + 0.05).abs() <= 0.001 and (skews[1] - 0.05).abs() <= 0.001
+}
+
+type Trend = straight | curved | settling | bowed
+
+// From 0 to 1, as the recording goes from 0 to 1.
+fn Trend.at(self, progress: F64) -> F64 {
+  match self {
+    :straight => progress
+    :curved => progress * progress
+    :settling => 1.0 - (-4.0 * progress).exp()
+    :bowed => 4.0 * progress * (1.0 - progress)
+  }
+}
+
+test "however near a tidy frequency a tone fades or drifts, it gives the truth or a refusal" (
+  trend: Trend,
+  seed: Int,
+) {
+  var rng = random.new(seed)
+  for _ in 0..12 {
+    (count, rounds) = (rng.between(2, 8), [40, 100, 400][rng.below(3)])
+    var rig = Rig(sixteen_bits, count, [0.0, 0.5][rng.below(2)], rng.below(1 << 30))
+    for edit channel in rig.channels { channel.skew *= 5.0 }
+
+    // Over the recording, it gains or loses from 0.002 to 20 cycles on a tidy frequency.
+    (tidy, length) = (F64(rng.between(1, count * 4 / 5)) / F64(2 * count), F64(rounds * count))
+    gained = 0.002 * F64(10_000).pow(rng.float()) * if rng.chance(0.5) { 1.0 } else { -1.0 }
+    (frequency, phase) = ((tidy + gained / length).clamp(0.02, 0.4), tau * rng.float())
+    size = 0.0003 * F64(100).pow(rng.float())
+    (fade, drift) = if rng.chance(0.5) { (size, 0.0) } else { (0.0, size) }
+    recordings = rig.record(rounds, time => {
+      change = trend.at(time / length)
+      0.85 * ((1.0 - fade * change) * (tau * frequency * time + phase).sin() + drift * change)
+    })
+
+    calibration = stagger.measure_skews(rig.true_calibration(), as_buffers(recordings)) catch e {
+      expect e is :poor_tone
+      continue
+    }
+
+    average = rig.channels.sum(channel => channel.skew) / F64(count)
+    for channel in rig.channels {
+      expect (F64(calibration.order[channel.slot].skew) - (channel.skew - average)).abs() <= 0.001
+    }
+  }
+}
+
+// Only a long recording shows this. A drift spoils each eighth of it alike, so they all agree.
+test "so does a drift on a tone that loses eight cycles, which is well clear of README.md's two" {
+  drift = each(500.0, 600.0, 700.0, 800.0)
+  recordings = ideal.record(sixteen_bits, List.filled(8, 10_000), (_, tick) => {
+    29_000.0 * (tau * 0.1249 * tick).sin() + drift * tick / 80_000.0
+  })
+
+  ideal.expect_no_skew_or_poor_tone(sixteen_bits, recordings)
 }
