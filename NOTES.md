@@ -45,5 +45,5 @@
 - A tone needs at least 32 samples from each converter, and on each its amplitude has to be ten times its doubt.
 - A recording isn't one steady tone if another tone, a harmonic or hum stands clear of the noise, and is over about 1% of the tone's amplitude plus half a code. Anything smaller counts as noise.
 - Nor is it if, after the corrections, a converter's amplitude differs from their average by over 2%, or its middle by over 2% of the amplitude plus 4 codes.
-- A single converter's tone has to be steady and clear in those ways, but it can't leave a skew in doubt.
+- A single converter's tone has to be steady and clear in those ways, but it can't leave a skew in doubt, so it isn't refused just for being near a tidy frequency.
 - An average is a hole if its group has one. Otherwise it's clipped if any of the group is, or else untimed if any is, and it has the mean of all their levels.

@@ -103,7 +103,7 @@ A converter's *skew* is how many ticks late it fires, negative if early. It's `t
 
 After the ramp, record a tone. `measure_skews(calibration, buffers)` returns the calibration with its skews, which average zero, in place of any that it had. It finds the frequency itself. The buffers are like a ramp's, and no sample may be missing.
 
-**A good tone** is one steady sine, from 0.02 to 0.4 of the combined rate, that covers about 90% of the range. With 12 bits and 0.5 codes of noise, 1,000 rounds are enough at any frequency. The doubt falls in step with the frequency and the amplitude, and with the square root of the length, so 8-bit converters need a tone of about 0.3, or a longer one. Choose an untidy frequency, such as 0.1037. If the tone's cycles in a round are a whole number, or a number of halves, each converter sees just one or two levels, which hide its timing. With eight converters, that's any multiple of 0.0625. Thirds and quarters are often refused too, and so are other simple fractions if there's too little noise to stir the rounding. It's enough for the tone to gain or lose two cycles on such a frequency over the recording.
+**A good tone** is one steady sine, from 0.02 to 0.4 of the combined rate, that covers about 90% of the range. With 12 bits and 0.5 codes of noise, 1,000 rounds are enough at any frequency. The doubt falls in step with the frequency and the amplitude, and with the square root of the length, so 8-bit converters need a tone of about 0.3, or a longer one. Choose an untidy frequency, such as 0.1037. If the tone's cycles in a round are a whole number, or a number of halves, each converter sees just one or two levels, which hide its timing. With eight converters, that's any multiple of 0.0625. Thirds and quarters are often refused too, and so are other simple fractions if there's too little noise to stir the rounding. It's enough for the tone to gain or lose two cycles on such a frequency over the shortest recording. With under one and a half on a whole number or a number of halves, it's always refused, since a slight fade or drift would pass for a skew.
 
 **Converters may end at different numbers here too,** but the shortest recording has to be long enough. The skews are checked against those from recordings that are all cut to its length, and any difference adds to the doubt. A converter that ends early has to take a quarter of its samples after all the others began, which only matters with long delays.
 
@@ -114,7 +114,7 @@ After the ramp, record a tone. `measure_skews(calibration, buffers)` returns the
 | `poor_tone` | The recording isn't one steady tone, or leaves a skew in doubt by over 0.001 tick. Use a longer, larger or cleaner tone, or move its frequency a little. If that doesn't help, record the ramp again, since the corrections may be stale. |
 | `too_skewed` | Check that converter's clock, and the order and delays. Its skew is a quarter of a tick or more, and the furthest out. |
 
-The doubt allows for five standard errors of noise, for a tone that differs between parts of the recording, for rounding that doesn't average out, and for second and third harmonics of 0.5 codes.
+The doubt allows for five standard errors of noise, for a tone that differs between parts of the recording, for drift, for rounding that doesn't average out, and for second and third harmonics of 0.5 codes.
 
 **One recording can't reveal these,** so they can give wrong skews and no refusal:
 - A tone above half the combined rate. It looks just like a slower one, with skews of another size and perhaps the other sign. Filter the generator.
@@ -259,7 +259,7 @@ Only tested, on simulated rigs and never on real hardware:
 - Measuring a ramp: that a good one is measured and gives narrow windows, that the windows hold the true time despite noise, hum and drift, and that a faulty or tiny one gets the right refusal.
 - That saturation gives the true order and delays or a refusal, within the limits under Calibrating, and that allowing for it refuses few good ramps. A saturating converter's window may miss the true time, so the proof of the order doesn't cover it.
 - That each converter's correction maps its own ramp onto the median one, so that the converters agree after calibration, to within rounding and noise, wherever each recording starts and ends. The smallest ramp that's accepted can leave them about 4 codes apart at the ends of the range.
-- Measuring a tone: that a good one is accepted, that each converter gets its own skew to within 0.001 tick wherever the recordings end, that a poor one or too large a skew gets the right refusal, and that earlier skews play no part. A tone that fades or drifts near a tidy frequency can be accepted with skews that are further off.
+- Measuring a tone: that a good one is accepted, that each converter gets its own skew to within 0.001 tick wherever the recordings end, that one that fades, drifts or wobbles gives such skews or is refused, within the limits under Measuring skews, that a poor one or too large a skew gets the right refusal, and that earlier skews play no part.
 - That a retimed level is within a sixteenth of a code of the polynomial through its nine samples, and the effective bits.
 - That the optimized builds, with and without AVX-512, match the plain version too. The proofs are about the source, and trust the compiler.
 - `Format.pack`, and that ordinary blocks take the fast way.

@@ -38,7 +38,7 @@ pub fn Fit.noise(self) -> F64 {
 // The most that the fitted sine may be off by, in codes, if its step is right.
 pub fn Fit.doubt(self, noise: F64) -> F64 {
   weakest = min(@basis.cosine_power, @basis.sine_power)
-  confidence * (noise / weakest).sqrt() + nonlinearity * @harmonic_leak()
+  confidence * (noise / weakest).sqrt() + nonlinearity * @harmonic_leak() + @drift_leak()
 }
 
 // The noise near the tone's own frequency, which is all that moves the fit. If the parts of the
@@ -89,6 +89,15 @@ fn Fit.harmonic_leak(self) -> F64 {
   )
 
   max(second, third)
+}
+
+// How many codes of a steady drift have passed for the tone, going by the drift that's left. It can
+// spoil every part of the recording alike, so the wander may not show it.
+fn Fit.drift_leak(self) -> F64 {
+  absorbed = @basis.fit(point => point.time)
+  left = @basis.points.sum(point => (point.time - absorbed.at(point)).powi(2))
+  drift = @basis.points.sum(point => point.time * @residual(point)) / left
+  (drift * absorbed.sine).abs()
 }
 
 // The same angle, from -pi to pi.

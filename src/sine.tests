@@ -52,6 +52,13 @@ test "a faint tone just beside the first is in the doubt" {
   expect 1800.0 * wrapped(fit.phase() - 0.3).abs() < fit.doubt(fit.noise())
 }
 
+test "the part of a drift that passes for the tone is in the doubt" {
+  step = tau * each(2.0, 8.0) / 1000.0
+  (steady, fit) = (fit_with(step, 0.5, _ => 0.0), fit_with(step, 0.5, number => 0.04 * number))
+  expect (fit.drift_leak() - (fit.wave.sine - steady.wave.sine).abs()).abs() < 0.05
+  expect steady.drift_leak() < 0.05
+}
+
 test "without noise, rounding at five places on the sine doesn't average out" {
   expect fit_with(tau / 5.0, 0.0, _ => 0.0).noise() > 200.0 * rounding
   expect fit_with(1.2345, 0.0, _ => 0.0).noise() < 2.0 * rounding

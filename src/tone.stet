@@ -18,6 +18,9 @@ const min_samples = 32
 // A converter that ends early has to take this share of its samples after all the others began.
 const min_overlap = 0.25
 
+// A tone has to gain or lose this many cycles on a tidy frequency. README.md advises two.
+const min_cycles = 1.5
+
 // A tone's amplitude is at least this many times its doubt. The best fit to noise has about one.
 const min_clarity = 10.0
 
@@ -196,6 +199,8 @@ fn estimate(calibration: Calibration, recordings: [List<i16>], firsts: [Size]) -
 
   if recordings.any(codes => codes.size < min_samples) { return none }
   step = try find_step(recordings)
+  if recordings.size > 1 and recordings.any(codes => is_too_tidy(step, codes.size)) { return none }
+
   var sightings = List<Sighting>()
   for turn in calibration.order {
     wait = F64(calibration.longest_delay() - turn.delay + firsts[turn.converter])
@@ -209,6 +214,12 @@ fn estimate(calibration: Calibration, recordings: [List<i16>], firsts: [Size]) -
   List.filled_by(recordings.size, slot => {
     Estimate { skew: times[slot] - middle, doubt: doubts[slot] / tone.abs() }
   })
+}
+
+// Near a whole or half number of cycles a round, a converter only sees the tone turn slowly. If it
+// turns too little, a fade or a drift looks like another phase, and leaves no residual.
+fn is_too_tidy(step: F64, size: Size) -> Bool {
+  (wrapped(2.0 * step) / 2.0).abs() * F64(size) < min_cycles * tau
 }
 
 // `wait` is how many rounds after the most delayed converter's sample 0 the first code was taken.
