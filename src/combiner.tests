@@ -32,6 +32,22 @@ test "a prompt converter waits across blocks, and its last samples aren't lost" 
   expect shown(combiner.finish()) == "7 _ 9 _"
 }
 
+test "a combiner that's finished starts the next shot like a new one" {
+  format = Format { bits: 12 }
+  order: List<Turn> = [Turn { converter: 0, delay: 1 }, Turn { converter: 1 }]
+  var combiner = Combiner(Calibration { format, order })
+
+  (first, second) = (format.pack([10, 30, 50]), format.pack([40, 60, 80]))
+  expect shown(combiner.combine(3, [buffer(0, 0, first), buffer(1, 0, second)]))
+    == "10 _ 30 40 50 60"
+  expect shown(combiner.finish()) == "_ 80"
+
+  (third, fourth) = (format.pack([110, 130, 150]), format.pack([140, 160, 180]))
+  stream = combiner.combine(3, [buffer(0, 0, third), buffer(1, 0, fourth)])
+  expect shown(stream) == "110 _ 130 140 150 160"
+  expect shown(combiner.finish()) == "_ 180"
+}
+
 test "a stall inside a block leaves holes, and the converter comes back on time" {
   var combiner = pair()
   buffers = [buffer(0, 0, [2]), buffer(1, 0, [1, 3, 5, 7]), buffer(0, 3, [8])]
