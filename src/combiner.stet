@@ -36,7 +36,8 @@ const min_run = 48
 // years.
 const max_rounds = Size.largest()
 
-pub type Combiner {
+// It can't be copied, since a copy would give the samples that are waiting a second time.
+pub unique type Combiner {
   internal readonly calibration: Calibration,
   longest_delay: Size,
   // The sample number that the next block starts at.
