@@ -21,6 +21,7 @@
 15. An average is never below the lowest level in its group, or above the highest, so a steady level comes out exactly.
 16. Rules 1, 2, 4, 7 and 10 hold for averages too, since an average is a sample.
 17. A converter that ends earlier than the others never gets a wrong correction or skew because of that, unrefused.
+18. No sample of a finished shot comes out again in another.
 
 ## Other rules
 - The stream has the scale and zero of the median converter. It isn't calibrated in volts.

@@ -137,6 +137,8 @@ Nor can it show how late the converters all are together.
 
 The stream runs `calibration.latency()` rounds behind, waiting for the most delayed buffer, so its first rounds have holes. At the end of a shot, `finish()` returns what's still waiting. `calibration.position(converter, number)` says where a sample lands. In a control loop, use `combine_into(buffers, edit out)`, which fills a slice of yours.
 
+**After `finish()`, the next shot comes out as from a new `Combiner`,** with its samples numbered from 0 again. So you can keep one in a `var` for the whole day, or make one for each shot. A `Combiner` can't be copied, so a program that gives one away and then uses it again doesn't build.
+
 If any skew isn't zero, a good sample's level is worked out from itself and the four samples on each side, to within a sixteenth of a code of the polynomial through them. That adds the fewest whole rounds that cover four ticks to the latency: one round for four or more converters, two for two or three, and four for one. A sample that's neither a hole nor clipped is untimed if one of its eight neighbors is a hole, clipped or outside the shot, or if its new level would be beyond ±65,535 codes. If every skew is zero, nothing moves, waits or is untimed.
 
 These are the effective bits of eight 12-bit converters with 0.5 codes of noise, on a tone of 1,800 codes. With no skew at all, they'd have 10.8.
@@ -188,7 +190,7 @@ A group has from 1 to 65,536 ticks, and `GroupSize.of(n)` is none for any other 
 
 **An average has the worst mark in its group.** One hole makes it a hole, so the latency's holes make a shot's first averages holes too. Otherwise it's clipped if any sample is, or else untimed if any is, and still has the mean as its level.
 
-Each shot needs a new `Averager`, which has to be given all of the stream, once and in order. A refused block makes no stream, so don't pass on what an earlier one left in your slice. `average(stream)` returns a list. `average_into(stream, edit out)` fills the start of a slice of yours, and returns how many averages there are. `averages_due(stream.size)` says that beforehand, and room for `stream.size.ceil_div(group_size)` is always enough.
+An `Averager` isn't told when a shot ends, so each shot needs a new one, which has to be given all of the stream, once and in order. A refused block makes no stream, so don't pass on what an earlier one left in your slice. `average(stream)` returns a list. `average_into(stream, edit out)` fills the start of a slice of yours, and returns how many averages there are. `averages_due(stream.size)` says that beforehand, and room for `stream.size.ceil_div(group_size)` is always enough.
 
 ## Speed
 With eight 12-bit converters, one core of a 2.7 GHz Xeon makes about this many billion samples a second:
@@ -210,7 +212,7 @@ A `Combiner` takes about 6 KB, 10 KB more with skews, and more with long delays.
     stet build tests/day.stet -o tmp/day && tmp/day
 
 ## What's proved, and what's tested
-**That a measured calibration is right for your rig is only tested.** The stream is proved to follow whatever calibration it's given. REVIEWS.md has cases where a wrong one is accepted.
+**That a measured calibration is right for your rig is only tested.** The stream is proved to follow whatever calibration it's given. The limits under Calibrating and Measuring skews, and the gaps in REVIEWS.md, say when a wrong one can be accepted.
 
 Proved of the stream, for every format, calibration and block, in the code that runs:
 - However a shot is cut into blocks, the stream is that of the plain sample-by-sample version (tests/plain.stet), as long as each sample is passed with the block that it belongs to. With skews, the two share the weights that they give a sample's neighbors, and those weights are only tested.
@@ -219,6 +221,7 @@ Proved of the stream, for every format, calibration and block, in the code that 
 - With skews, a sample is only good if it and the four on each side arrived and weren't clipped, and nothing else in the shot can change it. Its new level never wraps around, and is within ±65,535 codes. If those nine have one level, it's good and has exactly that level. Without skews, no sample is untimed.
 - The latency is the longest delay, plus the fewest whole rounds that cover four ticks if any skew isn't zero.
 - A block is refused exactly when a buffer names an unknown converter or is out of order. The error names a buffer with that fault, and nothing changes.
+- `finish` leaves a `Combiner` exactly like a new one with the same calibration, so no sample of that shot can come out of it again.
 - `combine`, `combine_into` and `finish` always end, and `combine_into` never allocates.
 
 Proved of the averages, for every group size and whatever stream an `Averager` is given:

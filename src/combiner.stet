@@ -166,7 +166,7 @@ spec fn Combiner.has_advanced(
     }
 }
 
-// Starts a stream at sample number 0. Each shot needs a new one.
+// Starts a stream at sample number 0.
 pub fn Combiner.new(take calibration: Calibration) -> Combiner {
   claim identical(result.calibration, calibration) and result.next == 0
   claim every slot in 0..calibration.order.size {
@@ -237,16 +237,22 @@ pub fn Combiner.combine_into(edit self, buffers: [Buffer], edit out: [Sample]) f
   proof combines(old self, middle, self, buffers, aligned, out)
 }
 
-// Returns the samples that are still waiting for later ones, at the end of a shot.
-pub fn Combiner.finish(take self) -> List<Sample> {
+// Returns the samples that are still waiting for later ones, at the end of a shot. The next block
+// then starts a new shot, at sample number 0.
+pub fn Combiner.finish(edit self) -> List<Sample> {
   require @next + @calibration.latency() <= max_rounds
 
   claim result.size == @calibration.latency() * @calibration.order.size
-  claim every at in 0..result.size { result[at] == @due([], at) }
+  claim every at in 0..result.size { result[at] == (old self).due([], at) }
+
+  // Nothing of the finished shot is left to come out in the next.
+  claim identical(self, Combiner(old @calibration))
   claim never panics
   claim terminates
 
-  @combine(@calibration.latency(), []) catch _ { never }
+  rest = @combine(@calibration.latency(), []) catch _ { never }
+  self = Combiner(@calibration)
+  rest
 }
 
 // Fills `out` with the corrected samples in firing order, as if there were no skews.

@@ -99,6 +99,25 @@ fn readings(stream: [Sample]) -> List<Reading> {
   stream.map(sample => Reading { mark: sample.mark(), level: sample.level() })
 }
 
+test "after any shot, the same combiner gives the next as a new one would" (
+  format: Format,
+  count: Count,
+  skew: ClockSkew,
+  seed: Int,
+) {
+  var rng = random.new(seed)
+  var shot = any_steady_shot(format, count, edit rng)
+  shot.calibration.order[0].skew = if rng.chance(0.5) { skew } else { 0 }
+  var combiner = Combiner(shot.calibration)
+  for _ in 0..3 {
+    part = shot.cut(0, rng.below(shot.rounds + 1))
+    stream = combiner.combine(part.rounds, part.buffers())
+    expected =
+      plain.combine(shot.calibration, part.rounds + shot.calibration.latency(), part.buffers())
+    expect readings(stream + combiner.finish()) == expected
+  }
+}
+
 test "the stream matches the plain version in blocks of any size" (
   format: Format,
   count: Count,
