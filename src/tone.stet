@@ -165,7 +165,7 @@ fn ends_before_another_begins(calibration: Calibration, recordings: [List<i16>])
   calibration.order.any(turn => {
     size = recordings[turn.converter].size
     recordings.any(codes => codes.size > size) and calibration.order.any(other => {
-      F64(size - (turn.delay - other.delay)) < min_overlap * F64(size)
+      F64(turn.delay - other.delay) > (1.0 - min_overlap) * F64(size)
     })
   })
 }
