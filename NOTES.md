@@ -2,6 +2,7 @@
 
 ## Open questions
 - Is it enough for rule 5 to hold in full when one converter saturates? If they all do, at different ends, no ramp can show it. If several do, allowing for five standard errors would refuse most good ramps on 8 to 10 bits, so only the shortfalls that show are allowed for. README.md gives both limits.
+- Should an `Averager` be told when a shot ends? Rule 18 is kept by the `Combiner`. An `Averager` that's used for a second shot, against README.md's advice, puts the first one's leftover samples in its next average, and can't know that it has.
 
 ## Rules that must always hold
 1. I get the same stream as from a plain sample-by-sample version, however I cut the data into blocks.

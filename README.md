@@ -103,7 +103,7 @@ A converter's *skew* is how many ticks late it fires, negative if early. It's `t
 
 After the ramp, record a tone. `measure_skews(calibration, buffers)` returns the calibration with its skews, which average zero, in place of any that it had. It finds the frequency itself. The buffers are like a ramp's, and no sample may be missing.
 
-**A good tone** is one steady sine, from 0.02 to 0.4 of the combined rate, that covers about 90% of the range. With 12 bits and 0.5 codes of noise, 1,000 rounds are enough at any frequency. The doubt falls in step with the frequency and the amplitude, and with the square root of the length, so 8-bit converters need a tone of about 0.3, or a longer one. Choose an untidy frequency, such as 0.1037. If the tone's cycles in a round are a whole number, or a number of halves, each converter sees just one or two levels, which hide its timing. With eight converters, that's any multiple of 0.0625. Thirds and quarters are often refused too, and so are other simple fractions if there's too little noise to stir the rounding. It's enough for the tone to gain or lose two cycles on such a frequency over the shortest recording. With under one and a half on a whole number or a number of halves, it's always refused, since a slight fade or drift would pass for a skew.
+**A good tone** is one steady sine, from 0.02 to 0.4 of the combined rate, that covers about 90% of the range. With 12 bits and 0.5 codes of noise, 1,000 rounds are enough at any frequency. The doubt falls in step with the frequency and the amplitude, and with the square root of the length, so 8-bit converters need a tone of about 0.3, or a longer one. Choose an untidy frequency, such as 0.1037. If the tone's cycles in a round are a whole number, or a number of halves, each converter sees just one or two levels, which hide its timing. With eight converters, that's any multiple of 0.0625. Thirds and quarters are often refused too, and so are other simple fractions if there's too little noise to stir the rounding. It's enough for the tone to gain or lose two cycles on such a frequency over the shortest recording. A tone that gains or loses under one and a half on a whole number or a number of halves is refused, since a slight fade or drift would pass for a skew.
 
 **Converters may end at different numbers here too,** but the shortest recording has to be long enough. The skews are checked against those from recordings that are all cut to its length, and any difference adds to the doubt. A converter that ends early has to take a quarter of its samples after all the others began, which only matters with long delays.
 

@@ -1,4 +1,5 @@
 # Reviews
+Bugs 1 to 4 and gap 10 have been fixed since these were written. The owner has chosen to leave the other gaps as they are.
 
 ## 2027-01-08, at 696fa3d
 I found two bugs, both in calibration, and none in the stream or its averages.

@@ -157,7 +157,7 @@ fn measure(calibration: Calibration, recordings: [List<i16>]) -> List<Measured>?
   rounded(whole.map(it => it.skew))
 }
 
-// Says whether a converter ends early, and before the least delayed one is well under way. The
+// Says whether a converter ends early, and before a less delayed one is well under way. The
 // tone's phase could then move between their recordings, and leave no trace in either.
 fn ends_before_another_begins(calibration: Calibration, recordings: [List<i16>]) -> Bool {
   require recordings.size == calibration.order.size
