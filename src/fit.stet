@@ -121,6 +121,10 @@ fn shortest_rests(ramps: [Ramp]) -> Rests {
 fn compare(format: Format, ramps: [Ramp], levels: [Levels], skew: Skew) -> Survey fails Refusal {
   require 1 <= ramps.size <= max_converters, levels.size == ramps.size
 
+  claim if fails error {
+    error is :mismatched(_) | :no_ramp(_) | :too_small | :different_ramps(_, _)
+  }
+
   claim if succeeds {
     result.ramps.size == ramps.size
       and result.windows.size == ramps.size
