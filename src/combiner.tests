@@ -48,6 +48,16 @@ test "a combiner that's finished starts the next shot like a new one" {
   expect shown(combiner.finish()) == "_ 180"
 }
 
+test "finishing again at once gives only holes, and leaves the next sample number at 0" {
+  format = Format { bits: 12 }
+  order: List<Turn> = [Turn { converter: 0, delay: 1 }, Turn { converter: 1 }]
+  var combiner = Combiner(Calibration { format, order })
+  (first, second) = (format.pack([10, 30, 50]), format.pack([40, 60, 80]))
+  _ = combiner.combine(3, [buffer(0, 0, first), buffer(1, 0, second)])
+  expect shown(combiner.finish()) == "_ 80"
+  expect shown(combiner.finish()) == "_ _" and combiner.next == 0
+}
+
 test "a stall inside a block leaves holes, and the converter comes back on time" {
   var combiner = pair()
   buffers = [buffer(0, 0, [2]), buffer(1, 0, [1, 3, 5, 7]), buffer(0, 3, [8])]
@@ -78,6 +88,24 @@ test "a refused block can be sent again" {
   expect combiner.combine(2, [good, buffer(each(-1, 2, 8), 0, [1])]) fails :unknown_converter(1)
   expect combiner.combine(2, [good, buffer(0, 1, [9])]) fails :out_of_order(1)
   expect shown(combiner.combine(2, [good])) == "_ 2 _ 4"
+}
+
+test "empty rounds can stand in for a refused block, but skipping it leaves only holes" {
+  format = Format { bits: 12 }
+  order: List<Turn> = [Turn { converter: 0 }, Turn { converter: 1 }]
+  var combiner = Combiner(Calibration { format, order })
+  (a, b) = (format.pack([10, 30]), format.pack([20, 40]))
+  expect shown(combiner.combine(2, [buffer(0, 0, a), buffer(1, 0, b)])) == "10 20 30 40"
+  expect combiner.combine(2, [buffer(0, 2, a), buffer(5, 2, b)]) fails :unknown_converter(1)
+
+  is_skipped = each(false, true)
+  if is_skipped {
+    expect shown(combiner.combine(2, [buffer(0, 4, a), buffer(1, 4, b)])) == "_ _ _ _"
+    expect shown(combiner.combine(2, [buffer(0, 6, a), buffer(1, 6, b)])) == "_ _ _ _"
+  } else {
+    expect shown(combiner.combine(2, [])) == "_ _ _ _"
+    expect shown(combiner.combine(2, [buffer(0, 4, a), buffer(1, 4, b)])) == "10 20 30 40"
+  }
 }
 
 test "the weaver takes ordinary blocks, and gets them back after a stall" {

@@ -113,6 +113,12 @@ test "a group with a clipped sample gives a clipped average" {
   expect averages(4, parts_of(rig_of(2), codes)) == ["25 564.25! 105", ""]
 }
 
+test "a converter that's stuck inside its range gives good samples and good averages" {
+  parts = parts_of(rig_of(2), [[0, 0, 0, 0], [1000, 1000, 1000, 1000]])
+  expect parts.map(shown) == ["0 1000 0 1000 0 1000 0 1000", ""]
+  expect averages(4, parts) == ["500 500", ""]
+}
+
 test "groups count from position 0, through the latency, and the shot's end can complete one" {
   var rig = rig_of(2)
   rig.order[0].skew = 0.125

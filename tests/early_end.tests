@@ -106,12 +106,8 @@ test "a converter that ends early on a wobbling tone doesn't get a false skew" {
 }
 
 test "a steady tone is accepted, though one converter ends early" {
-  recordings = ideal.record(twelve_bits, [1000, 10_000], (converter, tick) => {
-    1800.0 * (tau * 0.1037 * (tick + [-0.05, 0.05][converter])).sin()
-  })
-
-  skews = ideal.measure_skews(twelve_bits, recordings)
-  expect (skews[0] + 0.05).abs() <= 0.001 and (skews[1] - 0.05).abs() <= 0.001
+  skews = [-0.05, 0.05]
+  ideal.expect_skews(twelve_bits, ideal.tone(0.1037, [1000, 10_000], skews), skews)
 }
 
 fn Rig.expect_true_skews(self, calibration: Calibration) {

@@ -1,5 +1,6 @@
 // Converters that fire in the order of their numbers, with no delay, mismatch or noise.
 
+import math { tau }
 import stagger { Calibration, Format, Turn }
 import ../examples/simulated_rig { as_buffers }
 
@@ -28,6 +29,18 @@ pub fn measure_skews(format: Format, recordings: [List<u8>]) -> List<F64> {
   order = List.filled_by(recordings.size, converter => Turn { converter })
   calibration = stagger.measure_skews(Calibration { format, order }, as_buffers(recordings))
   calibration.order.map(turn => F64(turn.skew))
+}
+
+// Records a 12-bit tone of 1,800 codes. The sizes and the skews are by converter.
+pub fn tone(frequency: F64, sizes: [Int], skews: [F64]) -> List<List<u8>> {
+  record(Format { bits: 12 }, sizes, (converter, tick) => {
+    1800.0 * (tau * frequency * (tick + skews[converter])).sin()
+  })
+}
+
+pub fn expect_skews(format: Format, recordings: [List<u8>], skews: [F64]) {
+  measured = measure_skews(format, recordings)
+  for converter, skew in skews { expect (measured[converter] - skew).abs() <= 0.001 }
 }
 
 pub fn expect_no_skew_or_poor_tone(format: Format, recordings: [List<u8>]) {

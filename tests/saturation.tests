@@ -33,6 +33,16 @@ test "those ramps are accepted if neither converter saturates" {
   expect ideal.has_true_timing(capped(Format { bits: 8 }, 420, 440.0, 100.0, 100.0))
 }
 
+test "a slight loss leaves the order in doubt, and a larger one shows as a shorter ramp" {
+  (cap, reason) = each(
+    (1580.0, "the ramp fits more than one order of converters 0 and 1"),
+    (1570.0, "converters 0 and 1 disagree on how long the ramp took"),
+  )
+
+  expect capped(Format { bits: 12 }, 700, 1000.0, 1600.0, cap) fails refusal
+    and "{refusal}" == reason
+}
+
 // How many ticks of the ramp a converter loses at its start and at its end.
 data Loss { start: F64 = 0.0, end: F64 = 0.0 }
 

@@ -6,6 +6,7 @@ import stagger { Format }
 import ../examples/simulated_rig { Rig, as_buffers }
 import ./ideal
 
+const twelve_bits = Format { bits: 12 }
 const sixteen_bits = Format { bits: 16 }
 
 test "a tone that fades near a tidy frequency doesn't give false skews" {
@@ -25,13 +26,15 @@ test "nor does one that drifts" {
 }
 
 test "a steady tone that gains just over two cycles on a tidy frequency is accepted" {
-  format = Format { bits: 12 }
-  recordings = ideal.record(format, [1000, 1000], (converter, tick) => {
-    1800.0 * (tau * 0.2511 * (tick + [-0.05, 0.05][converter])).sin()
-  })
+  skews = [-0.05, 0.05]
+  ideal.expect_skews(twelve_bits, ideal.tone(0.2511, [1000, 1000], skews), skews)
+}
 
-  skews = ideal.measure_skews(format, recordings)
-  expect (skews[0] + 0.05).abs() <= 0.001 and (skews[1] - 0.05).abs() <= 0.001
+test "a steady tone is refused 1.4 cycles from a tidy frequency, and accepted 1.6 from it" {
+  (near, far) = each((0.2507, 0.2508), (0.2493, 0.2492))
+  (sizes, skews) = ([1000, 1000], [-0.05, 0.05])
+  expect ideal.measure_skews(twelve_bits, ideal.tone(near, sizes, skews)) fails :poor_tone
+  ideal.expect_skews(twelve_bits, ideal.tone(far, sizes, skews), skews)
 }
 
 type Trend = straight | curved | settling | bowed

@@ -4,6 +4,7 @@ import math { tau }
 import random
 import stagger { Buffer, Calibration, ClockSkew, Coding, Combiner, Format, Turn, levels_per_code }
 import ../examples/simulated_rig { Channel, Rig, as_buffers }
+import ./ideal
 
 type Count = Int where 1 <= it <= 8
 
@@ -129,6 +130,30 @@ test "a skew of a quarter of a tick or more is refused, if the tone is good" {
 test "the converter that's furthest out is named, though an earlier one is out too" {
   var rig = large_rig([0.0, 0.3, 0.0, 0.0, 0.0, -0.35, 0.0, 0.05])
   expect rig.measured_on(1000, 0.1037, 1800.0) fails :too_skewed(4)
+}
+
+test "of two converters that are equally far out, the lower-numbered is named, in either order" {
+  (skew, converters) = (each(0.3, -0.3), each([0, 1], [1, 0]))
+  by_slot = ideal.tone(0.1037, [1000, 1000], [-skew, skew])
+  buffers = [
+    Buffer { converter: converters[0], first: 0, bytes: by_slot[0] },
+    Buffer { converter: converters[1], first: 0, bytes: by_slot[1] },
+  ]
+
+  order = converters.map(converter => Turn { converter })
+  expect stagger.measure_skews(Calibration { format: twelve_bits, order }, buffers) fails refusal
+    and "{refusal}" == "converter 0 fires a quarter of a tick or more from its even place"
+}
+
+test "a tone isn't refused just for being faster than README.md advises" {
+  skews = [-0.05, 0.05]
+  ideal.expect_skews(twelve_bits, ideal.tone(0.45, [1000, 1000], skews), skews)
+}
+
+test "a tone needs 32 samples from each converter" {
+  skews = [-0.05, 0.05]
+  expect ideal.measure_skews(twelve_bits, ideal.tone(0.3037, [31, 31], skews)) fails :poor_tone
+  ideal.expect_skews(twelve_bits, ideal.tone(0.3037, [32, 32], skews), skews)
 }
 
 fn any_rig(format: Format, count: Count, noise: F64, seed: Int) -> Rig {
