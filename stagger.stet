@@ -16,9 +16,8 @@ import ./src/recording { all_recorded_codes, check_recordings, is_complete, is_d
 import ./src/refusal
 import ./src/sample
 import ./src/saturation { doubtful_neighbors }
-import ./src/tone {
-  differ_in_skews, has_clipped, is_first_clipped, total_skew, with_measured_skews,
-}
+import ./src/tone { with_measured_skews }
+import ./src/tone_terms { differ_in_skews, has_clipped, is_first_clipped, total_skew }
 
 // What the converters deliver.
 pub type Format = packing.Format

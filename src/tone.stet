@@ -1,13 +1,14 @@
 // Compares the converters' phases on a tone, to find their skews.
 
 import math { tau }
-import ./calibration { Calibration, ClockSkew, Ticks, Turn, max_converters }
+import ./calibration { Calibration }
 import ./frequency { find_step }
-import ./packing { Format }
 import ./ramp { confidence }
 import ./refusal { Refusal }
 import ./sample { Correction, unity }
 import ./sine { Fit, Response, wrapped }
+import ./skews { Measured, rounded, with_skews }
+import ./tone_terms { differ_in_skews, has_clipped, is_first_clipped, total_skew }
 
 // In ticks.
 const max_doubt = 0.001
@@ -30,30 +31,6 @@ const max_disagreement = 0.02
 // In codes. The smallest ramp that's accepted can leave their middles this much further apart.
 const max_zero_error = 4.0
 
-// A skew as it was measured, which may be too large for a turn. A tone that could show one beyond
-// this range is far too slow to time anything.
-type Measured = Ticks where -1_000_000_000 <= it <= 1_000_000_000
-
-// Says whether two calibrations differ in nothing but their skews.
-pub spec fn differ_in_skews(a: Calibration, b: Calibration) -> Bool {
-  a.format == b.format
-    and a.order.size == b.order.size
-    and every slot, turn in a.order { Turn { ..turn, skew: b.order[slot].skew } == b.order[slot] }
-}
-
-pub spec fn total_skew(order: [Turn]) -> Int { order.sum(turn => turn.skew.units) }
-
-pub spec fn has_clipped(format: Format, codes: [i16]) -> Bool {
-  half = 1 << (format.bits - 1)
-  any code in codes { not (-half < code < half - 1) }
-}
-
-pub spec fn is_first_clipped(format: Format, recordings: [List<i16>], converter: Int) -> Bool {
-  0 <= converter < recordings.size
-    and has_clipped(format, recordings[converter])
-    and every lower in 0..converter { not has_clipped(format, recordings[lower]) }
-}
-
 // `recordings` has each converter's codes, by its number.
 pub fn with_measured_skews(calibration: Calibration, recordings: [List<i16>]) -> Calibration
     fails Refusal {
@@ -74,48 +51,6 @@ pub fn with_measured_skews(calibration: Calibration, recordings: [List<i16>]) ->
 
   skews = measure(calibration, recordings) else fail :poor_tone
   Calibration { format, order: with_skews(order, skews) }
-}
-
-// Refuses the skews if any is too large for a turn.
-fn with_skews(order: [Turn], skews: [Measured]) -> List<Turn> fails Refusal {
-  require skews.size == order.size
-
-  claim if succeeds {
-    result.size == order.size and every slot, turn in result {
-      turn.skew == skews[slot] and Turn { ..order[slot], skew: turn.skew } == turn
-    }
-  }
-
-  claim if fails error { error == :too_skewed(furthest_out(order, skews)) }
-  claim succeeds == every skew in skews { -0.25 < skew < 0.25 }
-
-  List.filled_by(order.size, slot => {
-    skew = ClockSkew.of(skews[slot]) else fail Refusal.too_skewed(furthest_out(order, skews))
-    Turn { ..order[slot], skew }
-  })
-}
-
-// The converter with the largest skew, or the lowest-numbered of those.
-fn furthest_out(order: [Turn], skews: [Measured]) -> Int {
-  require 1 <= skews.size == order.size
-
-  claim any slot in 0..order.size {
-    order[slot].converter == result
-      and every skew in skews { skew.units.abs() <= skews[slot].units.abs() }
-  }
-
-  var worst: Size = 0
-  for slot in 1..order.size {
-    invariant worst < slot
-      and every done in 0..slot { skews[done].units.abs() <= skews[worst].units.abs() }
-
-    (size, largest) = (skews[slot].units.abs(), skews[worst].units.abs())
-    if size > largest or (size == largest and order[slot].converter < order[worst].converter) {
-      worst = slot
-    }
-  }
-
-  order[worst].converter
 }
 
 // What one converter shows of the tone.
@@ -292,27 +227,6 @@ fn skew_doubts(sightings: [Sighting]) -> List<F64> {
     own = ((count - 1.0) * it.doubt).powi(2)
     ((own + others).sqrt() / count).hypot((it.response.lever - lever) * step_doubt)
   })
-}
-
-// The times have to average zero. The last one takes up the rounding, so that the skews do too.
-fn rounded(times: [F64]) -> List<Measured>? {
-  require 1 <= times.size <= max_converters
-
-  claim if result is some(skews) {
-    skews.size == times.size and skews.sum(skew => skew.units) == 0
-  }
-
-  var skews = List<Measured>(), total: Measured = 0
-  for slot, time in times[..times.size - 1] {
-    invariant skews.size == slot and total.units == skews.sum(skew => skew.units)
-
-    skew = try Measured.of(try Ticks.from_float(time, :half_even))
-    skews.push(skew)
-    total = try Measured.of(total + skew)
-  }
-
-  skews.push(-total)
-  skews
 }
 
 inline fn average<T>(items: [T], value: fn(T) -> F64) -> F64 { items.sum(value) / F64(items.size) }
