@@ -7,6 +7,7 @@ import math { pi }
 import ./sine { Fit }
 import ./spectrum { power_spectrum, size_bits_for }
 import ./statistics { mean }
+import ./track { Track }
 
 // A steady tone takes about five.
 const max_refinements = 30
@@ -14,14 +15,16 @@ const max_refinements = 30
 // The step is settled once it moves the longest recording's last sample by fewer radians than this.
 const settled = 1e-6
 
-// The step that fits the recordings best, or none if the search doesn't settle on one.
-pub fn find_step(recordings: [List<i16>]) -> F64? {
-  proved require every codes in recordings { not codes.is_empty() }
+// The step that fits the tracks best, or none if the search doesn't settle on one.
+pub fn find_step(tracks: [Track]) -> F64? {
+  proved require every track in tracks { not track.codes.is_empty() }
 
-  longest = try recordings.map(codes => codes.size).max()
-  var step = try strongest_step(recordings, longest)
+  // A sum of floats depends on its order, and the step shouldn't depend on the firing order.
+  by_converter = tracks.sorted_by(track => track.converter)
+  longest = try by_converter.map(track => track.codes.size).max()
+  var step = try strongest_step(by_converter, longest)
   for _ in 0..max_refinements {
-    responses = recordings.map(codes => Fit(codes, step).response())
+    responses = by_converter.map(track => Fit(track.codes, step).response())
     change = responses.sum(it => it.pull) / responses.sum(it => it.stiffness)
     if (change * F64(longest)).abs() < settled { return step + change }
 
@@ -32,15 +35,15 @@ pub fn find_step(recordings: [List<i16>]) -> F64? {
   none
 }
 
-// The step at the peak of the recordings' spectra, which is near enough to refine.
-fn strongest_step(recordings: [List<i16>], longest: Size) -> F64? {
-  proved require every codes in recordings { 1 <= codes.size <= longest }
+// The step at the peak of the tracks' spectra, which is near enough to refine.
+fn strongest_step(tracks: [Track], longest: Size) -> F64? {
+  proved require every track in tracks { 1 <= track.codes.size <= longest }
 
   bits = size_bits_for(longest)
   var powers = List.filled((1 << bits) / 2 + 1, 0.0)
-  for codes in recordings {
-    middle = mean(codes)
-    for at, power in power_spectrum(codes.map(code => F64(code) - middle), bits) {
+  for track in tracks {
+    middle = mean(track.codes)
+    for at, power in power_spectrum(track.codes.map(code => F64(code) - middle), bits) {
       powers[at] += power
     }
   }

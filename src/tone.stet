@@ -1,23 +1,23 @@
 // Compares the converters' phases on a tone, to find their skews.
 
 import math { tau }
-import ./calibration { Calibration }
+import ./calibration { Calibration, max_converters }
 import ./frequency { find_step }
 import ./ramp { confidence }
 import ./refusal { Refusal }
-import ./sample { Correction, unity }
+import ./sample { unity }
 import ./sine { Fit, Response, wrapped }
 import ./skews { Measured, rounded, with_skews }
 import ./tone_terms { differ_in_skews, has_clipped, is_first_clipped, total_skew }
+import ./track {
+  Track, cut_to_shortest, have_one_length, one_ends_before_another_begins, tracks_by_slot,
+}
 
 // In ticks.
 const max_doubt = 0.001
 
 // Fewer samples than this don't give a usable measure of the noise.
 const min_samples = 32
-
-// A converter that ends early has to take this share of its samples after all the others began.
-const min_overlap = 0.25
 
 // A tone has to gain or lose this many cycles on a tidy frequency. README.md advises two.
 const min_cycles = 1.5
@@ -49,7 +49,7 @@ pub fn with_measured_skews(calibration: Calibration, recordings: [List<i16>]) ->
     if codes.any(code => format.is_clipped(code)) { fail :clipped(converter) }
   }
 
-  skews = measure(calibration, recordings) else fail :poor_tone
+  skews = sure_skews(tracks_by_slot(calibration, recordings)) else fail :poor_tone
   Calibration { format, order: with_skews(order, skews) }
 }
 
@@ -69,84 +69,48 @@ data Sighting {
 // What the tone shows of a slot's skew, and the most that this may be off by, in ticks.
 data Estimate { skew: F64, doubt: F64 }
 
-// Each slot's skew, or none if the recordings aren't of one steady tone, or leave one in doubt.
-fn measure(calibration: Calibration, recordings: [List<i16>]) -> List<Measured>? {
-  require recordings.size == calibration.order.size
+// Each slot's skew, or none if the tracks aren't of one steady tone, or leave a skew in doubt.
+fn sure_skews(tracks: [Track]) -> List<Measured>? {
+  require 1 <= tracks.size <= max_converters
 
   claim if result is some(skews) {
-    skews.size == calibration.order.size and skews.sum(skew => skew.units) == 0
+    skews.size == tracks.size and skews.sum(skew => skew.units) == 0
   }
 
-  whole = try estimate(calibration, recordings, List.filled(recordings.size, Size(0)))
-  if not whole.all(it => it.doubt <= max_doubt) { return none }
+  estimates = try estimate_skews(tracks)
+  if not estimates.all(it => it.doubt <= max_doubt) { return none }
+  if not have_one_length(tracks) and not survive_cutting(estimates, tracks) { return none }
+  rounded(estimates.map(it => it.skew))
+}
 
-  // If the tone's phase wanders, a short recording and a long one average different parts of it.
-  // So the skews are only as sure as recordings of one length show them to be.
-  if recordings.any(codes => codes.size != recordings[0].size) {
-    if ends_before_another_begins(calibration, recordings) { return none }
-    for slot, even in try estimate_at_one_length(calibration, recordings) {
-      if not ((whole[slot].skew - even.skew).abs() + even.doubt <= max_doubt) { return none }
-    }
+// If the tone's phase wanders, a short track and a long one average different parts of it. So the
+// estimates are only as sure as tracks that are cut to one length show them to be.
+fn survive_cutting(estimates: [Estimate], tracks: [Track]) -> Bool {
+  require 1 <= estimates.size == tracks.size
+
+  if one_ends_before_another_begins(tracks) { return false }
+  checks = estimate_skews(cut_to_shortest(tracks)) else return false
+  every slot, check in checks {
+    (estimates[slot].skew - check.skew).abs() + check.doubt <= max_doubt
   }
-
-  rounded(whole.map(it => it.skew))
 }
 
-// Says whether a converter ends early, and before a less delayed one is well under way. The
-// tone's phase could then move between their recordings, and leave no trace in either.
-fn ends_before_another_begins(calibration: Calibration, recordings: [List<i16>]) -> Bool {
-  require recordings.size == calibration.order.size
+// What the tracks show of each slot's skew, however doubtful, or none if they aren't of one steady
+// tone that can be timed.
+fn estimate_skews(tracks: [Track]) -> List<Estimate>? {
+  claim if result is some(estimates) { estimates.size == tracks.size }
 
-  calibration.order.any(turn => {
-    size = recordings[turn.converter].size
-    recordings.any(codes => codes.size > size) and calibration.order.any(other => {
-      F64(turn.delay - other.delay) > (1.0 - min_overlap) * F64(size)
-    })
-  })
-}
-
-// Uses as many of each converter's samples as the shortest recording has, taken as nearly as can be
-// at the same time.
-fn estimate_at_one_length(calibration: Calibration, recordings: [List<i16>]) -> List<Estimate>? {
-  require recordings.size == calibration.order.size
-
-  claim if result is some(found) { found.size == recordings.size }
-
-  shortest = try calibration.order.min_by(turn => recordings[turn.converter].size)
-  size = recordings[shortest.converter].size
-  var parts = List.filled(recordings.size, List<i16>())
-  var firsts = List.filled(recordings.size, Size(0))
-  for turn in calibration.order {
-    codes = recordings[turn.converter]
-    first = (turn.delay - shortest.delay).clamp(0, codes.size - size)
-    parts[turn.converter] = codes[first..][..size]
-    firsts[turn.converter] = first
-  }
-
-  estimate(calibration, parts, firsts)
-}
-
-// `firsts` has the number of each recording's first sample. The skews average zero.
-fn estimate(calibration: Calibration, recordings: [List<i16>], firsts: [Size]) -> List<Estimate>? {
-  require recordings.size == firsts.size == calibration.order.size
-
-  claim if result is some(found) { found.size == recordings.size }
-
-  if recordings.any(codes => codes.size < min_samples) { return none }
-  step = try find_step(recordings)
-  if recordings.size > 1 and recordings.any(codes => is_too_tidy(step, codes.size)) { return none }
+  if tracks.any(track => track.codes.size < min_samples) { return none }
+  step = try find_step(tracks)
+  if tracks.size > 1 and tracks.any(track => is_too_tidy(step, track.codes.size)) { return none }
 
   var sightings = List<Sighting>()
-  for turn in calibration.order {
-    wait = F64(calibration.longest_delay() - turn.delay + firsts[turn.converter])
-    sightings.push(try sight(recordings[turn.converter], step, turn.correction, wait))
-  }
-
+  for track in tracks { sightings.push(try sight(track, step)) }
   if not agree(sightings) { return none }
   tone = try best_tone(sightings, step)
   (times, doubts) = (lateness(sightings, tone), skew_doubts(sightings))
   middle = average(times, time => time)
-  List.filled_by(recordings.size, slot => {
+  List.filled_by(sightings.size, slot => {
     Estimate { skew: times[slot] - middle, doubt: doubts[slot] / tone.abs() }
   })
 }
@@ -157,21 +121,21 @@ fn is_too_tidy(step: F64, size: Size) -> Bool {
   (wrapped(2.0 * step) / 2.0).abs() * F64(size) < min_cycles * tau
 }
 
-// `wait` is how many rounds after the most delayed converter's sample 0 the first code was taken.
-fn sight(codes: [i16], step: F64, correction: Correction, wait: F64) -> Sighting? {
-  fit = Fit(codes, step)
+fn sight(track: Track, step: F64) -> Sighting? {
+  fit = Fit(track.codes, step)
   noise = fit.noise()
   doubt = fit.doubt(noise) / fit.amplitude()
   if not (doubt * min_clarity <= 1.0) or fit.has_other_tone() { return none }
 
+  (correction, start) = (track.correction, F64(track.start))
   response = fit.response()
   Sighting {
     amplitude: fit.amplitude() * F64(correction.gain) / F64(unity),
     middle: (fit.middle() * F64(correction.gain) + F64(correction.offset)) / F64(unity),
-    phase: fit.phase() - step * wait,
+    phase: fit.phase() - step * start,
     doubt,
     noise,
-    response: Response { ..response, lever: response.lever - wait },
+    response: Response { ..response, lever: response.lever - start },
   }
 }
 
