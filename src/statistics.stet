@@ -6,6 +6,10 @@ pub simd fn mean(codes: [i16]) -> F64 {
   F64(codes.sum(code => Int(code))) / F64(codes.size)
 }
 
+pub inline fn average<T>(items: [T], value: fn(T) -> F64) -> F64 {
+  items.sum(value) / F64(items.size)
+}
+
 pub fn median(values: [F64]) -> F64 {
   require not values.is_empty()
 

@@ -1,13 +1,18 @@
-// Compares the converters' phases on a tone, to find their skews.
+// Measures the converters' skews from a tone, and decides when the tone can't be trusted.
+//
+// track.stet puts the recordings in firing order, and every list from there on goes by slot.
+// frequency.stet finds the tone's step, sine.stet fits each track, phases.stet compares the fits,
+// and skews.stet rounds the answer.
 
 import math { tau }
 import ./calibration { Calibration, max_converters }
 import ./frequency { find_step }
-import ./ramp { confidence }
+import ./phases { Estimate, Sighting, compare_phases }
 import ./refusal { Refusal }
 import ./sample { unity }
 import ./sine { Fit, Response, wrapped }
 import ./skews { Measured, rounded, with_skews }
+import ./statistics { average }
 import ./tone_terms { differ_in_skews, has_clipped, is_first_clipped, total_skew }
 import ./track {
   Track, cut_to_shortest, have_one_length, one_ends_before_another_begins, tracks_by_slot,
@@ -53,22 +58,6 @@ pub fn with_measured_skews(calibration: Calibration, recordings: [List<i16>]) ->
   Calibration { format, order: with_skews(order, skews) }
 }
 
-// What one converter shows of the tone.
-data Sighting {
-  // In codes, after its correction.
-  amplitude: F64,
-  middle: F64,
-  // In radians, in the first round that the most delayed converter recorded.
-  phase: F64,
-  // The most that the phase may be off by, if the step is right.
-  doubt: F64,
-  noise: F64,
-  response: Response,
-}
-
-// What the tone shows of a slot's skew, and the most that this may be off by, in ticks.
-data Estimate { skew: F64, doubt: F64 }
-
 // Each slot's skew, or none if the tracks aren't of one steady tone, or leave a skew in doubt.
 fn sure_skews(tracks: [Track]) -> List<Measured>? {
   require 1 <= tracks.size <= max_converters
@@ -107,12 +96,7 @@ fn estimate_skews(tracks: [Track]) -> List<Estimate>? {
   var sightings = List<Sighting>()
   for track in tracks { sightings.push(try sight(track, step)) }
   if not agree(sightings) { return none }
-  tone = try best_tone(sightings, step)
-  (times, doubts) = (lateness(sightings, tone), skew_doubts(sightings))
-  middle = average(times, time => time)
-  List.filled_by(sightings.size, slot => {
-    Estimate { skew: times[slot] - middle, doubt: doubts[slot] / tone.abs() }
-  })
+  compare_phases(sightings, step)
 }
 
 // Near a whole or half number of cycles a round, a converter only sees the tone turn slowly. If it
@@ -121,6 +105,7 @@ fn is_too_tidy(step: F64, size: Size) -> Bool {
   (wrapped(2.0 * step) / 2.0).abs() * F64(size) < min_cycles * tau
 }
 
+// Returns none unless one tone stands clear of the noise, and no other does.
 fn sight(track: Track, step: F64) -> Sighting? {
   fit = Fit(track.codes, step)
   noise = fit.noise()
@@ -150,47 +135,3 @@ fn agree(sightings: [Sighting]) -> Bool {
       and (it.middle - middle).abs() <= limit + max_zero_error
   })
 }
-
-// Of the tones up to half the rate that have this alias, the one whose phases lie closest to the
-// even ticks. It's in radians a tick, and negative if the alias runs backward.
-fn best_tone(sightings: [Sighting], step: F64) -> F64? {
-  count = F64(sightings.size)
-  tones = List.filled_by(sightings.size, cycles => wrapped((step + tau * F64(cycles)) / count))
-  tones.max_by(tone => {
-    (cosine, sine) = resultant(sightings, tone)
-    cosine.hypot(sine)
-  })
-}
-
-// Takes each slot's even tick out of its phase, and adds up what's left as unit vectors.
-fn resultant(sightings: [Sighting], tone: F64) -> (F64, F64) {
-  leads = leads_of(sightings, tone)
-  (leads.sum(lead => lead.cos()), leads.sum(lead => lead.sin()))
-}
-
-fn leads_of(sightings: [Sighting], tone: F64) -> List<F64> {
-  List.filled_by(sightings.size, slot => sightings[slot].phase - tone * F64(slot))
-}
-
-// How many ticks late each slot fires, from an instant that's somewhere among them.
-fn lateness(sightings: [Sighting], tone: F64) -> List<F64> {
-  (cosine, sine) = resultant(sightings, tone)
-  leads_of(sightings, tone).map(lead => wrapped(lead - sine.atan2(cosine)) / tone)
-}
-
-// The most that each phase's difference from their average may be off by, in radians.
-fn skew_doubts(sightings: [Sighting]) -> List<F64> {
-  count = F64(sightings.size)
-  stiffness = sightings.sum(it => it.response.stiffness)
-  step_doubt = confidence * sightings.sum(it => it.noise * it.response.stiffness).sqrt() / stiffness
-  lever = average(sightings, it => it.response.lever)
-  squares = sightings.sum(it => it.doubt.powi(2))
-  sightings.map(it => {
-    // Its own error is partly in the average, and the others' errors are there too.
-    others = squares - it.doubt.powi(2)
-    own = ((count - 1.0) * it.doubt).powi(2)
-    ((own + others).sqrt() / count).hypot((it.response.lever - lever) * step_doubt)
-  })
-}
-
-inline fn average<T>(items: [T], value: fn(T) -> F64) -> F64 { items.sum(value) / F64(items.size) }
