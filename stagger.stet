@@ -9,13 +9,14 @@ import ./src/averager
 import ./src/calibration
 import ./src/combiner
 import ./src/delivery
-import ./src/fit
 import ./src/order { Timing, firing_order, has_lags }
 import ./src/packing
 import ./src/recording { all_recorded_codes, check_recordings, is_complete, is_due }
 import ./src/refusal
 import ./src/sample
 import ./src/saturation { doubtful_neighbors }
+import ./src/survey { survey }
+import ./src/tolerances
 import ./src/tone { with_measured_skews }
 import ./src/tone_terms { differ_in_skews, has_clipped, is_first_clipped, total_skew }
 
@@ -49,9 +50,9 @@ pub type ClockSkew = calibration.ClockSkew
 pub type Ticks = calibration.Ticks
 
 // What it allows for, and why it may be refused.
-pub type Tolerances = fit.Tolerances
-pub type Skew = fit.Skew
-pub type Nonlinearity = fit.Nonlinearity
+pub type Tolerances = tolerances.Tolerances
+pub type Skew = tolerances.Skew
+pub type Nonlinearity = tolerances.Nonlinearity
 pub type Refusal = refusal.Refusal
 
 // Works out a rig's firing order, delays and corrections.
@@ -64,7 +65,7 @@ pub fn calibrate(
   buffers: [Buffer],
   tolerances: Tolerances = Tolerances {},
 ) -> Calibration fails Refusal {
-  spec survey = fit.survey(format, converters, buffers, tolerances)
+  spec surveyed = survey(format, converters, buffers, tolerances)
 
   // A recording with a missing sample is never accepted, and the refusal names one that is missing.
   claim if succeeds { is_complete(format, converters, buffers) }
@@ -73,13 +74,13 @@ pub fn calibrate(
   // However the rig is really timed, if that fits what was measured then it's the answer, or
   // there's a refusal. So two timings that both fit can't be told apart by a guess.
   claim if succeeds {
-    survey returns found and every truth: Timing {
+    surveyed returns found and every truth: Timing {
       if truth.fits(found.windows) { has_lags(result.order, truth.lags) }
     }
   }
 
   // Clear windows are accepted, unless saturation may have moved them.
-  claim if survey returns found {
+  claim if surveyed returns found {
     every truth: Timing {
       if truth.is_clear_from(found.windows) {
         firing_order(found.windows) returns order
@@ -88,7 +89,7 @@ pub fn calibrate(
     }
   }
 
-  claim if survey returns found {
+  claim if surveyed returns found {
     every truth: Timing {
       if truth.fits(found.windows) { never fails :uneven_timing(_, _) }
     }
@@ -104,7 +105,7 @@ pub fn calibrate(
 
   // Each converter keeps its own correction.
   claim if succeeds {
-    survey returns found
+    surveyed returns found
       and result.format == format
       and result.order.size == converters
       and every turn in result.order { turn.correction == found.corrections[turn.converter] }
@@ -113,7 +114,7 @@ pub fn calibrate(
   claim never panics
   claim terminates
 
-  found = fit.survey(format, converters, buffers, tolerances)
+  found = survey(format, converters, buffers, tolerances)
   timed = firing_order(found.windows)
   if doubtful_neighbors(timed, found.ramps, tolerances.skew) is some((a, b)) {
     fail :ambiguous_order(a, b)

@@ -1,9 +1,9 @@
 // Compares the converters' phases on a tone, to estimate their skews. Every list here goes by slot.
 
 import math { tau }
-import ./ramp { confidence }
 import ./sine { Response, wrapped }
 import ./statistics { average }
+import ./tolerances { confidence }
 
 // What one converter shows of the tone.
 pub data Sighting {

@@ -15,12 +15,10 @@ import ./refusal { Refusal }
 import ./statistics {
   Line, fresh_variance, mean, median_code, median_step, variance, variance_of_means,
 }
+import ./tolerances { confidence }
 
 // Fewer samples than this don't give a usable measure of the noise.
 const min_rest = 32
-
-// How many standard errors of noise to allow for. Chance exceeds it less than once in a million.
-pub const confidence = 5.0
 
 // A whole rest has the same level as a part of it if they're within this many standard errors.
 const same_level = 3.0

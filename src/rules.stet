@@ -12,10 +12,11 @@ import ./model {
   sample_at, stream_at, wait_of, aligned_at, change_of, lag_of, nine_around, retimed, weights_of,
   weights_repeat, is_average_of, total_level,
 }
-import ./fit { Tolerances, levels_of_each, measure_each, survey }
 import ./packing { Buffer, Format }
 import ./recording { all_recorded_codes, is_complete, is_within, recorded_codes, same_codes }
 import ./sample { Sample, hole, max_level }
+import ./survey { levels_of_each, measure_each }
+import ./tolerances { Tolerances }
 import ./weights { taps }
 
 // The buffers that a caller passes for the sample numbers from `first` to `end`.

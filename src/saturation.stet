@@ -9,8 +9,8 @@
 // allowed for. The longest ramp is taken for the whole one.
 
 import ./calibration { Turn, is_firing_order }
-import ./fit { Skew }
 import ./ramp { Ramp }
+import ./tolerances { Skew }
 
 // A line is about this many times less sure at the ramp's corners than at its midpoint.
 const corner_doubt = 2.5

@@ -7,10 +7,9 @@
 part doubt
 
 import math { pi, tau }
-import ./fit { Tolerances }
-import ./ramp { confidence }
 import ./spectrum { power_spectrum, size_bits_for }
 import ./statistics { median }
+import ./tolerances { Tolerances, confidence }
 
 // Time counts from the recording's center. The sines then have nothing in common with the cosines
 // or with a constant, so each can be fitted by itself.

@@ -8,23 +8,10 @@ import ./recording { check_recordings, is_complete, is_due, recorded_codes }
 import ./refusal { Refusal }
 import ./sample { Correction, Gain, Offset, unity }
 import ./statistics { median }
+import ./tolerances { Skew, Tolerances }
 
 // How many times larger than at the rests a correction's error may be at an end of the range.
 const max_error_growth = 4.0
-
-// In ticks. With a quarter each, two converters' lag could round to the wrong tick.
-pub type Skew = F64 where 0.0 <= it < 0.25
-
-// In codes, up to the range of the widest converter.
-pub type Nonlinearity = F64 where 0.0 <= it <= 65_536.0
-
-// The errors that one ramp can't reveal, which have to come from the hardware's data sheet.
-pub data Tolerances {
-  // How far a converter may fire from its even place.
-  skew: Skew = 0.1,
-  // How far a converter's codes may stray from a straight line (its INL).
-  nonlinearity: Nonlinearity = 0.5,
-}
 
 // What the recordings show of each converter, by its number.
 pub data Survey { ramps: List<Ramp>, windows: List<Window>, corrections: List<Correction> }
