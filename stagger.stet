@@ -75,23 +75,23 @@ pub fn calibrate(
   // there's a refusal. So two timings that both fit can't be told apart by a guess.
   claim if succeeds {
     surveyed returns found and every truth: Timing {
-      if truth.fits(found.windows) { has_lags(result.order, truth.lags) }
+      if truth.fits(found.windows()) { has_lags(result.order, truth.lags) }
     }
   }
 
   // Clear windows are accepted, unless saturation may have moved them.
   claim if surveyed returns found {
     every truth: Timing {
-      if truth.is_clear_from(found.windows) {
-        firing_order(found.windows) returns order
-          and succeeds == (doubtful_neighbors(order, found.ramps, tolerances.skew) is none)
+      if truth.is_clear_from(found.windows()) {
+        firing_order(found.windows()) returns order
+          and succeeds == (doubtful_neighbors(order, found.ramps(), tolerances.skew) is none)
       }
     }
   }
 
   claim if surveyed returns found {
     every truth: Timing {
-      if truth.fits(found.windows) { never fails :uneven_timing(_, _) }
+      if truth.fits(found.windows()) { never fails :uneven_timing(_, _) }
     }
   }
 
@@ -108,20 +108,22 @@ pub fn calibrate(
     surveyed returns found
       and result.format == format
       and result.order.size == converters
-      and every turn in result.order { turn.correction == found.corrections[turn.converter] }
+      and every turn in result.order {
+        turn.correction == found.findings[turn.converter].correction
+      }
   }
 
   claim never panics
   claim terminates
 
   found = survey(format, converters, buffers, tolerances)
-  timed = firing_order(found.windows)
-  if doubtful_neighbors(timed, found.ramps, tolerances.skew) is some((a, b)) {
+  timed = firing_order(found.windows())
+  if doubtful_neighbors(timed, found.ramps(), tolerances.skew) is some((a, b)) {
     fail :ambiguous_order(a, b)
   }
 
   turns = timed.map(turn => {
-    Turn { ..turn, correction: found.corrections[turn.converter], skew: 0 }
+    Turn { ..turn, correction: found.findings[turn.converter].correction, skew: 0 }
   })
 
   Calibration { format, order: turns }

@@ -15,7 +15,7 @@ import ./model {
 import ./packing { Buffer, Format }
 import ./recording { all_recorded_codes, is_complete, is_within, recorded_codes, same_codes }
 import ./sample { Sample, hole, max_level }
-import ./survey { levels_of_each, measure_each }
+import ./survey { measure_each, with_shared_levels }
 import ./tolerances { Tolerances }
 import ./weights { taps }
 
@@ -353,7 +353,7 @@ pub proof fn cutting_a_ramp_changes_nothing(
   }
 
   prove if measure_each(format, converters, a, tolerances.nonlinearity) returns ramps {
-    identical(levels_of_each(format, a, ramps), levels_of_each(format, b, ramps))
+    identical(with_shared_levels(format, a, ramps), with_shared_levels(format, b, ramps))
   }
 }
 

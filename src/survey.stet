@@ -14,23 +14,29 @@ import ./tolerances { Skew, Tolerances }
 const max_error_growth = 4.0
 
 // What the recordings show of each converter, by its number.
-pub data Survey { ramps: List<Ramp>, windows: List<Window>, corrections: List<Correction> }
+pub data Survey { findings: List<Finding> }
+
+pub data Finding { ramp: Ramp, window: Window, correction: Correction }
+
+pub fn Survey.ramps(self) -> List<Ramp> { @findings.map(finding => finding.ramp) }
+
+pub fn Survey.windows(self) -> List<Window> { @findings.map(finding => finding.window) }
+
+// A converter's own ramp, and its levels on the part of the rests that they all recorded.
+pub data Measurement { ramp: Ramp, levels: Levels }
 
 pub fn survey(format: Format, count: Int, buffers: [Buffer], tolerances: Tolerances) -> Survey
     fails Refusal {
   claim if fails error { is_due(error, format, count, buffers) }
   claim if succeeds {
-    is_complete(format, count, buffers)
-      and result.ramps.size == count
-      and result.windows.size == count
-      and result.corrections.size == count
+    is_complete(format, count, buffers) and result.findings.size == count
   }
 
   // Each converter's window comes from its own recording.
   claim if succeeds {
     every c in 0..count {
       measure(format, c, recorded_codes(format, buffers, c), tolerances.nonlinearity) returns ramp
-        and window(ramp, count, tolerances.skew) == result.windows[c]
+        and window(ramp, count, tolerances.skew) == result.findings[c].window
     }
   }
 
@@ -38,7 +44,7 @@ pub fn survey(format: Format, count: Int, buffers: [Buffer], tolerances: Toleran
   check_recordings(format, count, buffers)
 
   ramps = measure_each(format, count, buffers, tolerances.nonlinearity)
-  compare(format, ramps, levels_of_each(format, buffers, ramps), tolerances.skew)
+  compare(format, with_shared_levels(format, buffers, ramps), tolerances.skew)
 }
 
 // To save memory, only one converter's codes are unpacked at a time.
@@ -81,18 +87,19 @@ pub fn measure_each(
 }
 
 // The codes are unpacked again, now that it's known how much of the rests they all recorded.
-pub fn levels_of_each(format: Format, buffers: [Buffer], ramps: [Ramp]) -> List<Levels> {
+pub fn with_shared_levels(format: Format, buffers: [Buffer], ramps: [Ramp]) -> List<Measurement> {
   proved require is_complete(format, ramps.size, buffers)
   proved require every c, ramp in ramps { ramp.rests.fit_in(recorded_codes(format, buffers, c)) }
 
   claim result.size == ramps.size and every c, ramp in ramps {
-    codes = recorded_codes(format, buffers, c)
-    identical(result[c], shared_levels(codes, ramp.rests, shortest_rests(ramps)))
+    levels = shared_levels(recorded_codes(format, buffers, c), ramp.rests, shortest_rests(ramps))
+    identical(result[c], Measurement { ramp, levels })
   }
 
   shared = shortest_rests(ramps)
   List.filled_by(ramps.size, converter => {
-    shared_levels(recorded_codes(format, buffers, converter), ramps[converter].rests, shared)
+    (ramp, codes) = (ramps[converter], recorded_codes(format, buffers, converter))
+    Measurement { ramp, levels: shared_levels(codes, ramp.rests, shared) }
   })
 }
 
@@ -105,67 +112,73 @@ fn shortest_rests(ramps: [Ramp]) -> Rests {
   }
 }
 
-fn compare(format: Format, ramps: [Ramp], levels: [Levels], skew: Skew) -> Survey fails Refusal {
-  require 1 <= ramps.size <= max_converters, levels.size == ramps.size
+// `measured` goes by converter. Each kind of fault is looked for in them all before the next kind.
+fn compare(format: Format, measured: [Measurement], skew: Skew) -> Survey fails Refusal {
+  require 1 <= measured.size <= max_converters
 
   claim if fails error {
     error is :mismatched(_) | :no_ramp(_) | :too_small | :different_ramps(_, _)
   }
 
   claim if succeeds {
-    result.ramps.size == ramps.size
-      and result.windows.size == ramps.size
-      and result.corrections.size == ramps.size
-      and every c in 0..ramps.size { window(ramps[c], ramps.size, skew) == result.windows[c] }
-  }
-
-  count = ramps.size
-
-  // Nothing says what the ramp's true levels are, so the converters are matched to the median one.
-  // A mean would let one bad converter change the scale of the whole stream.
-  midpoint = median(levels.map(own => own.midpoint))
-  swing = median(levels.map(own => own.swing))
-  corrections = List.filled_by(count, converter => {
-    correction(levels[converter], midpoint, swing) else fail Refusal.mismatched(converter)
-  })
-
-  windows = List.filled_by(count, converter => {
-    window(ramps[converter], count, skew) else fail Refusal.no_ramp(converter)
-  })
-
-  if count > 1 and error_growth(format, midpoint, swing) > max_error_growth { fail :too_small }
-
-  for b in 0..count {
-    for a in 0..b {
-      if not ramps[a].is_as_long_as(ramps[b]) { fail :different_ramps(a, b) }
+    result.findings.size == measured.size and every c, finding in result.findings {
+      window(measured[c].ramp, measured.size, skew) == finding.window
     }
   }
 
-  Survey { ramps, windows, corrections }
+  count = measured.size
+
+  // Nothing says what the ramp's true levels are, so the converters are matched to the median one.
+  // A mean would let one bad converter change the scale of the whole stream.
+  target = Levels {
+    midpoint: median(measured.map(own => own.levels.midpoint)),
+    swing: median(measured.map(own => own.levels.swing)),
+  }
+
+  corrections = List.filled_by(count, converter => {
+    correction(measured[converter].levels, target) else fail Refusal.mismatched(converter)
+  })
+
+  findings = List.filled_by(count, converter => {
+    ramp = measured[converter].ramp
+    passed = window(ramp, count, skew) else fail Refusal.no_ramp(converter)
+    Finding { ramp, window: passed, correction: corrections[converter] }
+  })
+
+  if count > 1 and error_growth(format, target) > max_error_growth { fail :too_small }
+
+  for b in 0..count {
+    for a in 0..b {
+      if not measured[a].ramp.is_as_long_as(measured[b].ramp) { fail :different_ramps(a, b) }
+    }
+  }
+
+  Survey { findings }
 }
 
 // A correction is a line through the two rests, so beyond them their errors grow with the distance.
-fn error_growth(format: Format, midpoint: F64, swing: F64) -> F64 {
-  farthest = -F64(format.min_code()) + midpoint.abs()
-  farthest / (swing.abs() / 2.0)
+fn error_growth(format: Format, levels: Levels) -> F64 {
+  farthest = -F64(format.min_code()) + levels.midpoint.abs()
+  farthest / (levels.swing.abs() / 2.0)
 }
 
-// The correction that gives a ramp this midpoint and swing, or none if it's out of range.
-fn correction(ramp: Levels, midpoint: F64, swing: F64) -> Correction? {
-  spec is_in_range = ramp.midpoint.abs() <= 32_768.0
-    and midpoint.abs() <= 32_768.0
-    and 1.0 <= ramp.swing.abs() <= 65_536.0
-    and swing.abs() <= 65_536.0
+// The correction that takes a converter's own levels to the target, or none if it's out of range.
+fn correction(own: Levels, target: Levels) -> Correction? {
+  spec is_in_range = own.midpoint.abs() <= 32_768.0
+    and target.midpoint.abs() <= 32_768.0
+    and 1.0 <= own.swing.abs() <= 65_536.0
+    and target.swing.abs() <= 65_536.0
 
-  // Once it's corrected, the ramp has the midpoint and the swing, as nearly as fixed point allows.
+  // Once they're corrected, the levels are the target's, as nearly as fixed point allows.
   claim if is_in_range and result is some(found) {
-    (ramp.midpoint * F64(found.gain) + F64(found.offset) - midpoint * F64(unity)).abs() <= 0.501
-      and (F64(found.gain) - swing / ramp.swing * F64(unity)).abs() <= 0.501
+    (own.midpoint * F64(found.gain) + F64(found.offset) - target.midpoint * F64(unity)).abs()
+        <= 0.501
+      and (F64(found.gain) - target.swing / own.swing * F64(unity)).abs() <= 0.501
   }
 
-  gain = try Gain.of(try (swing / ramp.swing * F64(unity)).round().to_int())
-  offset = try Offset.of(try (midpoint * F64(unity) - ramp.midpoint * F64(gain)).round().to_int())
-  Correction { gain, offset }
+  gain = try Gain.of(try (target.swing / own.swing * F64(unity)).round().to_int())
+  offset = try (target.midpoint * F64(unity) - own.midpoint * F64(gain)).round().to_int()
+  Correction { gain, offset: try Offset.of(offset) }
 }
 
 // When the ramp may have passed its midpoint, or none if it's too flat to say at all.

@@ -31,7 +31,7 @@ test "the windows hold the truth, however poor the ramp" (
 
   for ticks in [30, 100, 300, 1000, 3000] {
     found = surveyed(format, rig.record_ramp(ticks, -0.3, 0.4)) catch _ { continue }
-    allowed = instants(rig, found.windows)
+    allowed = instants(rig, found.windows())
     expect allowed.all(a => allowed.all(b => a.earliest <= b.latest))
   }
 }
@@ -60,7 +60,7 @@ fn expect_truth_despite(wander: Wander, count: ConverterCount, noise: F64, seed:
     })
 
     found = surveyed(rig.format, recordings) catch :no_rest(_) { continue }
-    allowed = instants(rig, found.windows)
+    allowed = instants(rig, found.windows())
     expect allowed.all(a => allowed.all(b => a.earliest <= b.latest))
   }
 }
@@ -98,7 +98,7 @@ test "a good ramp gives windows that are clear enough to be accepted" (
   format = Format { bits: 12 + Sim.below(5) }
   var rig = Rig(format, count, F64(Sim.below(11)) / 10.0, seed)
   found = surveyed(format, rig.record_ramp(10 * count))
-  allowed = instants(rig, found.windows)
+  allowed = instants(rig, found.windows())
   middles = allowed.map(window => (window.earliest + window.latest) / 2)
   expect allowed.all(window => window.latest - window.earliest <= 3 * tick / 2)
   expect allowed.all(window => window.earliest <= middles[0] <= window.latest)
