@@ -23,6 +23,13 @@ const min_rest = 32
 // A whole rest has the same level as a part of it if they're within this many standard errors.
 const same_level = 3.0
 
+// Noise alone doesn't move a code this many times its scatter. So a smaller swing isn't a ramp, and
+// a code that's further than this from its rest is a spike.
+const beyond_noise = 12.0
+
+// The two halves of a rest may differ by this many times its scatter.
+const max_drift = 3.0
+
 // In codes. The swing is negative if the ramp falls.
 pub data Levels { midpoint: F64, swing: F64 }
 
@@ -44,13 +51,6 @@ pub data Ramp {
   doubt: F64,
   // How many samples the swing takes at the slope's rate.
   length: F64,
-}
-
-// Says whether two converters may have seen the same ramp. One that saturates or freezes on the way
-// sees a shorter one, whose swing and midpoint would give it the wrong gain and timing.
-pub fn Ramp.is_as_long_as(self, other: Ramp) -> Bool {
-  // An error that moves a line's crossing can change the length about five times as much.
-  (@length - other.length).abs() <= 5.0 * (@doubt + other.doubt)
 }
 
 // `nonlinearity` is how many codes the converter may stray from a straight line.
@@ -116,7 +116,7 @@ simd fn find_slope(converter: Converter, codes: [i16]) -> (Size, Size) fails Ref
   if codes.size < 2 * min_rest { fail :no_rest(converter) }
   first = median_code(codes.first_items(min_rest))
   swing = median_code(codes.last_items(min_rest)) - first
-  if swing.abs() <= 12.0 * scatter(codes) { fail :no_ramp(converter) }
+  if swing.abs() <= beyond_noise * scatter(codes) { fail :no_ramp(converter) }
 
   start = codes.count(code => (F64(code) - first) / swing < 0.125)
   end = codes.count(code => (F64(code) - first) / swing <= 0.875)
@@ -131,7 +131,8 @@ simd fn is_rest(codes: [i16]) -> Bool {
   level = median_code(codes)
   noise = scatter(codes)
   drift = mean(codes[codes.size / 2..]) - mean(codes[..codes.size / 2])
-  drift.abs() <= 3.0 * noise and codes.all(code => (F64(code) - level).abs() <= 12.0 * noise)
+  drift.abs() <= max_drift * noise
+    and codes.all(code => (F64(code) - level).abs() <= beyond_noise * noise)
 }
 
 // Roughly the noise's standard deviation plus half a code, which spikes and slow drift don't

@@ -7,6 +7,7 @@ import ./ramp { Levels, Ramp, Rests, measure, shared_levels }
 import ./recording { check_recordings, is_complete, is_due, recorded_codes }
 import ./refusal { Refusal }
 import ./sample { Correction, Gain, Offset, unity }
+import ./saturation { are_equally_long }
 import ./statistics { median }
 import ./tolerances { Skew, Tolerances }
 
@@ -149,7 +150,7 @@ fn compare(format: Format, measured: [Measurement], skew: Skew) -> Survey fails 
 
   for b in 0..count {
     for a in 0..b {
-      if not measured[a].ramp.is_as_long_as(measured[b].ramp) { fail :different_ramps(a, b) }
+      if not are_equally_long(measured[a].ramp, measured[b].ramp) { fail :different_ramps(a, b) }
     }
   }
 
