@@ -284,7 +284,13 @@ pub inline fn Weaver.weave(edit self, buffers: [Buffer], first: Size, edit out: 
 
 pub spec fn Weaver.can_weave(self, buffers: [Buffer], first: Int, rounds: Int) -> Bool {
   size = (@locations.skipped_bits + rounds * @bits + 7) / 8
-  buffers.size == @count and size >= window_size and every slot in 0..@count {
+  buffers.size == @count and size >= window_size and @has_sources(buffers, first, size)
+}
+
+spec fn Weaver.has_sources(self, buffers: [Buffer], first: Int, size: Int) -> Bool {
+  require buffers.size == @count
+
+  every slot in 0..@count {
     buffer = buffers[@converters[slot]]
     buffer.converter == @converters[slot] and buffer.first == first and buffer.bytes.size >= size
   }
@@ -352,10 +358,72 @@ simd fn Weaver.weave_rows<span, count, rows, lanes>(
   claim never panics
   claim terminates
 
-  rounds = out.size / count
-  bits = @bits
+  (rounds, bits) = (out.size / count, @bits)
   size = (@locations.skipped_bits + rounds * bits + 7) >> 3
   if buffers.size != count or size < window_size { return none }
+  sources = try @sources_in<count>(buffers, first, size)
+  var last = [[u16(0); lanes]; rows]
+  for row in 0..rows {
+    for k in 0..lanes { last[row][k] = @last_group[row][k] }
+  }
+
+  proof carries_at_first(self, buffers, last)
+
+  // For speed, `weave_next` is inlined three times. Each copy knows whether its group is whole and
+  // which window it's in, so the loop has no test or shuffle for either.
+  block: ProofOnly<[Buffer]> = proof_only(buffers)
+  tail = size - window_size
+  var at: Size = 0, done: Size = 0
+  while at <= tail {
+    invariant done % (8 * count) == 0 and done <= out.size and 8 * at == done / count * bits
+    invariant @has_reached(buffers, last, out, done)
+
+    for slot in 0..count { sources[slot].prefetch(at + prefetch_distance) }
+    @weave_next<span, count, rows, lanes>(8, block, sources, at, none, edit last, edit out, done)
+    at += bits
+    done += 8 * count
+  }
+
+  // Less than a window is left, so the rest is read from the one that ends with the buffers.
+  proof window_has_a_group(@locations.skipped_bits, bits, rounds, done / count, at)
+  if done + 8 * count <= out.size {
+    @weave_next<span, count, rows, lanes>(8, block, sources, at, tail, edit last, edit out, done)
+    at += bits
+    prove rounds - rounds % 8 == done / count + 8
+  } else {
+    prove rounds - rounds % 8 == done / count
+  }
+
+  left = rounds % 8
+  if left > 0 {
+    done = (rounds - left) * count
+    @weave_next<span, count, rows, lanes>(left, block, sources, at, tail, edit last, edit out, done)
+  }
+
+  prove @has_reached(buffers, last, out, out.size)
+  spec start = self
+  for row in 0..rows {
+    for k in 0..lanes { @last_group[row][k] = last[row][k] }
+  }
+
+  proof carries_a_copy(start, buffers, last, @last_group, rounds)
+  rounds
+}
+
+// The first `size` bytes of each slot's buffer, or none unless each starts at `first` and has them.
+inline fn Weaver.sources_in<count>(
+  self,
+  buffers: [Buffer],
+  first: Size,
+  size: Size,
+) -> [[u8]; count]? {
+  proved require count == @count, buffers.size == count
+
+  claim (result is not none) == @has_sources(buffers, first, size)
+  claim if result is some(sources) {
+    every slot in 0..count { sources[slot] == buffers[@converters[slot]].bytes[..size] }
+  }
+
   var sources = [buffers[0].bytes; count]
   for slot in 0..count {
     invariant every earlier in 0..slot {
@@ -372,71 +440,48 @@ simd fn Weaver.weave_rows<span, count, rows, lanes>(
     sources[slot] = buffer.bytes[..size]
   }
 
-  var last = [[u16(0); lanes]; rows]
-  for row in 0..rows {
-    for k in 0..lanes { last[row][k] = @last_group[row][k] }
-  }
+  sources
+}
 
-  prove @are_cut_from(sources, buffers, rounds)
-  proof carries_at_first(self, buffers, last)
-  last_window = size - window_size
-  var at: Size = 0, done: Size = 0
-  while at <= last_window {
-    invariant done % (8 * count) == 0 and done <= out.size and 8 * at == done / count * bits
-    invariant @lanes.holds_all(last) and @carries(buffers, last, done / count)
-    invariant @has_written(buffers, out, done)
+// Weaves the next `rounds` rounds, which are a group or the start of one, into `out` after the
+// samples that are `done`. They start at byte `at` of each source, and so does the window that
+// they're read from, unless `tail` gives the start of the sources' last window instead.
+inline fn Weaver.weave_next<span, count, rows, lanes>(
+  self,
+  rounds: Size,
+  buffers: ProofOnly<[Buffer]>,
+  sources: [[u8]; count],
+  at: Size,
+  tail: Size?,
+  edit last: [[u16; lanes]; rows],
+  edit out: [Sample],
+  done: Size,
+) {
+  proved require count == @count, (span == 3) == @locations.spans_three_bytes
+  proved require rounds <= 8, done % count == 0, done + rounds * count <= out.size
+  proved require @are_cut_from(sources, buffers, out.size / count)
+  proved require 8 * at == done / count * @bits, @has_window(out.size / count, at, tail)
+  proved require @has_reached(buffers, last, out, done)
 
-    for slot in 0..count { sources[slot].prefetch(at + prefetch_distance) }
-    group = @unpack<span, count, rows, lanes>(sources, at, none)
-    proof reads_group(self, buffers, sources, rounds, group, at, 0, done / count, 8)
-    spec before = out
+  claim @has_reached(buffers, last, out, done + rounds * count)
+
+  window = tail else at
+  inset: Int? = if tail is none { none } else { at - window }
+  group = @unpack<span, count, rows, lanes>(sources, window, inset)
+  spec (before, earlier, total, round) = (out, last, out.size / count, done / count)
+  proof reads_group(self, buffers, sources, total, group, window, inset else 0, round, rounds)
+  if rounds == 8 {
     @emit<count, rows, lanes>(last, group, edit out[done..done + 8 * count])
-    proof writes_rounds<count, rows, lanes>(self, buffers, last, group, before, out, done, 8)
     last = copy group
-    at += bits
-    done += 8 * count
-  }
-
-  // Less than a window is left, so the rest is read from the one that ends with the buffers.
-  proof window_has_a_group(@locations.skipped_bits, bits, rounds, done / count, at)
-  if done + 8 * count <= out.size {
-    group = @unpack<span, count, rows, lanes>(sources, last_window, at - last_window)
-    spec inset = at - last_window
-    proof reads_group(self, buffers, sources, rounds, group, last_window, inset, done / count, 8)
-    spec before = out
-    @emit<count, rows, lanes>(last, group, edit out[done..done + 8 * count])
-    proof writes_rounds<count, rows, lanes>(self, buffers, last, group, before, out, done, 8)
-    last = copy group
-    at += bits
-    prove rounds - rounds % 8 == done / count + 8
   } else {
-    prove rounds - rounds % 8 == done / count
-  }
-
-  left = rounds % 8
-  prove @lanes.holds_all(last) and @carries(buffers, last, rounds - left)
-  if left > 0 {
-    group = @unpack<span, count, rows, lanes>(sources, last_window, at - last_window)
-    spec (inset, whole) = (at - last_window, rounds - left)
-    proof reads_group(self, buffers, sources, rounds, group, last_window, inset, whole, left)
     var samples = [Sample(0); 8 * count]
     @emit<count, rows, lanes>(last, group, edit samples)
-    spec (before, from) = (out, whole * count)
-    copy_rounds<count>(samples, left, edit out[(rounds - left) * count..])
-    proof writes_rounds<count, rows, lanes>(self, buffers, last, group, before, out, from, left)
-    spec earlier = last
-    @regroup<rows, lanes>(edit last, group, left)
-    proof carries_part_of_a_group(self, buffers, earlier, group, last, whole, left)
+    copy_rounds<count>(samples, rounds, edit out[done..])
+    @regroup<rows, lanes>(edit last, group, rounds)
+    proof carries_part_of_a_group(self, buffers, earlier, group, last, round, rounds)
   }
 
-  prove @lanes.holds_all(last) and @carries(buffers, last, rounds)
-  spec start = self
-  for row in 0..rows {
-    for k in 0..lanes { @last_group[row][k] = last[row][k] }
-  }
-
-  proof carries_a_copy(start, buffers, last, @last_group, rounds)
-  rounds
+  proof writes_rounds<count, rows, lanes>(self, buffers, earlier, group, before, out, done, rounds)
 }
 
 inline fn copy_rounds<count>(

@@ -45,6 +45,21 @@ spec fn Weaver.carries<rows, lanes>(
   }
 }
 
+// Says whether the first `size` samples of `out` are written, and `last` has the codes that wait.
+spec fn Weaver.has_reached<rows, lanes>(
+  self,
+  buffers: [Buffer],
+  last: [[u16; lanes]; rows],
+  out: [Sample],
+  size: Int,
+) -> Bool {
+  require buffers.size == @count, 8 * @count <= rows * lanes, 0 <= size <= out.size
+
+  @lanes.holds_all(last)
+    and @carries(buffers, last, size / @count)
+    and @has_written(buffers, out, size)
+}
+
 // Says whether `group` has the codes that arrive in the `size` rounds after those that are done.
 spec fn Weaver.brings<rows, lanes>(
   self,
@@ -87,6 +102,13 @@ spec fn Weaver.are_cut_from(self, sources: [[u8]], buffers: [Buffer], rounds: In
     bytes = buffers[@converters[slot]].bytes
     bytes.size >= size and sources[slot] == bytes[..size]
   }
+}
+
+// Says whether sources of this many rounds have a window for the group at `at`. That's their last
+// one if `tail` is given, and otherwise the one that starts there.
+spec fn Weaver.has_window(self, rounds: Int, at: Int, tail: Size?) -> Bool {
+  last = (@locations.skipped_bits + rounds * @bits + 7) / 8 - window_size
+  if tail is some(start) { start == last and start <= at } else { at <= last }
 }
 
 // If a whole window is left then so is a group, and otherwise there are fewer than two.
