@@ -21,7 +21,7 @@ import ./retimer { Retimer }
 import ./sample { Sample, hole }
 import ./unpack { unpack }
 import ./vectors { window_size }
-import ./weaver { Weaver, fit_their_windows }
+import ./weaver { Weaver, fit_their_windows, max_wait }
 import ./weights { taps }
 
 // The delay lines take this many rounds at a time, which stay in the first-level cache. If there's
@@ -420,7 +420,7 @@ fn find_sample(
 fn Combiner.drain_lines(edit self, edit out: [Sample]) {
   spec count = old @calibration.order.size
 
-  proved require not @is_weaving, @weaver is not none, 8 * count <= out.size
+  proved require not @is_weaving, @weaver is not none, max_wait * count <= out.size
 
   claim identical(self, Combiner { ..old self, is_weaving: true })
   claim every at in 0..out.size {
@@ -435,7 +435,7 @@ fn Combiner.drain_lines(edit self, edit out: [Sample]) {
   claim never panics
 
   for slot, turn in @calibration.order {
-    prove wait_of(@calibration, slot) <= 8
+    prove wait_of(@calibration, slot) <= max_wait
     for round, sample in @lines[slot * @stride + @head..][..@longest_delay - turn.delay] {
       invariant @has_drained(old out, out, slot, round)
 

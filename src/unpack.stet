@@ -5,9 +5,13 @@ part proofs/unpack
 import ./model { byte_at, code_in, reads_own_bytes, sample_at }
 import ./packing { BitInByte, Bits, Format }
 import ./sample { Correction, Sample }
+import ./vectors { window_size }
+
+// Keeps a pick inside the window.
+const pick_mask = window_size - 1
 
 // Eight codes take exactly `bits` bytes, so every group of eight lies in its bytes the same way,
-// and fits in a window of 16.
+// and fits in a window.
 type Decoder {
   // The shuffle that gives each 32-bit lane the bytes that hold its code.
   picks: [u8; 32],
@@ -28,7 +32,7 @@ inline fn Decoder.new(format: Format, correction: Correction, first_bit: BitInBy
     start = u32(first_bit) + u32(k) * u32(format.bits)
 
     // A pick that's past the window wraps around. That byte is above the code, and is shifted out.
-    lane_picks[k] = ((start / 8) * 0x01010101 + 0x03020100) & 0x0f0f0f0f
+    lane_picks[k] = ((start / 8) * 0x01010101 + 0x03020100) & (pick_mask * 0x01010101)
     lifts[k] = 32 - u32(format.bits) - start % 8
   }
 
@@ -41,11 +45,11 @@ inline fn Decoder.new(format: Format, correction: Correction, first_bit: BitInBy
   Decoder { picks, lifts, flip, bits: format.bits, max_code: format.max_code(), correction }
 }
 
-inline fn Decoder.decode(self, window: [u8; 16]) -> [Sample; 8] {
+inline fn Decoder.decode(self, window: [u8; window_size]) -> [Sample; 8] {
   claim every k in 0..8 { result[k] == @lane(window, k) }
 
   var spread = [u8(0); 32], words = [u32(0); 8], samples = [Sample(0); 8]
-  for k in 0..32 { spread[k] = window[Int(@picks[k] & 15)] }
+  for k in 0..32 { spread[k] = window[Int(@picks[k] & pick_mask)] }
   for k in 0..8 { words[k] = spread.load_le32(4 * k) }
   for k in 0..8 { samples[k] = @sample_in(words[k], @lifts[k]) }
   samples
@@ -74,12 +78,12 @@ pub simd fn unpack(
   first_bit = from * format.bits % 8
   decoder = Decoder(format, correction, first_bit)
   var at = from * format.bits / 8, done: Size = 0
-  while at + 16 <= bytes.size and done + 8 <= out.size {
+  while at + window_size <= bytes.size and done + 8 <= out.size {
     invariant done <= out.size
       and (done == out.size or 8 * at + first_bit == (from + done) * format.bits)
 
-    var window = [u8(0); 16]
-    for k in 0..16 { window[k] = bytes[at + k] }
+    var window = [u8(0); window_size]
+    for k in 0..window_size { window[k] = bytes[at + k] }
     samples = decoder.decode(window)
     prove every k in 0..8 {
       samples[k] == sample_at(format, correction, bytes, from + done + k)
@@ -98,7 +102,7 @@ pub simd fn unpack(
       and (done == out.size or 8 * at + first_bit == (from + done) * format.bits)
 
     halves = [bytes[at..].load_le64_padded(), bytes[min(at + 8, bytes.size)..].load_le64_padded()]
-    var window = [u8(0); 16]
+    var window = [u8(0); window_size]
     for k in 0..2 { window.store_le64(8 * k, halves[k]) }
     samples = decoder.decode(window)
     prove every k in 0..8 {

@@ -21,7 +21,7 @@ import ./vectors {
 }
 
 // A code can wait for the next group, but no longer.
-const max_wait = 8
+pub const max_wait = 8
 
 // How many bytes ahead each buffer is fetched into the cache.
 const prefetch_distance = 640

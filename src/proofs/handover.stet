@@ -93,8 +93,8 @@ proof fn run_fills_a_window(size: Int, count: Int, bits: Bits, available: Int, r
   require 1 <= count <= max_converters, size % count == 0, size * bits >= 8 * window_size * count
   require rounds == min(size / count, available / bits), rounds >= min(size / count, min_run)
 
-  claim 8 * window_size <= rounds * bits <= available and 8 <= rounds
-  claim 8 * count <= rounds * count <= size
+  claim 8 * window_size <= rounds * bits <= available and max_wait <= rounds
+  claim max_wait * count <= rounds * count <= size
   claim rounds * count % count == 0 and rounds * count / count == rounds
 }
 
@@ -152,7 +152,7 @@ proof fn run_advances(
 
   claim after.has_advanced(before, buffers, out, rounds)
 
-  prove rounds >= 8
+  prove rounds >= max_wait
   prove woven.size / count == rounds
   prove every at in 0..rounds * count {
     out[at] == before.queued(buffers, at % count, at / count)

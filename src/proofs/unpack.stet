@@ -9,16 +9,18 @@ spec fn Decoder.is_for(self, format: Format, correction: Correction, first_bit: 
     and @correction == correction
     and @flip == (if format.coding is :offset_binary { i32.min_value() } else { 0 })
     and (every k in 0..8 { @lifts[k] == 32 - @bits - (first_bit + k * @bits) % 8 })
-    and every k in 0..32 { @picks[k] == ((first_bit + k / 4 * @bits) / 8 + k % 4) % 16 }
+    and every k in 0..32 {
+      @picks[k] == ((first_bit + k / 4 * @bits) / 8 + k % 4) % window_size
+    }
 }
 
 // The four bytes that the shuffle gives a lane.
-spec fn Decoder.picked(self, window: [u8; 16], lane: Lane) -> (u8, u8, u8, u8) {
+spec fn Decoder.picked(self, window: [u8; window_size], lane: Lane) -> (u8, u8, u8, u8) {
   (
-    window[Int(@picks[4 * lane] & 15)],
-    window[Int(@picks[4 * lane + 1] & 15)],
-    window[Int(@picks[4 * lane + 2] & 15)],
-    window[Int(@picks[4 * lane + 3] & 15)],
+    window[Int(@picks[4 * lane] & pick_mask)],
+    window[Int(@picks[4 * lane + 1] & pick_mask)],
+    window[Int(@picks[4 * lane + 2] & pick_mask)],
+    window[Int(@picks[4 * lane + 3] & pick_mask)],
   )
 }
 
@@ -28,20 +30,20 @@ spec fn word_of(bytes: (u8, u8, u8, u8)) -> u32 {
   u32(Int(bytes.0) + 256 * Int(bytes.1) + 65_536 * Int(bytes.2) + 16_777_216 * Int(bytes.3))
 }
 
-spec fn Decoder.lane(self, window: [u8; 16], lane: Lane) -> Sample {
+spec fn Decoder.lane(self, window: [u8; window_size], lane: Lane) -> Sample {
   @sample_in(word_of(@picked(window, lane)), @lifts[lane])
 }
 
 // Says whether the window has the buffer's bytes from `at` on.
-spec fn shows(window: [u8; 16], bytes: [u8], at: Int) -> Bool {
-  every k in 0..16 { window[k] == byte_at(bytes, at + k) }
+spec fn shows(window: [u8; window_size], bytes: [u8], at: Int) -> Bool {
+  every k in 0..window_size { window[k] == byte_at(bytes, at + k) }
 }
 
 proof fn lane_is_right(
   decoder: Decoder,
   format: Format,
   correction: Correction,
-  window: [u8; 16],
+  window: [u8; window_size],
   bytes: [u8],
   first: Int,
   lane: Lane,
@@ -53,10 +55,10 @@ proof fn lane_is_right(
   claim decoder.lane(window, lane) == sample_at(format, correction, bytes, first + lane)
 
   start = first_bit + lane * format.bits
-  prove 0 <= start and start + format.bits <= 128
+  prove 0 <= start and start + format.bits <= 8 * window_size
   (a, b, c, d) = decoder.picked(window, lane)
   prove a == window[start / 8]
-  prove b == window[(start / 8 + 1) % 16] and c == window[(start / 8 + 2) % 16]
+  prove b == window[(start / 8 + 1) % window_size] and c == window[(start / 8 + 2) % window_size]
   lifts_the_code(format, start % 8, (a, b, c, d), decoder.lifts[lane], decoder.flip)
   reads_own_bytes(format, bytes, 8 * at + start, (a, b, c))
 }
