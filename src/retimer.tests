@@ -2,8 +2,8 @@ import random
 import ./calibration { ClockSkew, Turn }
 import ./packing { Format }
 import ./sample { Correction }
+import ../tests/helpers { Count }
 
-type Count = Int where 1 <= it <= 8
 type Level = i32 where -max_level <= it <= max_level
 
 // A skew that's zero is made the smallest one, so that there's always something to take out.

@@ -1,7 +1,6 @@
 import ./calibration { ClockSkew, Turn }
 import ./packing { Format }
-
-type Count = Int where 1 <= it <= 8
+import ../tests/helpers { Count }
 
 fn with_skews(skews: [ClockSkew]) -> Calibration {
   order = List.filled_by(skews.size, converter => Turn { converter, skew: skews[converter] })

@@ -4,26 +4,9 @@ import math { tau }
 import sim
 import stagger { Calibration, Coding, Combiner, Format, Tolerances }
 import ../examples/simulated_rig { Channel, Rig, as_buffers }
-
-type Count = Int where 1 <= it <= 8
+import ./helpers { Count, calibrate, expect_true_timing }
 
 const twelve_bits = Format { bits: 12 }
-
-// Nothing is lost or cut up here. delivery.tests tries that.
-fn calibrate(
-  format: Format,
-  recordings: [List<u8>],
-  tolerances: Tolerances = Tolerances {},
-) -> Calibration {
-  stagger.calibrate(format, recordings.size, as_buffers(recordings), tolerances)
-}
-
-fn expect_true_timing(rig: Rig, calibration: Calibration) {
-  for converter, channel in rig.channels {
-    turn = calibration.order[channel.slot]
-    expect turn.converter == converter and turn.delay == channel.delay
-  }
-}
 
 test "a good ramp gives the true order and delays" (
   count: Count,

@@ -4,8 +4,7 @@ import random { Rng }
 import sim
 import stagger { Buffer, Calibration, Correction, Format, Refusal, Turn, calibrate, unity }
 import ../examples/simulated_rig { Rig, as_buffers }
-
-type Count = Int where 1 <= it <= 8
+import ./helpers { Count }
 
 const twelve_bits = Format { bits: 12 }
 

@@ -4,14 +4,11 @@ import math { tau }
 import random
 import stagger { Calibration, Combiner, Format, levels_per_code, unity }
 import ../examples/simulated_rig { Rig, as_buffers }
+import ./helpers { calibrate, expect_no_skew_or_poor_tone, expect_skews, expect_true_skews }
 import ./ideal
 
 const eight_bits = Format { bits: 8 }
 const twelve_bits = Format { bits: 12 }
-
-fn calibrate(format: Format, recordings: [List<u8>]) -> Calibration {
-  stagger.calibrate(format, recordings.size, as_buffers(recordings))
-}
 
 // What each of two ideal converters reads for a steady input, in codes.
 fn readings(calibration: Calibration, input: F64) -> List<F64> {
@@ -100,21 +97,14 @@ test "wherever each converter starts and ends, they agree or the ramp is refused
 
 test "a converter that ends early on a wobbling tone doesn't get a false skew" {
   (sizes, wobble, period) = each(([50, 10_000], 0.01, 1000.0), ([1000, 100_000], 0.002, 20_000.0))
-  ideal.expect_no_skew_or_poor_tone(twelve_bits, ideal.record(twelve_bits, sizes, (_, tick) => {
+  expect_no_skew_or_poor_tone(twelve_bits, ideal.record(twelve_bits, sizes, (_, tick) => {
     1800.0 * (tau * 0.1037 * tick + wobble * (tau * tick / period).cos()).sin()
   }))
 }
 
 test "a steady tone is accepted, though one converter ends early" {
   skews = [-0.05, 0.05]
-  ideal.expect_skews(twelve_bits, ideal.tone(0.1037, [1000, 10_000], skews), skews)
-}
-
-fn Rig.expect_true_skews(self, calibration: Calibration) {
-  average = @channels.sum(channel => channel.skew) / F64(@channels.size)
-  for channel in @channels {
-    expect (F64(calibration.order[channel.slot].skew) - (channel.skew - average)).abs() <= 0.001
-  }
+  expect_skews(twelve_bits, ideal.tone(0.1037, [1000, 10_000], skews), skews)
 }
 
 test "wherever each converter ends, an unsteady tone gives the true skews or is refused" (
@@ -150,7 +140,7 @@ test "wherever each converter ends, an unsteady tone gives the true skews or is 
       continue
     }
 
-    rig.expect_true_skews(calibration)
+    expect_true_skews(rig, calibration)
   }
 }
 
@@ -161,7 +151,7 @@ test "README.md's 1,000 rounds are enough for the slowest tone, however long the
     end_at(twelve_bits, edit bytes, 1000)
   }
 
-  rig.expect_true_skews(stagger.measure_skews(rig.true_calibration(), as_buffers(recordings)))
+  expect_true_skews(rig, stagger.measure_skews(rig.true_calibration(), as_buffers(recordings)))
 }
 
 test "a converter that ends before another begins is refused, as the phase may have jumped" {

@@ -2,12 +2,9 @@
 
 import random
 import stagger { Calibration, Format }
-import ../examples/simulated_rig { Rig, as_buffers }
+import ../examples/simulated_rig { Rig }
+import ./helpers { calibrate, expect_true_timing }
 import ./ideal
-
-fn calibrate(format: Format, recordings: [List<u8>]) -> Calibration {
-  stagger.calibrate(format, recordings.size, as_buffers(recordings))
-}
 
 // Two converters record a ramp from tick 400 to `end`, and number 0 reads no higher than `cap`.
 fn capped(format: Format, size: Size, end: F64, top: F64, cap: F64) -> Calibration {
@@ -61,10 +58,7 @@ fn Rig.expect_truth_or_refusal(edit self, steepness: F64, losses: [Loss]) {
   })
 
   calibration = calibrate(@format, recordings) catch _ { return }
-  for converter, channel in @channels {
-    turn = calibration.order[channel.slot]
-    expect turn.converter == converter and turn.delay == channel.delay
-  }
+  expect_true_timing(self, calibration)
 }
 
 test "however one converter saturates, on any ramp, it gives the truth or a refusal" (seed: Int) {

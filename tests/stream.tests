@@ -4,9 +4,8 @@ import random { Rng }
 import stagger {
   Averager, Buffer, Calibration, ClockSkew, Combiner, Correction, Format, Sample, Turn, unity,
 }
+import ./helpers { Count }
 import ./plain { Reading }
-
-type Count = Int where 1 <= it <= 8
 
 data Delivery { converter: Int, first: Size, bytes: List<u8> }
 data Shot { calibration: Calibration, rounds: Size, deliveries: List<Delivery> }

@@ -4,6 +4,7 @@ import math { tau }
 import random
 import stagger { Format }
 import ../examples/simulated_rig { Rig, as_buffers }
+import ./helpers { expect_no_skew_or_poor_tone, expect_skews, expect_true_skews }
 import ./ideal
 
 const twelve_bits = Format { bits: 12 }
@@ -14,7 +15,7 @@ test "a tone that fades near a tidy frequency doesn't give false skews" {
     29_000.0 * (1.0 - 0.002 * tick / 2000.0) * (tau * 0.250003 * tick).sin()
   })
 
-  ideal.expect_no_skew_or_poor_tone(sixteen_bits, recordings)
+  expect_no_skew_or_poor_tone(sixteen_bits, recordings)
 }
 
 test "nor does one that drifts" {
@@ -22,19 +23,19 @@ test "nor does one that drifts" {
     29_000.0 * (tau * 0.2495 * tick + 0.8).sin() + 150.0 * tick / 400.0
   })
 
-  ideal.expect_no_skew_or_poor_tone(sixteen_bits, recordings)
+  expect_no_skew_or_poor_tone(sixteen_bits, recordings)
 }
 
 test "a steady tone that gains just over two cycles on a tidy frequency is accepted" {
   skews = [-0.05, 0.05]
-  ideal.expect_skews(twelve_bits, ideal.tone(0.2511, [1000, 1000], skews), skews)
+  expect_skews(twelve_bits, ideal.tone(0.2511, [1000, 1000], skews), skews)
 }
 
 test "a steady tone is refused 1.4 cycles from a tidy frequency, and accepted 1.6 from it" {
   (near, far) = each((0.2507, 0.2508), (0.2493, 0.2492))
   (sizes, skews) = ([1000, 1000], [-0.05, 0.05])
   expect ideal.measure_skews(twelve_bits, ideal.tone(near, sizes, skews)) fails :poor_tone
-  ideal.expect_skews(twelve_bits, ideal.tone(far, sizes, skews), skews)
+  expect_skews(twelve_bits, ideal.tone(far, sizes, skews), skews)
 }
 
 type Trend = straight | curved | settling | bowed
@@ -75,10 +76,7 @@ test "however near a tidy frequency a tone fades or drifts, it gives the truth o
       continue
     }
 
-    average = rig.channels.sum(channel => channel.skew) / F64(count)
-    for channel in rig.channels {
-      expect (F64(calibration.order[channel.slot].skew) - (channel.skew - average)).abs() <= 0.001
-    }
+    expect_true_skews(rig, calibration)
   }
 }
 
@@ -89,5 +87,5 @@ test "so does a drift on a tone that loses eight cycles, which is well clear of 
     29_000.0 * (tau * 0.1249 * tick).sin() + drift * tick / 80_000.0
   })
 
-  ideal.expect_no_skew_or_poor_tone(sixteen_bits, recordings)
+  expect_no_skew_or_poor_tone(sixteen_bits, recordings)
 }

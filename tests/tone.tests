@@ -4,9 +4,8 @@ import math { tau }
 import random
 import stagger { Buffer, Calibration, ClockSkew, Coding, Combiner, Format, Turn, levels_per_code }
 import ../examples/simulated_rig { Channel, Rig, as_buffers }
+import ./helpers { Count, calibrate, expect_skews, expect_true_skews }
 import ./ideal
-
-type Count = Int where 1 <= it <= 8
 
 const twelve_bits = Format { bits: 12 }
 
@@ -43,23 +42,12 @@ fn Rig.measured_by(edit self, rounds: Size, signal: fn(F64) -> F64) -> Calibrati
 
 fn sine(frequency: F64, time: F64) -> F64 { (tau * frequency * time).sin() }
 
-fn Rig.expect_true_skews(self, calibration: Calibration) {
-  average = @channels.sum(channel => channel.skew) / F64(@channels.size)
-  for channel in @channels {
-    expect (F64(calibration.order[channel.slot].skew) - (channel.skew - average)).abs() <= 0.001
-  }
-
-  expect calibration.order.sum(turn => turn.skew.units) == 0
-  expect calibration.format == @format
-  expect calibration.order.map(turn => Turn { ..turn, skew: 0 }) == @true_calibration().order
-}
-
 test "a tone gives the true skews, however late the converters all are" {
   var rig = large_rig(seed: each(1..=5))
   later = each(0.0, 0.04)
   for edit channel in rig.channels { channel.skew += later }
   calibration = rig.measured_on(1000, 0.1037, 1800.0)
-  rig.expect_true_skews(calibration)
+  expect_true_skews(rig, calibration)
   expect calibration.latency() == 6
 }
 
@@ -147,13 +135,13 @@ test "of two converters that are equally far out, the lower-numbered is named, i
 
 test "a tone isn't refused just for being faster than README.md advises" {
   skews = [-0.05, 0.05]
-  ideal.expect_skews(twelve_bits, ideal.tone(0.45, [1000, 1000], skews), skews)
+  expect_skews(twelve_bits, ideal.tone(0.45, [1000, 1000], skews), skews)
 }
 
 test "a tone needs 32 samples from each converter" {
   skews = [-0.05, 0.05]
   expect ideal.measure_skews(twelve_bits, ideal.tone(0.3037, [31, 31], skews)) fails :poor_tone
-  ideal.expect_skews(twelve_bits, ideal.tone(0.3037, [32, 32], skews), skews)
+  expect_skews(twelve_bits, ideal.tone(0.3037, [32, 32], skews), skews)
 }
 
 fn any_rig(format: Format, count: Count, noise: F64, seed: Int) -> Rig {
@@ -182,13 +170,13 @@ test "a good tone is accepted at any frequency, on any rig" (
   }
 
   calibration = rig.measured_on(1000, frequency, 0.88 * F64(rig.format.max_code()))
-  rig.expect_true_skews(calibration)
+  expect_true_skews(rig, calibration)
 }
 
 test "so it is at the ends of the range, with the largest skews" {
   var rig = large_rig([0.24, -0.24, -0.24, 0.24, 0.24, -0.24, 0.24, -0.24])
   calibration = rig.measured_on(1000, each(0.02, 0.1, 0.2, 0.1252, 0.2498, 0.4), 1800.0)
-  rig.expect_true_skews(calibration)
+  expect_true_skews(rig, calibration)
 }
 
 test "a poor tone gives the truth or a refusal" (format: Format, count: Count, seed: Int) {
@@ -210,7 +198,7 @@ test "a poor tone gives the truth or a refusal" (format: Format, count: Count, s
     return
   }
 
-  rig.expect_true_skews(calibration)
+  expect_true_skews(rig, calibration)
 }
 
 test "converters may end at different numbers, or be delayed past each other's recordings" {
@@ -218,7 +206,7 @@ test "converters may end at different numbers, or be delayed past each other's r
   rig.channels[4].delay = each(3, 1200)
   var recordings = rig.usual_tone()
   for converter in 0..4 { recordings[converter].truncate(300 + 150 * converter) }
-  rig.expect_true_skews(rig.measured(recordings))
+  expect_true_skews(rig, rig.measured(recordings))
 }
 
 test "a delay that's too long for the frequency to bridge leaves the skews in doubt" {
@@ -234,13 +222,13 @@ test "an error in a converter's gain or zero doesn't pass for a skew" {
   calibration = rig.true_calibration()
   (rig.channels[2].gain, rig.channels[5].zero) = (1.015, 30.0)
   recordings = rig.record_tone(1000, 0.02, 1800.0)
-  large_rig().expect_true_skews(stagger.measure_skews(calibration, as_buffers(recordings)))
+  expect_true_skews(large_rig(), stagger.measure_skews(calibration, as_buffers(recordings)))
 }
 
 test "a faint tone is accepted if it's long enough" {
   var rig = large_rig()
   calibration = rig.measured_on(20_000, 0.3037, 20.0)
-  rig.expect_true_skews(calibration)
+  expect_true_skews(rig, calibration)
 }
 
 type Flaw = noise | flat | swells | glides | jumps | stops | square | hum | second_tone
@@ -334,14 +322,9 @@ test "a ramp and then a tone calibrate a rig that's mismatched in every way" (
 ) {
   var rig = Rig(twelve_bits, count, 0.5, seed)
   for edit channel in rig.channels { channel.skew *= 5.0 }
-  ramped = stagger.calibrate(twelve_bits, count, as_buffers(rig.record_ramp(10 * count)))
+  ramped = calibrate(twelve_bits, rig.record_ramp(10 * count))
   expect ramped.order.all(turn => turn.skew == 0)
   tone = rig.usual_tone()
   calibration = stagger.measure_skews(ramped, as_buffers(tone))
-  average = rig.channels.sum(channel => channel.skew) / F64(count)
-  for channel in rig.channels {
-    turn = calibration.order[channel.slot]
-    expect (F64(turn.skew) - (channel.skew - average)).abs() <= 0.001
-    expect Turn { ..turn, skew: 0 } == ramped.order[channel.slot]
-  }
+  expect_true_skews(rig, calibration, ramped)
 }

@@ -37,17 +37,3 @@ pub fn tone(frequency: F64, sizes: [Int], skews: [F64]) -> List<List<u8>> {
     1800.0 * (tau * frequency * (tick + skews[converter])).sin()
   })
 }
-
-pub fn expect_skews(format: Format, recordings: [List<u8>], skews: [F64]) {
-  measured = measure_skews(format, recordings)
-  for converter, skew in skews { expect (measured[converter] - skew).abs() <= 0.001 }
-}
-
-pub fn expect_no_skew_or_poor_tone(format: Format, recordings: [List<u8>]) {
-  skews = measure_skews(format, recordings) catch refusal {
-    expect refusal is :poor_tone
-    return
-  }
-
-  expect skews.all(skew => skew.abs() <= 0.001)
-}
