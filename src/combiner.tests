@@ -1,5 +1,6 @@
 import ./calibration { Turn }
 import ./packing { Format }
+import ../tests/samples { shown }
 
 // Converter 1 fires first, and converter 0's buffer lags by `delay`.
 fn pair(delay: Size = 0) -> Combiner {
@@ -8,16 +9,6 @@ fn pair(delay: Size = 0) -> Combiner {
 }
 
 fn buffer(converter: Int, first: Size, bytes: [u8]) -> Buffer { Buffer { converter, first, bytes } }
-
-// Writes a hole as _, and puts ! after a clipped code.
-fn shown(stream: [Sample]) -> Text {
-  words = stream.map(item => {
-    level = item.level() else return "_"
-    "{level / 16}{if item.mark() is :clipped { "!" } else { "" }}"
-  })
-
-  words.join(" ")
-}
 
 test "samples come out in firing order, with the clipped ones marked" {
   var combiner = pair()

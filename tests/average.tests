@@ -1,9 +1,9 @@
 // The averages of a stream, for a slower control loop.
 
 import stagger {
-  Averager, Buffer, Calibration, Combiner, Correction, Format, GroupSize, Sample, Turn,
-  levels_per_code, unity,
+  Averager, Buffer, Calibration, Combiner, Correction, Format, GroupSize, Sample, Turn, unity,
 }
+import ./samples { shown }
 
 const format = Format { bits: 12 }
 
@@ -24,21 +24,6 @@ fn parts_of(calibration: Calibration, codes: [List<i16>], blocks: Int = 1) -> Li
   }
 
   parts + [combiner.finish()]
-}
-
-// Writes a hole as _, and puts ! after a clipped level and ? after an untimed one.
-fn shown(samples: [Sample]) -> Text {
-  words = samples.map(sample => {
-    level = F64(sample.level() else 0) / F64(levels_per_code)
-    match sample.mark() {
-      :good => "{level}"
-      :clipped => "{level}!"
-      :untimed => "{level}?"
-      :hole => "_"
-    }
-  })
-
-  words.join(" ")
 }
 
 // The averages that come with each part.

@@ -6,7 +6,8 @@ import stagger {
   Averager, Buffer, Calibration, Coding, Combiner, Correction, Format, GroupSize, Sample, Ticks,
   Turn,
 }
-import ./plain { Reading }
+import ./plain
+import ./samples { readings }
 
 // With delays this far apart, everything goes through the delay lines.
 const long_delay = 40
@@ -69,10 +70,6 @@ fn Shot.matches_plain(self, block: Size) -> Bool {
   var stream = List<Sample>()
   @run(block, out => stream.extend(out))
   readings(stream) == plain.combine(@calibration, @rounds / block * block, @buffers(0, @rounds))
-}
-
-fn readings(stream: [Sample]) -> List<Reading> {
-  stream.map(sample => Reading { mark: sample.mark(), level: sample.level() })
 }
 
 // Feeds the shot in blocks, and passes each one's averages to `consume`.

@@ -11,7 +11,7 @@ const eight_bits = Format { bits: 8 }
 const twelve_bits = Format { bits: 12 }
 
 // What each of two ideal converters reads for a steady input, in codes.
-fn readings(calibration: Calibration, input: F64) -> List<F64> {
+fn steady_levels(calibration: Calibration, input: F64) -> List<F64> {
   live = ideal.record(calibration.format, [1, 1], (_, _) => input)
   var combiner = Combiner(calibration)
   combiner.combine(1, as_buffers(live)).map(sample => {
@@ -26,7 +26,7 @@ test "two converters agree after a ramp that settles, though one ends early" {
     100.0 + 6.0 * (-(tick - 210.0) / 600.0).exp()
   })
 
-  round = readings(calibrate(eight_bits, recordings), 100.0)
+  round = steady_levels(calibrate(eight_bits, recordings), 100.0)
   expect (round[0] - round[1]).abs() <= 0.25
 }
 
@@ -35,7 +35,8 @@ test "a steady ramp is accepted, though one converter ends early" {
     ideal.ramp(tick, 400.0, 420.0, -1600.0, 1600.0)
   }))
 
-  expect ideal.has_true_timing(calibration) and readings(calibration, 1000.0) == [1000.0, 1000.0]
+  expect ideal.has_true_timing(calibration)
+    and steady_levels(calibration, 1000.0) == [1000.0, 1000.0]
 }
 
 // Ways for a signal to be unsteady. Every converter sees the same one.

@@ -1,9 +1,7 @@
 // The stream of a rig whose skews were written by hand.
 
-import stagger {
-  Buffer, Calibration, ClockSkew, Combiner, Correction, Format, Sample, Turn, levels_per_code,
-  unity,
-}
+import stagger { Buffer, Calibration, ClockSkew, Combiner, Correction, Format, Sample, Turn, unity }
+import ./samples { shown }
 
 // Converter 0 fires early by `skew`, and converter 1 as late.
 fn small_rig(
@@ -37,21 +35,6 @@ fn shot_of(calibration: Calibration, early: [i16], late: [i16]) -> List<Sample> 
     Buffer { converter: 0, first: 0, bytes: packed[0] },
     Buffer { converter: 1, first: 0, bytes: packed[1] },
   ])
-}
-
-// Writes a hole as _, and puts ! after a clipped level and ? after an untimed one.
-fn shown(stream: [Sample]) -> Text {
-  words = stream.map(sample => {
-    level = F64(sample.level() else 0) / F64(levels_per_code)
-    match sample.mark() {
-      :good => "{level}"
-      :clipped => "{level}!"
-      :untimed => "{level}?"
-      :hole => "_"
-    }
-  })
-
-  words.join(" ")
 }
 
 const straightened = "_ _ _ _ -10? 90? 150? 250? 320 400 480 560 640 720 800 880 "

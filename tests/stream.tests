@@ -6,6 +6,7 @@ import stagger {
 }
 import ./helpers { Count }
 import ./plain { Reading }
+import ./samples { readings }
 
 data Delivery { converter: Int, first: Size, bytes: List<u8> }
 data Shot { calibration: Calibration, rounds: Size, deliveries: List<Delivery> }
@@ -92,10 +93,6 @@ fn Shot.cut(self, from: Size, to: Size) -> Shot {
   })
 
   Shot { calibration: @calibration, rounds: to, deliveries }
-}
-
-fn readings(stream: [Sample]) -> List<Reading> {
-  stream.map(sample => Reading { mark: sample.mark(), level: sample.level() })
 }
 
 test "after any shot, the same combiner gives the next as a new one would" (
