@@ -5,11 +5,11 @@ import stagger {
   Averager, Buffer, Calibration, ClockSkew, Combiner, Correction, Format, Sample, Turn, unity,
 }
 import ./helpers { Count }
+import ./piece { Piece, buffers_of }
 import ./plain { Reading }
 import ./samples { readings }
 
-data Delivery { converter: Int, first: Size, bytes: List<u8> }
-data Shot { calibration: Calibration, rounds: Size, deliveries: List<Delivery> }
+data Shot { calibration: Calibration, rounds: Size, pieces: List<Piece> }
 
 // Favors short lengths, but also reaches past two of the combiner's tiles.
 fn any_length(edit rng: Rng) -> Size {
@@ -28,7 +28,7 @@ fn any_steady_shot(format: Format, count: Count, edit rng: Rng) -> Shot {
 
 fn shot_with(format: Format, count: Count, max_delay: Size, min_size: Size, edit rng: Rng) -> Shot {
   min_rounds = 2 * min_size + any_length(edit rng) + any_length(edit rng)
-  var order = List<Turn>(), deliveries = List<Delivery>(), rounds = 0
+  var order = List<Turn>(), pieces = List<Piece>(), rounds = 0
   for converter in 0..count {
     gain = i32(rng.between(unity / 2, unity * 3 / 2))
     offset = i32(rng.between(-16_000 * unity, 16_000 * unity))
@@ -39,7 +39,7 @@ fn shot_with(format: Format, count: Count, max_delay: Size, min_size: Size, edit
     while first < min_rounds {
       if rng.chance(0.2) { first += any_length(edit rng) }  // It stalls.
       size = min_size + any_length(edit rng)
-      deliveries.push(Delivery { converter, first, bytes: rng.bytes(size) })
+      pieces.push(Piece { converter, first, bytes: rng.bytes(size) })
       first += size * 8 / format.bits
     }
 
@@ -47,18 +47,11 @@ fn shot_with(format: Format, count: Count, max_delay: Size, min_size: Size, edit
   }
 
   rng.shuffle(edit order)
-  if rng.chance(0.5) { deliveries.sort_by(delivery => delivery.first) }
-  Shot { calibration: Calibration { format, order }, rounds, deliveries }
+  if rng.chance(0.5) { pieces.sort_by(piece => piece.first) }
+  Shot { calibration: Calibration { format, order }, rounds, pieces }
 }
 
-fn Shot.buffers(self) -> List<Buffer> {
-  var buffers = List<Buffer>()
-  for it in @deliveries {
-    buffers.push(Buffer { converter: it.converter, first: it.first, bytes: it.bytes })
-  }
-
-  buffers
-}
+fn Shot.buffers(self) -> List<Buffer> { buffers_of(@pieces) }
 
 fn Shot.combine_in_any_blocks(self, edit rng: Rng) -> List<Sample> {
   buffers = @buffers()
@@ -85,14 +78,12 @@ fn Shot.combine_live(self, block_size: fn() -> Size) -> List<Sample> {
 
 fn Shot.cut(self, from: Size, to: Size) -> Shot {
   format = @calibration.format
-  deliveries = @deliveries.filter_map(it => {
+  pieces = @pieces.filter_map(it => {
     (first, end) = (max(from, it.first), min(to, it.first + format.count(it.bytes)))
-    if first >= end { return none }
-    codes = List.filled_by(end - first, index => format.code_at(it.bytes, first - it.first + index))
-    Delivery { converter: it.converter, first, bytes: format.pack(codes) }
+    if first < end { it.cut(format, first, end) } else { none }
   })
 
-  Shot { calibration: @calibration, rounds: to, deliveries }
+  Shot { calibration: @calibration, rounds: to, pieces }
 }
 
 test "after any shot, the same combiner gives the next as a new one would" (
@@ -166,8 +157,8 @@ test "a stall makes holes of the lost samples, and changes no other" (
   var rng = random.new(seed)
   var shot = any_shot(format, count, edit rng)
   var expected = readings(shot.combine_in_any_blocks(edit rng))
-  while not shot.deliveries.is_empty() and rng.chance(0.8) {
-    lost = shot.deliveries.remove(rng.below(shot.deliveries.size))
+  while not shot.pieces.is_empty() and rng.chance(0.8) {
+    lost = shot.pieces.remove(rng.below(shot.pieces.size))
     for number in lost.first..lost.first + format.count(lost.bytes) {
       expected[shot.calibration.position(lost.converter, number)] = Reading {
         mark: :hole,
@@ -215,7 +206,7 @@ test "with skews, a stall makes holes, and changes no sample that's still good" 
   var rng = random.new(seed)
   var shot = any_steady_shot(format, count, edit rng).with_skews(skews)
   before = shot.combine_in_any_blocks(edit rng)
-  lost = shot.deliveries.remove(rng.below(shot.deliveries.size))
+  lost = shot.pieces.remove(rng.below(shot.pieces.size))
   after = shot.combine_in_any_blocks(edit rng)
   for number in lost.first..lost.first + format.count(lost.bytes) {
     expect after[shot.calibration.position(lost.converter, number)] == stagger.hole

@@ -6,6 +6,7 @@ import stagger { Buffer, Calibration, ClockSkew, Coding, Combiner, Format, Turn,
 import ../examples/simulated_rig { Channel, Rig, as_buffers }
 import ./helpers { Count, calibrate, expect_skews, expect_true_skews }
 import ./ideal
+import ./piece { Piece, buffers_of, whole_pieces }
 
 const twelve_bits = Format { bits: 12 }
 
@@ -57,22 +58,17 @@ test "earlier skews play no part, and nor does the cutting of the buffers" {
   calibration = rig.measured(recordings)
   expect stagger.measure_skews(calibration, as_buffers(recordings)) == calibration
 
-  var pieces = List<(Int, Size, List<u8>)>()
+  wholes = whole_pieces(recordings)
+  var pieces = List<Piece>()
   for first in 0..1000 by 7 {
     var converters = List.filled_by(8, converter => converter)
     rig.rng.shuffle(edit converters)
     for converter in converters {
-      pieces.push((converter, first, repacked(recordings[converter], first, min(first + 7, 1000))))
+      pieces.push(wholes[converter].cut(twelve_bits, first, min(first + 7, 1000)))
     }
   }
 
-  var buffers = List<Buffer>()
-  for (converter, first, bytes) in pieces { buffers.push(Buffer { converter, first, bytes }) }
-  expect stagger.measure_skews(rig.true_calibration(), buffers) == calibration
-}
-
-fn repacked(bytes: [u8], first: Size, end: Size) -> List<u8> {
-  twelve_bits.pack(List.filled_by(end - first, index => twelve_bits.code_at(bytes, first + index)))
+  expect stagger.measure_skews(rig.true_calibration(), buffers_of(pieces)) == calibration
 }
 
 test "a hidden, missing, doubled or faint tone is refused" {
@@ -91,10 +87,10 @@ test "a bad buffer comes before a gap, and that before a clipped code" {
   recordings = rig.record_tone(1000, 0.1037, 2100.0)
   expect rig.measured(recordings) fails :clipped(0)
 
-  (before, after) = (repacked(recordings[6], 0, 500), repacked(recordings[6], 501, 1000))
-  var buffers = as_buffers(recordings)
-  buffers[6] = Buffer { converter: 6, first: 0, bytes: before }
-  buffers.push(Buffer { converter: 6, first: 501, bytes: after })
+  var pieces = whole_pieces(recordings)
+  pieces.push(pieces[6].cut(twelve_bits, 501, 1000))
+  pieces[6] = pieces[6].cut(twelve_bits, 0, 500)
+  buffers = buffers_of(pieces)
   calibration = rig.true_calibration()
   expect stagger.measure_skews(calibration, buffers) fails :missing_sample(6, 500)
   expect stagger.measure_skews(calibration, buffers + [buffers[0]]) fails :out_of_order(9)
