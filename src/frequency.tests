@@ -26,7 +26,7 @@ test "the step is found from recordings of any lengths and phases" (seed: Int) {
   expect step_of(recordings) is some(found) and (found - step).abs() < 1e-6
 }
 
-test "it's found within half a cycle of either end of the spectrum" {
+test "the step is found within half a cycle of either end of the spectrum" {
   step = each(0.006, 0.01, pi - 0.01, pi - 0.006)
   recordings = List.filled_by(4, converter => recorded(512, step, F64(converter)))
   expect step_of(recordings) is some(found) and (found - step).abs() < 1e-6

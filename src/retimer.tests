@@ -59,7 +59,7 @@ test "on the wildest signal, a good level is within a sixteenth of a code" (
   expect_the_polynomial(with_skews(skews[..count]), levels)
 }
 
-test "so it is with the largest skews, and steps across the whole range" (
+test "a good level is within a sixteenth of a code, with the largest skews and steps" (
   are_late: [Bool; 8],
   count: Count,
   seed: Int,

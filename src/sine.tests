@@ -13,7 +13,7 @@ test "a fit finds the amplitude, middle and phase, even of part of a cycle" {
   expect wrapped(fit.phase() - phase).abs() < 1e-5
 }
 
-test "its response points to the true step, and says how the phase would move" {
+test "a fit's response points to the true step, and says how the phase would move" {
   (step, error) = (each(0.04, 1.0, 3.1), 1e-5)
   codes = recorded(100, step, each(-3.0, 0.0, 0.7, 2.0))
   (right, wrong) = (Fit(codes, step), Fit(codes, step - error))

@@ -18,7 +18,7 @@ test "the medians of codes are those that sorting gives" (wide_codes: List<i16>,
   }
 }
 
-test "a line through scattered values" {
+test "a line through scattered values has the least-squares slope, variance and leverage" {
   // These are 10 + 2 * index, off by 1, -1, -1 and 1.
   line = Line.fit([11, 11, 13, 17])
   expect line.slope == 2.0 and line.variance == 2.0

@@ -69,7 +69,7 @@ test "the windows hold the truth when each converter's zero wanders" (wander: Wa
   expect_truth_despite(wander, 2 + Sim.below(3), [0.6, 2.0, 10.0][Sim.below(3)], seed)
 }
 
-test "they hold it when the rests only show the crests of a slow hum" {
+test "the windows hold the truth when the rests only show the crests of a slow hum" {
   expect_truth_despite(:hum, 2, 10.0, -8)
 }
 

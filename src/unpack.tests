@@ -34,7 +34,12 @@ test "every code is corrected and marked as it would be by itself" {
   expect_plain_result(format, Correction { gain: 49_152 }, format.pack(codes), 0, codes.size)
 }
 
-test "any part of any buffer" (format: Format, correction: Correction, size: u8, seed: Int) {
+test "any part of any buffer unpacks as it would a code at a time" (
+  format: Format,
+  correction: Correction,
+  size: u8,
+  seed: Int,
+) {
   var rng = random.new(seed)
   bytes = rng.bytes(size)
   from = rng.between(0, format.count(bytes))

@@ -87,7 +87,7 @@ test "only delays that are within a group of each other can be woven" {
   expect Weaver.of(pair(9)) is none
 }
 
-test "it declines a block unless each converter has one buffer that holds all of it" {
+test "the weaver declines a block unless each converter has one buffer that holds all of it" {
   var weaver = Weaver.of(pair(2)) else panic("the delays are short")
   bytes = List.filled(16, u8(1))
   (a, b) = (Buffer { converter: 0, first: 0, bytes }, Buffer { converter: 1, first: 0, bytes })

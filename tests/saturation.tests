@@ -20,12 +20,12 @@ test "a converter that tops out just short of a slow ramp's end isn't swapped wi
   expect ideal.has_true_timing(calibration)
 }
 
-test "nor is it with 8 bits" {
+test "an 8-bit converter that tops out just short of a ramp's end isn't swapped with the other" {
   calibration = capped(Format { bits: 8 }, 420, 440.0, 100.0, F64(each(70..100))) catch _ { return }
   expect ideal.has_true_timing(calibration)
 }
 
-test "those ramps are accepted if neither converter saturates" {
+test "slow ramps of 12 and 8 bits are accepted if neither converter saturates" {
   expect ideal.has_true_timing(capped(Format { bits: 12 }, 700, 1000.0, 1600.0, 1600.0))
   expect ideal.has_true_timing(capped(Format { bits: 8 }, 420, 440.0, 100.0, 100.0))
 }
@@ -77,7 +77,9 @@ test "however one converter saturates, on any ramp, it gives the truth or a refu
 }
 
 // README.md gives the limits: one converter has to see the whole ramp, and the noise be slight.
-test "so it does when several saturate, at the same end or at opposite ones" (seed: Int) {
+test "a ramp on which several converters saturate, at either end, gives the truth or a refusal" (
+  seed: Int,
+) {
   var rng = random.new(seed)
   for _ in 0..30 {
     (count, noise) = ([3, 3, 4, 8][rng.below(4)], [0.0, 0.3][rng.below(2)])

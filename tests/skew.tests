@@ -45,7 +45,7 @@ test "the samples move to their even ticks, two rounds later" {
   expect shown(shot_of(small_rig(), rising(0), rising(1))) == straightened
 }
 
-test "blocks of one round give the same, with refused and empty ones among them" {
+test "the samples move to their even ticks in blocks of one round, among refused and empty ones" {
   var combiner = Combiner(small_rig()), stream = List<Sample>()
   for first in 0..10 {
     packed = [0, 1].map(converter => small_rig().format.pack([rising(converter)[first]]))
@@ -76,7 +76,7 @@ test "a sample that doesn't arrive leaves its neighbors untimed" {
   expect shown(stream) == spoiled_at_tick_10("_")
 }
 
-test "so does a clipped one, which keeps its level" {
+test "a clipped sample keeps its level, and leaves its neighbors untimed" {
   var early = rising(0)
   early[5] = 2047
   expect shown(shot_of(small_rig(), early, rising(1))) == spoiled_at_tick_10("2047!")

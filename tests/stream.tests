@@ -117,7 +117,7 @@ test "the stream matches the plain version in blocks of any size" (
   expect readings(shot.combine_in_any_blocks(edit rng)) == expected
 }
 
-test "a steady shot matches too, from long buffers or a block at a time" (
+test "a steady shot matches the plain version, from long buffers or a block at a time" (
   format: Format,
   count: Count,
   seed: Int,
@@ -132,7 +132,7 @@ test "a steady shot matches too, from long buffers or a block at a time" (
   expect readings(shot.combine_live(() => block)) == expected
 }
 
-test "it matches where blocks and delays meet the edge of a vector or a tile" {
+test "the stream matches the plain version at the edge of a vector or a tile" {
   block = each(1, 7, 8, 9, 10, 11, 511, 512, 513, 1025)
   delay = each(0, 1, 8, 9, 511, 512, 513)
   order: List<Turn> = [Turn { converter: 1, delay }, Turn { converter: 0 }]

@@ -169,7 +169,7 @@ test "a good tone is accepted at any frequency, on any rig" (
   expect_true_skews(rig, calibration)
 }
 
-test "so it is at the ends of the range, with the largest skews" {
+test "a good tone is accepted at the ends of the advised range, with the largest skews" {
   var rig = large_rig([0.24, -0.24, -0.24, 0.24, 0.24, -0.24, 0.24, -0.24])
   calibration = rig.measured_on(1000, each(0.02, 0.1, 0.2, 0.1252, 0.2498, 0.4), 1800.0)
   expect_true_skews(rig, calibration)

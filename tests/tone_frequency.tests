@@ -18,7 +18,7 @@ test "a tone that fades near a tidy frequency doesn't give false skews" {
   expect_no_skew_or_poor_tone(sixteen_bits, recordings)
 }
 
-test "nor does one that drifts" {
+test "a tone that drifts near a tidy frequency doesn't give false skews" {
   recordings = ideal.record(sixteen_bits, [100, 100, 100, 100], (_, tick) => {
     29_000.0 * (tau * 0.2495 * tick + 0.8).sin() + 150.0 * tick / 400.0
   })
@@ -81,7 +81,7 @@ test "however near a tidy frequency a tone fades or drifts, it gives the truth o
 }
 
 // Only a long recording shows this. A drift spoils each eighth of it alike, so they all agree.
-test "so does a drift on a tone that loses eight cycles, which is well clear of README.md's two" {
+test "a tone that drifts eight cycles from a tidy frequency doesn't give false skews" {
   drift = each(500.0, 600.0, 700.0, 800.0)
   recordings = ideal.record(sixteen_bits, List.filled(8, 10_000), (_, tick) => {
     29_000.0 * (tau * 0.1249 * tick).sin() + drift * tick / 80_000.0
