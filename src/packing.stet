@@ -29,7 +29,8 @@ pub fn Format.is_clipped(self, code: i16) -> Bool { code <= @min_code() or code 
 // The number of whole samples in a buffer.
 pub fn Format.count(self, bytes: [u8]) -> Size { bytes.size * 8 / @bits }
 
-// Reads one code. Live data goes through the vector code in unpack.stet instead.
+// Reads one code. Live data goes through vector code instead: most of it through weaver.stet, and
+// what the weaver can't take through unpack.stet.
 pub fn Format.code_at(self, bytes: [u8], index: Size) -> i16 {
   require index < @count(bytes)
 

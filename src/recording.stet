@@ -1,4 +1,4 @@
-// Puts a converter's recording of the ramp together, from the buffers that it came in.
+// Puts a converter's recording of a ramp or a tone together, from the buffers that it came in.
 
 part proofs/recording
 

@@ -1,5 +1,5 @@
-// The rules of the stream, proved of a whole shot, and rules that compare two calibrations.
-// Nothing calls these.
+// The rules of the stream, proved of a whole shot, the rules of its averages, and the rule that it
+// doesn't matter how a ramp or a tone is cut into buffers. Nothing calls these.
 
 part proofs/rules
 
