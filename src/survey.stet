@@ -19,9 +19,19 @@ pub data Survey { findings: List<Finding> }
 
 pub data Finding { ramp: Ramp, window: Window, correction: Correction }
 
-pub fn Survey.ramps(self) -> List<Ramp> { @findings.map(finding => finding.ramp) }
+pub fn Survey.ramps(self) -> List<Ramp> {
+  claim result.size == @findings.size
+  claim every c, finding in @findings { identical(result[c], finding.ramp) }
 
-pub fn Survey.windows(self) -> List<Window> { @findings.map(finding => finding.window) }
+  @findings.map(finding => finding.ramp)
+}
+
+pub fn Survey.windows(self) -> List<Window> {
+  claim result.size == @findings.size
+  claim every c, finding in @findings { result[c] == finding.window }
+
+  @findings.map(finding => finding.window)
+}
 
 // A converter's own ramp, and its levels on the part of the rests that they all recorded.
 pub data Measurement { ramp: Ramp, levels: Levels }

@@ -1,5 +1,4 @@
-// What several files of tests share. Only a .tests file can say `expect`, so they aren't in a
-// module.
+// The types and checks that several files of tests share.
 
 import stagger { Calibration, Format, Tolerances, Turn }
 import ../examples/simulated_rig { Rig, as_buffers }
