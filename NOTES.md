@@ -27,7 +27,6 @@
 - A single converter needs a valid ramp too, though it can't be too small, and gets no correction.
 - In a block or a calibration, bytes at the end of a buffer that don't make a whole sample are ignored, and so is the number of an empty buffer. An empty buffer still has to name a known converter.
 - If several buffers are at fault, the first of them is named.
-- A stall means that samples don't arrive. Repeated codes aren't one, and aren't marked.
 - A delayed buffer's first samples are real readings from just before the trigger, and are marked like any others.
 - A skew that's written by hand is used as it is, even if the skews don't average zero or there's only one converter.
 - If two converters are equally far out, the refusal names the lower-numbered one.
