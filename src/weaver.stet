@@ -390,8 +390,6 @@ simd fn Weaver.weave_rows<span, count, rows, lanes>(
     @weave_next<span, count, rows, lanes>(8, block, sources, at, tail, edit last, edit out, done)
     at += bits
     prove rounds - rounds % 8 == done / count + 8
-  } else {
-    prove rounds - rounds % 8 == done / count
   }
 
   left = rounds % 8
