@@ -1,7 +1,7 @@
 # stagger
 This Stet package is for measuring a fast signal with up to eight converters that take samples in turn. It weaves their packed buffers into one evenly timed stream of integers, and marks each sample that's missing or doubtful. It works out the converters' firing order, buffer delays, zeros and gains from a recorded ramp, and their clock skews from a recorded tone. It can also average the stream down for a slower control loop.
 
-Start with [the example](#an-example) and [the everyday steps](#the-everyday-steps). Read [the limits](#limits) before you trust a real rig. The other sections cover [refusals](#if-a-recording-is-refused), [speed and memory](#speed-and-memory), and [what's proved and what's only tested](#whats-proved-and-whats-only-tested).
+The example and the four steps after it are enough to get started. Before you trust a real rig, read [the limits](#limits) and [what's proved](#whats-proved-and-whats-only-tested).
 
 ## An example
 Add the package to your program. If you don't have one yet, the first two lines make one.
@@ -268,44 +268,36 @@ A `Combiner` takes about 6 KB, 10 KB more with skews, and more with long delays.
     stet build tests/day.stet -o tmp/day && tmp/day
 
 ## What's proved, and what's only tested
-The stream and its averages are proved to follow whatever calibration they're given. **That a measured calibration is right for your rig is only tested,** and [the limits](#limits) say when a wrong one can be accepted. It's also proved that nothing in the package can panic, short of running out of memory or breaking one of [the limits on a call](#limits-on-a-call).
+The stream and its averages are proved to follow whatever calibration they're given. **That a measured calibration is right for your rig is only tested,** and [the limits](#limits) say when a wrong one can be accepted. It's also proved that nothing in the package can panic, short of running out of memory or breaking one of [the limits on a call](#limits-on-a-call). AGENTS.md says where the claims are.
 
 ### Proved
-These hold of the stream, for every format, calibration and block, in the code that runs:
-- However a shot is cut into blocks, the stream is that of the plain sample-by-sample version (tests/plain.stet), as long as each sample is passed with the block that it belongs to. With skews, the two share the weights that they give a sample's neighbors, and those weights are only tested.
-- A sample that arrives with its block comes out once, at its `position`, and two samples are as many places apart as they were ticks apart. One that's late or lost is a hole, and moves no other.
-- A sample with a level comes from a code that arrived. It's marked as clipped exactly when that's the lowest or the highest code. Unless it's a good sample of a rig with skews, its level is the nearest to the exact correction, so it never wraps around, and a converter's higher code never reads lower.
-- With skews, a sample is only good if it and the four on each side arrived and weren't clipped, and nothing else in the shot can change it. Its new level never wraps around, and is within ±65,535 codes. If those nine have one level, it's good and has exactly that level. Without skews, no sample is untimed.
-- The latency is the longest delay, plus the fewest whole rounds that cover four ticks if any skew isn't zero.
-- A block is refused exactly when a buffer names an unknown converter or is out of order. The error names a buffer with that fault, and nothing changes.
-- `finish` leaves a `Combiner` exactly like a new one with the same calibration, so no sample of that shot can come out of it again.
-- `combine`, `combine_into` and `finish` always end, and `combine_into` never allocates.
+These hold of the stream, for every format, calibration and block:
+- However a shot is cut into blocks, the stream is that of the plain sample-by-sample version (tests/plain.stet), as long as each sample is passed with its own block. With skews, the two share the weights for a sample's neighbors, which are only tested.
+- A sample that arrives with its block comes out once, at its `position`, after the latency given above, and samples are as many places apart as they were ticks apart. One that's late or lost is a hole, and moves no other.
+- A sample with a level comes from a code that arrived, and is marked as clipped exactly when that's the lowest or the highest code. Its level never wraps around, and unless it was moved for a skew, it's the nearest to the exact correction.
+- With skews, a sample is only good if it and the four on each side arrived and weren't clipped, and nothing else can change it. A steady level stays exact. Without skews, no sample is untimed.
+- A block is refused exactly when a buffer names an unknown converter or is out of order. The error names such a buffer, and nothing changes.
+- `finish` leaves a `Combiner` exactly like a new one.
 
-These hold of the averages, for every group size and whatever stream an `Averager` is given:
+These hold of the averages, for every group size and stream:
 - However the stream is cut into parts, each whole group gives one average, in order, with the part that completes it.
-- An average has the worst mark in its group, so it's good exactly when they all are, and a hole exactly when one is. Unless it's a hole, its level is the nearest to the group's mean, with a tie going to the even one.
-- That level is never below the lowest in its group or above the highest, so a steady level comes out exactly.
-- `average` and `average_into` always end. `average_into` never allocates, and leaves the rest of your slice alone.
-- Averaging can't change the full stream, since an `Averager` only gets to read it, and never sees the `Combiner`. The compiler checks that.
+- An average has the mark and the level that step 4 gives. It's never below the lowest level in its group or above the highest, so a steady level comes out exactly.
+- Averaging can't change the full stream, and `average_into` leaves the rest of your slice alone.
 
-These hold of the buffers that `calibrate` and `measure_skews` are given:
+These hold of both `calibrate` and `measure_skews`:
 - A recording whose numbers show a missing sample is never accepted.
-- A wrong number of converters, a bad buffer and a gap are refused in that order, before any other reason, and those refusals are never given falsely. The buffer that's named has that fault. The sample that's named is the first one missing, on the lowest-numbered converter with a gap.
+- A wrong number of converters, a bad buffer and a gap are refused in that order, before any other reason, and the fault that's named is real.
 - However a complete recording is cut into buffers and mixed, it gets the same calibration or the same refusal.
 
-`calibrate` first measures each converter's *window*, which is the earliest and the latest that the ramp could have passed its midpoint. It then works out the order and the delays from the windows. These hold of it:
-- Each converter's window comes from just the codes that it delivered, each at its own number.
-- If the converters really take turns, and each window holds the true time, then an accepted order is the true one, and so are the differences between its delays. So if two orders or two sets of delays fit the windows, it refuses. The last converter in the order has no delay.
-- It only says `uneven_timing` if no rig that takes turns fits the windows.
-- Clear windows are always accepted, if the converters take turns, measuring found no fault, and the check for saturation finds no doubt. That check is only tested. A window is clear if it holds the true time, is at most 1.5 ticks wide, and has its middle less than a quarter of a tick from that time.
-- Putting the converters in order leaves each with the correction that measuring gave it.
-- A correction's formula takes one ramp's midpoint and swing to another's, as nearly as its gain and offset can. That's for ramps that fit in 16 bits, where the one that's corrected swings by at least a code. Which ramps it's given is only tested.
-- It leaves every skew at zero, and always ends.
+`calibrate` measures each converter's *window*, which is the earliest and the latest that the ramp could have passed its midpoint, from just that converter's codes. These hold of what it does next:
+- If the converters really take turns, and each window holds the true time, then an accepted order is the true one, and so are the differences between its delays. It only says `uneven_timing` if no such rig fits the windows.
+- Such windows are accepted if each is at most 1.5 ticks wide and centered less than a quarter of a tick from the true time, unless measuring found a fault or the check for saturation finds doubt. That check is only tested.
+- Each converter keeps the correction that measuring gave it, every skew is zero, and the last converter has no delay.
+- A correction's formula takes one ramp's midpoint and swing to another's, as nearly as its gain and offset can, if they fit in 16 bits and the first swings by at least a code. Which ramps it's given is only tested.
 
-These hold of `measure_skews`:
-- A complete recording is refused as `clipped` exactly when it has a clipped code, and the lowest-numbered converter with one is named.
-- It changes nothing in the calibration but the skews, and those add up to exactly zero.
-- It always ends.
+`measure_skews` refuses a complete recording as `clipped` exactly when it has a clipped code, and names the lowest-numbered converter with one. It changes nothing but the skews, and those add up to exactly zero.
+
+Calibrating, measuring skews, combining and averaging always end, and `combine_into` and `average_into` never allocate.
 
 ### Only tested
 These are tested on simulated rigs, and have never been tried on real hardware:
@@ -316,6 +308,3 @@ These are tested on simulated rigs, and have never been tried on real hardware:
 - A retimed level is within a sixteenth of a code of the polynomial through its nine samples, and the effective bits are those in the table.
 - The optimized builds, with and without AVX-512, match the plain version too. The proofs are about the source, and trust the compiler.
 - `Format.pack` packs codes as a converter would, and ordinary blocks take the fast way.
-
-### Reviewing the proofs
-Start with src/model.stet, which says what the stream and its averages have to be, and src/rules.stet, which states the rules of a whole shot, of an average and of cutting a ramp or a tone. The other claims about `calibrate` and `measure_skews` are in stagger.stet. src/recording.stet says what a missing sample is, and src/tone_terms.stet has the terms of the claims about a tone. src/proofs/ has the lemmas, and the terms that only helpers' claims use.
